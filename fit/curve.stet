@@ -1,0 +1,65 @@
+// One bell curve, and how a reading moves it.
+
+// These limits keep the square of any distance, measured in spreads, inside an F64.
+pub const largest_reading = 1e100
+pub const smallest_floor = 1e-50
+
+pub type Reading = F64 where -largest_reading <= it <= largest_reading
+pub type Floor = F64 where smallest_floor <= it <= largest_reading
+
+// A reading more than this many spreads away pulls as if it were only this far, so that one wild
+// value can't flatten a curve. A normal reading gets that far less than once in a million.
+const reach = 5.0
+
+// A curve that gets no readings keeps this much weight. It can then come back, and it goes on
+// costing its mixture something, so that a trial without it can win.
+const least_weight = 1.0
+
+// The weight is the number of remembered readings that the curve accounts for.
+pub data Curve { center: F64, spread: F64, weight: F64 } where center.is_finite()
+
+// Makes a curve whose spread is at least the floor.
+pub fn Curve.new(center: F64, variance: F64, weight: F64, floor: Floor) -> Curve {
+  claim result.spread >= floor
+
+  // Rounding can leave the variance of equal readings just below zero.
+  spread = max(variance, 0.0).sqrt()
+  Curve {
+    center,
+    spread: if spread > floor { spread } else { floor },
+    weight: max(weight, least_weight),
+  }
+}
+
+// The curve that has the readings' own mean and standard deviation.
+pub fn Curve.around(readings: [F64], floor: Floor) -> Curve {
+  require not readings.is_empty()
+
+  // Measuring from one of the readings keeps the mean of a repeated value exact.
+  count = F64(readings.size)
+  center = readings[0] + readings.sum(reading => reading - readings[0]) / count
+  variance = readings.sum(reading => (reading - center) * (reading - center)) / count
+  Curve(center, variance, count, floor)
+}
+
+pub fn Curve.variance(self) -> F64 { @spread * @spread }
+
+// The square of the number of spreads between the center and a reading.
+pub fn Curve.misfit(self, reading: F64) -> F64 {
+  distance = (reading - @center) / @spread
+  distance * distance
+}
+
+// How far from the center a reading is taken to be when the curve learns it.
+pub fn Curve.pull(self, reading: F64) -> F64 {
+  min(max(reading - @center, -reach * @spread), reach * @spread)
+}
+
+// The curve after it has been given a portion of a reading, from 0 to 1. `kept` is the fraction of
+// its old weight that it remembers.
+pub fn Curve.after(self, reading: F64, portion: F64, kept: F64, floor: Floor) -> Curve {
+  weight = max(@weight * kept, least_weight) + portion
+  step = portion / weight
+  pull = @pull(reading)
+  Curve(@center + step * pull, (1.0 - step) * (@variance() + step * pull * pull), weight, floor)
+}

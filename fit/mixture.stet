@@ -1,0 +1,61 @@
+// A weighted sum of bell curves, which learns by expectation maximization.
+
+import math { tau }
+import ./curve { Curve, Floor }
+
+// Learning never reorders the curves, so a position goes on meaning the same curve.
+pub type Mixture { pub readonly floor: Floor, pub readonly curves: List<Curve> }
+  claim @curves.size >= 1
+  claim every curve in @curves { curve.spread >= @floor }
+
+pub fn Mixture.new(take curves: List<Curve>, floor: Floor) -> Mixture {
+  require curves.size >= 1, every curve in curves { curve.spread >= floor }
+
+  Mixture { floor, curves }
+}
+
+pub fn Mixture.size(self) -> Size { @curves.size }
+
+pub fn Mixture.weight(self) -> F64 { @curves.sum(curve => curve.weight) }
+
+// The probability that a reading belongs to each curve.
+pub fn Mixture.portions(self, reading: F64) -> List<F64> {
+  claim result.size == @curves.size
+
+  least = @least_misfit(reading)
+  var portions = @curves.map(curve => height(curve, reading, least))
+  total = portions.sum()
+  for edit portion in portions { portion /= total }
+  portions
+}
+
+// How well the mixture predicts a reading, as the natural logarithm of its probability density.
+pub fn Mixture.score(self, reading: F64) -> F64 {
+  least = @least_misfit(reading)
+  total = @curves.sum(curve => height(curve, reading, least))
+  (total / (@weight() * tau.sqrt())).ln() - least / 2.0
+}
+
+// Takes one step of online expectation maximization. Older readings fade, so that the total weight
+// settles at about `memory`.
+pub fn Mixture.learn(edit self, reading: F64, memory: Int) {
+  claim @curves.size == old @curves.size and identical(@floor, old @floor)
+
+  kept = min(1.0, F64(memory - 1) / @weight())
+  portions = @portions(reading)
+  for at, portion in portions {
+    @curves[at] = @curves[at].after(reading, portion, kept, @floor)
+  }
+}
+
+fn Mixture.least_misfit(self, reading: F64) -> F64 {
+  var least = F64.infinity()
+  for curve in @curves { least = min(least, curve.misfit(reading)) }
+  least
+}
+
+// A curve's height at a reading, up to a factor that all the curves share. Taking out the least
+// misfit keeps the heights from all rounding to zero, however far away the reading is.
+fn height(curve: Curve, reading: F64, least_misfit: F64) -> F64 {
+  curve.weight / curve.spread * ((least_misfit - curve.misfit(reading)) / 2.0).exp()
+}
