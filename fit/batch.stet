@@ -1,0 +1,65 @@
+// Fits a mixture to a batch of readings by repeated passes of expectation maximization.
+
+import ./curve { Curve, Floor }
+import ./mixture { Mixture }
+
+// Passes stop once one improves the batch's total score by less than this.
+const settled_gain = 0.3
+const most_passes = 20
+
+// A curve with less weight than this in the batch keeps its spread. Otherwise it would shrink onto
+// a single reading, and seem to explain it perfectly.
+const weight_for_a_spread = 2.5
+
+// A curve with less weight than this keeps its center too, since it may just be rare.
+const weight_for_a_center = 0.5
+
+// Returns the mixture that the passes lead to from `start`. Its weights count only these readings.
+pub fn refine(start: Mixture, readings: [F64]) -> Mixture {
+  claim result.size() == start.size() and identical(result.floor, start.floor)
+
+  var mixture = start, last_score = -F64.infinity()
+  for _ in 0..most_passes {
+    (next, score) = pass(mixture, readings)
+    mixture = next
+    if (score - last_score).abs() < settled_gain { break }
+    last_score = score
+  }
+
+  mixture
+}
+
+// Returns the next mixture, and the total score of the one that was given.
+fn pass(mixture: Mixture, readings: [F64]) -> (Mixture, F64) {
+  var tallies = List.filled(mixture.size(), Tally {}), score = 0.0
+  for reading in readings {
+    score += mixture.score(reading)
+    for at, portion in mixture.portions(reading) {
+      tallies[at].add(mixture.curves[at].pull(reading), portion)
+    }
+  }
+
+  curves = List.filled_by(tallies.size, at => tallies[at].move(mixture.curves[at], mixture.floor))
+  (Mixture(curves, mixture.floor), score)
+}
+
+// Sums of the pulls on one curve. They are measured from its center, which keeps them accurate
+// when the spread is tiny beside the readings.
+type Tally { weight: F64 = 0.0, pulls: F64 = 0.0, squares: F64 = 0.0 }
+
+fn Tally.add(edit self, pull: F64, portion: F64) {
+  @weight += portion
+  @pulls += portion * pull
+  @squares += portion * pull * pull
+}
+
+fn Tally.move(self, curve: Curve, floor: Floor) -> Curve {
+  shift = if @weight < weight_for_a_center { 0.0 } else { @pulls / @weight }
+  variance = if @weight < weight_for_a_spread {
+    curve.variance()
+  } else {
+    @squares / @weight - shift * shift
+  }
+
+  Curve(curve.center + shift, variance, @weight, floor)
+}
