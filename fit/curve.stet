@@ -63,3 +63,16 @@ pub fn Curve.after(self, reading: F64, portion: F64, kept: F64, floor: Floor) ->
   pull = @pull(reading)
   Curve(@center + step * pull, (1.0 - step) * (@variance() + step * pull * pull), weight, floor)
 }
+
+// Zero for curves of the same shape, and larger the less they overlap. This is the Bhattacharyya
+// distance.
+pub fn Curve.distance(self, other: Curve) -> F64 {
+  gap = @center - other.center
+  variances = @variance() + other.variance()
+  gap * gap / (4.0 * variances) + (variances / (2.0 * @spread * other.spread)).ln() / 2.0
+}
+
+// Whether either curve's center is within reach of the other curve.
+pub fn Curve.touches(self, other: Curve) -> Bool {
+  (@center - other.center).abs() <= reach * max(@spread, other.spread)
+}

@@ -1,0 +1,67 @@
+// Gives each curve an identifier, and passes the identifiers on when one mixture replaces another.
+
+import ./curve { Curve }
+
+// `ids` has an identifier for each curve, by position.
+//
+// When a new kind of reading appears, it stretches the nearest curve until a trial gives it a curve
+// of its own. By then the stretched curve may look more like the newcomer than like itself. So the
+// roster knows each curve by how it looked two rounds ago, in `earlier`.
+pub type Roster {
+  pub readonly ids: List<Int> = [1],
+  pub readonly last_id: Int = 1,
+  earlier: List<Curve> = [],
+  later: List<Curve> = [],
+}
+  claim every id in @ids { id <= @last_id }
+  claim every i in 0..@ids.size {
+    every j in 0..i { @ids[i] != @ids[j] }
+  }
+
+// A roster for one curve.
+pub fn Roster.new() -> Roster { Roster {} }
+
+// Records how the curves look at the end of a round.
+pub fn Roster.remember(edit self, curves: [Curve]) { @earlier = replace(edit @later, copy curves) }
+
+// Gives each successor the identifier of the current curve that it's most like, or else a new one.
+pub fn Roster.hand_over(edit self, current: [Curve], successors: [Curve]) {
+  require current.size == @ids.size
+
+  claim @ids.size == successors.size and @last_id >= old @last_id
+  claim every id in @ids { (old @ids).has(id) or id > old @last_id }
+
+  known = List.filled_by(current.size, at => @earlier.get(at) else current[at])
+  var ids = List<Int>()
+  for forerunner in forerunners(known, current, successors) {
+    if forerunner is some(at) {
+      ids.push(@ids[at])
+    } else {
+      @last_id += 1
+      ids.push(@last_id)
+    }
+  }
+
+  @ids = ids
+  @earlier = copy successors
+  @later = copy successors
+}
+
+// For each successor, the position of the curve that it continues. The closest pairs are matched
+// first, and a successor that is clear of a curve, both as it's known and as it is, can't match it.
+fn forerunners(known: [Curve], current: [Curve], successors: [Curve]) -> List<Int?> {
+  var pairs = List<(Int, Int)>()
+  for from, curve in current {
+    for to, successor in successors {
+      if successor.touches(known[from]) or successor.touches(curve) { pairs.push((from, to)) }
+    }
+  }
+
+  pairs.sort_by(((from, to)) => known[from].distance(successors[to]))
+  var matches: List<Int?> = List.filled(successors.size, none)
+  for (from, to) in pairs {
+    if matches[to] is none and not matches.has(from) { matches[to] = from }
+  }
+
+  matches
+}
