@@ -1,0 +1,31 @@
+test "there are no humps until the first reading" {
+  var fitter = Fitter.new(0.5)
+  expect fitter.humps() == [] and fitter.memberships(3.0) == []
+  fitter.add(7.0)
+  expect fitter.humps() == [Hump { id: 1, center: 7.0, spread: 0.5, share: 1.0 }]
+  expect fitter.memberships(3.0) == [Membership { id: 1, probability: 1.0 }]
+}
+
+test "the first few readings give their own mean and standard deviation" {
+  var fitter = Fitter.new(1e-9)
+  for value in [2.0, 4.0, 4.0, 4.0, 5.0, 5.0, 7.0, 9.0] { fitter.add(value) }
+  expect fitter.humps() == [Hump { id: 1, center: 5.0, spread: 2.0, share: 1.0 }]
+}
+
+test "a value that repeats endlessly is one hump, as narrow as the floor" {
+  value = each(0.0, 0.1, -1e100, 1e100)
+  floor = each(1e-50, 0.25, 1e100)
+  var fitter = Fitter.new(floor)
+  for _ in 0..3000 { fitter.add(value) }
+  expect fitter.humps() == [Hump { id: 1, center: value, spread: floor, share: 1.0 }]
+}
+
+test "a bad reading is refused, and changes nothing" {
+  value = each(F64.nan(), F64.infinity(), -F64.infinity(), 1.1e100, -1.1e100)
+  var fitter = Fitter.new(0.5)
+  fitter.add(7.0)
+  before = copy fitter
+  expect fitter.add(value) fails BadReading { .. }
+  expect fitter.memberships(value) fails BadReading { .. }
+  expect fitter == before
+}
