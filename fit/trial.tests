@@ -1,0 +1,34 @@
+import ./curve { Curve }
+
+fn bells(centers: [F64]) -> Mixture {
+  Mixture(centers.map(center => Curve { center, spread: 1.0, weight: 1.0 }), 0.01)
+}
+
+test "a trial is scored on a reading before it learns it" {
+  // This curve is so light that learning first would move it halfway to the reading.
+  var trial = Trial(bells([0.0]))
+  trial.face(2.0, bells([2.0]).score(2.0), 1000)
+  expect trial.lead.is_near(-2.0, 1e-12)
+  expect trial.mixture.curves[0].center == 1.0
+}
+
+test "it takes three readings to win, however badly the current fit predicts them" {
+  var trial = Trial(bells([0.0, 9.0]))
+  for _ in 0..3 {
+    expect not trial.has_won(1)
+    trial.face(9.0, -1e200, 1000)
+  }
+
+  expect trial.has_won(1) and not trial.has_won(2)
+}
+
+test "only the best trial of each size survives a round, and only if it's ahead" {
+  trials: List<Trial> = [
+    Trial { mixture: bells([0.0, 1.0]), lead: 2.0 },
+    Trial { mixture: bells([0.0]), lead: 1.0 },
+    Trial { mixture: bells([0.0, 2.0]), lead: 5.0 },
+    Trial { mixture: bells([0.0, 1.0, 2.0]), lead: -1.0 },
+  ]
+
+  expect survivors(trials).map(trial => trial.lead) == [1.0, 5.0]
+}
