@@ -5,11 +5,17 @@ pub module
 
 import ./fit/curve { Curve, Reading }
 import ./fit/mixture { Mixture }
+import ./fit/proposals
 import ./fit/roster { Roster }
+import ./fit/trial { Trial, survivors }
 
 // The first hump is worked out directly from this many readings. Until then too little is known to
 // say that a reading is wild.
 const opening_size = 32
+
+// Each round of this many readings ends by starting new trials, which are built from the last two
+// rounds. The first rounds are shorter, so that a new fitter finds its humps sooner.
+const round_size = 128
 
 // The least spread that a hump may have, in the readings' own units, from 1e-50 to 1e100.
 pub type Floor = curve.Floor
@@ -43,6 +49,8 @@ pub type Fitter {
   // Until the first reading, this has a placeholder that is never shown.
   fit: Mixture,
   roster: Roster,
+  trials: List<Trial>,
+  // The readings of this round and the one before it.
   recent: List<F64>,
 }
   claim @fit.curves.size <= @limit
@@ -52,7 +60,7 @@ pub type Fitter {
 // milliseconds. With a smaller one, each common value looks like a hump of its own.
 pub fn Fitter.new(floor: Floor, limit: Limit = 5, memory: Memory = 1000) -> Fitter {
   fit = Mixture([Curve.around([0.0], floor)], floor)
-  Fitter { limit, memory, count: 0, fit, roster: Roster.new(), recent: [] }
+  Fitter { limit, memory, count: 0, fit, roster: Roster.new(), trials: [], recent: [] }
 }
 
 pub fn Fitter.floor(self) -> Floor { @fit.floor }
@@ -64,12 +72,35 @@ pub fn Fitter.add(edit self, value: F64) fails BadReading {
 
   reading = checked(value)
   @count += 1
+  @recent.push(reading)
   if @count <= opening_size {
-    @recent.push(reading)
     @fit = Mixture([Curve.around(@recent, @floor())], @floor())
   } else {
-    @fit.learn(reading, @memory)
+    @run_trials(reading)
   }
+
+  if @count == opening_size or @count == round_size / 2 or @count % round_size == 0 { @end_round() }
+}
+
+// Has the fit and each trial predict a reading and then learn it, and adopts a trial that has won.
+fn Fitter.run_trials(edit self, reading: F64) {
+  score_to_beat = @fit.score(reading)
+  @fit.learn(reading, @memory)
+  for edit trial in @trials { trial.face(reading, score_to_beat, @memory) }
+
+  winner = @trials.first_where(trial => trial.has_won(@fit.size())) else return
+  @roster.hand_over(@fit.curves, winner.mixture.curves)
+  @fit = winner.mixture
+
+  // The others' leads were over a fit that is now gone.
+  @trials.clear()
+}
+
+fn Fitter.end_round(edit self) {
+  @roster.remember(@fit.curves)
+  @trials = survivors(@trials)
+  @trials.push(Trial(proposals.challenger(@fit, @recent, @limit)))
+  if @recent.size == 2 * round_size { @recent.remove_range(0, round_size) }
 }
 
 // The humps, from the lowest center to the highest. There are none before the first reading.

@@ -9,7 +9,7 @@ const most_passes = 20
 
 // A curve with less weight than this in the batch keeps its spread. Otherwise it would shrink onto
 // a single reading, and seem to explain it perfectly.
-const weight_for_a_spread = 2.5
+pub const weight_for_a_spread = 2.5
 
 // A curve with less weight than this keeps its center too, since it may just be rare.
 const weight_for_a_center = 0.5

@@ -18,6 +18,17 @@ pub fn Mixture.size(self) -> Size { @curves.size }
 
 pub fn Mixture.weight(self) -> F64 { @curves.sum(curve => curve.weight) }
 
+// A copy without the curves at the positions in `removed`, and with those in `added`, which are
+// widened to the floor if they're narrower.
+pub fn Mixture.replacing(self, removed: [Int], added: [Curve]) -> Mixture {
+  var curves = added.map(curve => Curve(curve.center, curve.variance(), curve.weight, @floor))
+  for at, curve in @curves {
+    if not removed.has(at) { curves.push(curve) }
+  }
+
+  Mixture(curves, @floor)
+}
+
 // The probability that a reading belongs to each curve.
 pub fn Mixture.portions(self, reading: F64) -> List<F64> {
   claim result.size == @curves.size

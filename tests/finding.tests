@@ -1,0 +1,73 @@
+// Streams whose kinds of reading are known, and stay the same or grow in number.
+
+import humps { Fitter }
+import random
+import ./streams { Kind, draw, expect_humps, feed, ids, kind }
+
+fn fast_and_slow() -> List<Kind> { [kind(12.0, 2.0, 0.8), kind(90.0, 15.0, 0.2)] }
+
+test "a fast path and a slow path are told apart" {
+  var fitter = Fitter.new(0.1), rng = random.new(each(0..5))
+  feed(edit fitter, edit rng, fast_and_slow(), 200)
+  expect fitter.humps().size == 2
+  feed(edit fitter, edit rng, fast_and_slow(), 2000)
+  expect_humps(fitter, fast_and_slow())
+  expect fitter.memberships(13.0)[0].probability > 0.999
+  expect fitter.memberships(70.0)[1].probability > 0.999
+  expect fitter.memberships(70.0).map(membership => membership.id) == ids(fitter)
+}
+
+test "one kind of reading stays one hump" {
+  var fitter = Fitter.new(0.001), rng = random.new(each(0..3))
+  for _ in 0..200 {
+    feed(edit fitter, edit rng, [kind(50.0, 5.0)], 50)
+    expect ids(fitter) == [1]
+  }
+
+  expect_humps(fitter, [kind(50.0, 5.0)])
+}
+
+test "humps are found whether they are many, rare, tiny or a single value" {
+  kinds: List<Kind> = each(
+    List.filled_by(5, i => kind(10.0 * F64(i), 1.0, 0.2)),
+    [kind(10.0, 1.0, 0.98), kind(500.0, 100.0, 0.02)],
+    [kind(1e-9, 1e-10, 0.5), kind(1e12, 1e3, 0.5)],
+    [kind(9.0, 0.0, 0.3), kind(10.0, 3.0, 0.7)],
+  )
+
+  var fitter = Fitter.new(1e-12, limit: 8), rng = random.new(each(0..3))
+  feed(edit fitter, edit rng, kinds, 5000)
+  expect_humps(fitter, kinds)
+}
+
+test "there are no more humps than the limit, however many kinds there are" {
+  limit = each(1..=3)
+  kinds = List.filled_by(5, i => kind(10.0.powi(i), 0.1, 0.2))
+  var fitter = Fitter.new(0.01, limit), rng = random.new(1)
+  for _ in 0..3000 {
+    fitter.add(draw(edit rng, kinds))
+    expect fitter.humps().size <= limit
+  }
+
+  expect fitter.humps().size == limit
+}
+
+test "a newcomer gets a new identifier, even if it soon outnumbers its neighbor" {
+  var fitter = Fitter.new(0.1), rng = random.new(each(0..5))
+  feed(edit fitter, edit rng, [kind(12.0, 2.0, 0.95), kind(90.0, 5.0, 0.05)], 3000)
+  before = ids(fitter)
+  after = [kind(12.0, 2.0, 0.45), kind(90.0, 5.0, 0.05), kind(400.0, 20.0, 0.5)]
+  feed(edit fitter, edit rng, after, 3000)
+  expect_humps(fitter, after)
+  expect ids(fitter)[..2] == before
+}
+
+test "a wild reading makes no hump and spoils none, even if it comes first" {
+  wild_at = each(0, 20, 2900)
+  var fitter = Fitter.new(0.1), rng = random.new(1)
+  for at in 0..3000 {
+    fitter.add(if at == wild_at { 1e9 } else { draw(edit rng, fast_and_slow()) })
+  }
+
+  expect_humps(fitter, fast_and_slow())
+}

@@ -1,0 +1,33 @@
+// Helpers that make up streams of readings, and compare what is found with what was put in.
+
+import humps { Fitter }
+import random { Rng }
+
+// One kind of reading. In a list of them, the shares add up to 1.
+pub data Kind { center: F64, spread: F64, share: F64 }
+
+pub fn kind(center: F64, spread: F64, share: F64 = 1.0) -> Kind { Kind { center, spread, share } }
+
+pub fn draw(edit rng: Rng, kinds: [Kind]) -> F64 {
+  chosen = kinds[rng.weighted(kinds.map(one => one.share)) else panic("a kind has a share")]
+  chosen.center + chosen.spread * rng.normal()
+}
+
+pub fn feed(edit fitter: Fitter, edit rng: Rng, kinds: [Kind], count: Int) {
+  for _ in 0..count { fitter.add(draw(edit rng, kinds)) }
+}
+
+pub fn ids(fitter: Fitter) -> List<Int> { fitter.humps().map(hump => hump.id) }
+
+// Each hump has to be within four standard errors of its kind, for a sample of 1,000 readings. The
+// kinds are listed by center.
+pub fn expect_humps(fitter: Fitter, kinds: [Kind]) {
+  expect fitter.humps().size == kinds.size
+  for at, hump in fitter.humps() {
+    Kind { center, spread, share } = kinds[at]
+    error = max(spread, fitter.floor()) / (1000.0 * share).sqrt()
+    expect hump.center.is_near(center, 4.0 * error)
+    expect hump.spread.is_near(max(spread, fitter.floor()), 4.0 * error / 2.0.sqrt())
+    expect hump.share.is_near(share, 4.0 * (share * (1.0 - share) / 1000.0).sqrt())
+  }
+}
