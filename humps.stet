@@ -7,7 +7,7 @@ import ./fit/curve { Curve, Reading }
 import ./fit/mixture { Mixture }
 import ./fit/proposals
 import ./fit/roster { Roster }
-import ./fit/trial { Trial, survivors }
+import ./fit/trial { Par, Trial, steady_gain, survivors }
 
 // The first hump is worked out directly from this many readings. Until then too little is known to
 // say that a reading is wild.
@@ -84,9 +84,9 @@ pub fn Fitter.add(edit self, value: F64) fails BadReading {
 
 // Has the fit and each trial predict a reading and then learn it, and adopts a trial that has won.
 fn Fitter.run_trials(edit self, reading: F64) {
-  score_to_beat = @fit.score(reading)
+  par = Par(@fit, reading)
   @fit.learn(reading, @memory)
-  for edit trial in @trials { trial.face(reading, score_to_beat, @memory) }
+  for edit trial in @trials { trial.face(reading, par, @memory) }
 
   winner = @trials.first_where(trial => trial.has_won(@fit.size())) else return
   @roster.hand_over(@fit.curves, winner.mixture.curves)
@@ -100,6 +100,10 @@ fn Fitter.end_round(edit self) {
   @roster.remember(@fit.curves)
   @trials = survivors(@trials)
   @trials.push(Trial(proposals.challenger(@fit, @recent, @limit)))
+  if proposals.merger(@fit, @recent.last_items(round_size)) is some(merger) {
+    @trials.push(Trial(merger, steady_gain))
+  }
+
   if @recent.size == 2 * round_size { @recent.remove_range(0, round_size) }
 }
 

@@ -72,7 +72,8 @@ pub fn Curve.distance(self, other: Curve) -> F64 {
   gap * gap / (4.0 * variances) + (variances / (2.0 * @spread * other.spread)).ln() / 2.0
 }
 
-// Whether either curve's center is within reach of the other curve.
+pub fn Curve.reaches(self, reading: F64) -> Bool { (reading - @center).abs() <= reach * @spread }
+
 pub fn Curve.touches(self, other: Curve) -> Bool {
-  (@center - other.center).abs() <= reach * max(@spread, other.spread)
+  @reaches(other.center) or other.reaches(@center)
 }

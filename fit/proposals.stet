@@ -4,11 +4,14 @@
 import ./batch { refine, weight_for_a_spread }
 import ./curve { Curve }
 import ./mixture { Mixture }
-import ./trial { edge }
+import ./trial { Par, largest_gain }
 
-// The mixture that best explains the recent readings, with the same number of curves as `fit` or
-// one more. The refit of the same size matters: without it, a hump that has only moved would be
-// caught up with by adding another.
+// A curve that expects fewer recent readings than this could be missing from them by chance.
+const fewest_to_judge = 8.0
+
+// The mixture that best explains the recent readings, with one curve more or fewer than `fit`, or
+// the same number. The refit of the same size matters: without it, a hump that has only moved would
+// be caught up with by adding another.
 pub fn challenger(fit: Mixture, recent: [F64], limit: Int) -> Mixture {
   require not recent.is_empty(), fit.size() <= limit
 
@@ -17,7 +20,53 @@ pub fn challenger(fit: Mixture, recent: [F64], limit: Int) -> Mixture {
   refit = refine(fit, recent)
   var options: List<Mixture> = [refit]
   if fit.size() < limit { options.append(with_extra_curve(refit, recent)) }
+
+  // A challenger may win for some other reason, so it mustn't take a rare curve away with it.
+  smaller = with_one_fewer(fit, fewest_to_judge / F64(recent.size) * fit.weight())
+  if not smaller.is_empty() {
+    reduced = refine(best_of(smaller, refit, recent), recent)
+
+    // At the limit, a curve can only be added where it's needed by taking one from elsewhere.
+    if fit.size() == limit { options.append(with_extra_curve(reduced, recent)) }
+    options.push(reduced)
+  }
+
   best_of(options, refit, recent)
+}
+
+// The fit with one curve dropped or two merged, whichever suits the latest readings best. It keeps
+// all else that the fit knows, so it can win by a small, steady gain that a challenger would lose
+// in its own noise. It's none if there is only one curve.
+pub fn merger(fit: Mixture, latest: [F64]) -> Mixture? {
+  options = with_one_fewer(fit, 0.0)
+  if options.is_empty() { none } else { best_of(options, fit, latest) }
+}
+
+// The ways to drop a curve or merge it with the one most like it. Curves that are lighter than
+// `least_weight` are left alone.
+fn with_one_fewer(mixture: Mixture, least_weight: F64) -> List<Mixture> {
+  var options = List<Mixture>()
+  for at, curve in mixture.curves {
+    others = List.filled_by(mixture.size(), other => other).filter(other => other != at)
+    closest = others.min_by(other => curve.distance(mixture.curves[other])) else continue
+    if curve.weight < least_weight { continue }
+    options.push(mixture.replacing([at], []))
+
+    partner = mixture.curves[closest]
+    if partner.weight < least_weight { continue }
+    options.push(mixture.replacing([at, closest], [merged(curve, partner)]))
+  }
+
+  options
+}
+
+// The curve with the same weight, mean and variance as the two together.
+fn merged(a: Curve, b: Curve) -> Curve {
+  weight = a.weight + b.weight
+  part = b.weight / weight
+  gap = b.center - a.center
+  variance = (1.0 - part) * (a.variance() + part * gap * gap) + part * b.variance()
+  Curve { center: a.center + part * gap, spread: variance.sqrt(), weight }
 }
 
 // The ways to add a curve, each of them refined.
@@ -62,11 +111,11 @@ fn with_newborn(mixture: Mixture, recent: [F64]) -> Mixture {
 fn best_of(options: [Mixture], baseline: Mixture, readings: [F64]) -> Mixture {
   require not options.is_empty()
 
-  scores_to_beat = readings.map(reading => baseline.score(reading))
+  pars = readings.map(reading => Par(baseline, reading))
   charge = 1.5 * F64(readings.size).ln()
   merits = options.map(option => {
     var lead = 0.0
-    for at, reading in readings { lead += edge(option.score(reading), scores_to_beat[at]) }
+    for at, reading in readings { lead += pars[at].edge(option.score(reading), largest_gain) }
     lead - charge * F64(option.size())
   })
 

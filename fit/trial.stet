@@ -6,24 +6,42 @@ import ./mixture { Mixture }
 // its fresh readings about 160,000 times as likely as the current fit did.
 const winning_lead = 12.0
 
-// The most that one reading can add to a lead or take from it, so that no fluke decides a trial.
-const largest_edge = 4.0
+// The most that one reading can add to a lead, so that no fluke decides a trial.
+pub const largest_gain = 4.0
+
+// The same for a trial that has to win by steady gains. A merged curve is wider than its parts, so
+// it would otherwise profit from any surprise, such as a new kind of reading between the two.
+pub const steady_gain = 0.25
 
 // The lead is the sum of its edges on the readings that have arrived since the trial began.
-pub type Trial { pub readonly mixture: Mixture, pub readonly lead: F64 }
+pub type Trial { pub readonly mixture: Mixture, pub readonly gain_cap: F64, pub readonly lead: F64 }
+
+// How the current fit did on a reading, which is wild if it's out of reach of all the fit's curves.
+pub data Par { score: F64, is_wild: Bool }
+
+pub fn Par.new(fit: Mixture, reading: F64) -> Par {
+  Par { score: fit.score(reading), is_wild: not fit.curves.any(curve => curve.reaches(reading)) }
+}
+
+// What a score adds to a lead. A loss counts in full, so that a trial can't win by giving up on
+// readings that the fit explains. But on a wild reading, both scores are guesses about far tails.
+pub fn Par.edge(self, score: F64, gain_cap: F64) -> F64 {
+  edge = min(score - @score, gain_cap)
+  if @is_wild { max(edge, -gain_cap) } else { edge }
+}
 
 // What a trial was built from earns it nothing.
-pub fn Trial.new(take mixture: Mixture) -> Trial {
+pub fn Trial.new(take mixture: Mixture, gain_cap: F64 = largest_gain) -> Trial {
   claim result.lead == 0.0
 
-  Trial { mixture, lead: 0.0 }
+  Trial { mixture, gain_cap, lead: 0.0 }
 }
 
 // Scores the trial on a fresh reading, and only then lets it learn that reading.
-pub fn Trial.face(edit self, reading: F64, score_to_beat: F64, memory: Int) {
-  claim identical(@lead, old @lead + edge((old @mixture).score(reading), score_to_beat))
+pub fn Trial.face(edit self, reading: F64, par: Par, memory: Int) {
+  claim identical(@lead, old @lead + par.edge((old @mixture).score(reading), @gain_cap))
 
-  @lead += edge(@mixture.score(reading), score_to_beat)
+  @lead += par.edge(@mixture.score(reading), @gain_cap)
   @mixture.learn(reading, memory)
 }
 
@@ -31,11 +49,6 @@ pub fn Trial.face(edit self, reading: F64, score_to_beat: F64, memory: Int) {
 // the trial that drops it then wins before one that only makes it faint.
 pub fn Trial.has_won(self, current_size: Size) -> Bool {
   @lead >= if @mixture.size() == current_size { 2.0 * winning_lead } else { winning_lead }
-}
-
-// How much better one score is than another, as far as a single reading may count.
-pub fn edge(score: F64, score_to_beat: F64) -> F64 {
-  min(max(score - score_to_beat, -largest_edge), largest_edge)
 }
 
 // The trials that go on to the next round: of those that are ahead, the best of each size.

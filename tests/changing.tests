@@ -1,0 +1,65 @@
+// Streams whose kinds of reading move, join or stop.
+
+import humps { Fitter }
+import random
+import ./streams { Kind, expect_humps, feed, ids, kind }
+
+test "a hump whose readings stop is dropped, and its identifier isn't used again" {
+  var fitter = Fitter.new(0.1), rng = random.new(each(0..3))
+  share = each(0.05, 0.3, 0.9)
+  both = [kind(12.0, 2.0, 1.0 - share), kind(90.0, 15.0, share)]
+  feed(edit fitter, edit rng, both, 3000)
+  [fast, slow] = ids(fitter) else panic("there are two humps")
+
+  feed(edit fitter, edit rng, [kind(12.0, 2.0)], 1000)
+  expect ids(fitter) == [fast]
+
+  feed(edit fitter, edit rng, both, 3000)
+  expect_humps(fitter, both)
+  expect ids(fitter)[0] == fast and ids(fitter)[1] > max(fast, slow)
+}
+
+test "two humps that drift together are merged" {
+  var fitter = Fitter.new(0.1), rng = random.new(each(0..3))
+  feed(edit fitter, edit rng, [kind(-4.0, 1.0, 0.5), kind(4.0, 1.0, 0.5)], 2000)
+  expect fitter.humps().size == 2
+  for step in reverse 0..40 {
+    offset = F64(step) / 10.0
+    feed(edit fitter, edit rng, [kind(-offset, 1.0, 0.5), kind(offset, 1.0, 0.5)], 100)
+  }
+
+  feed(edit fitter, edit rng, [kind(0.0, 1.0)], 3000)
+  expect_humps(fitter, [kind(0.0, 1.0)])
+}
+
+test "a rare hump keeps its identifier while a common one drifts" {
+  var fitter = Fitter.new(0.1), rng = random.new(each(0..3))
+  rare = kind(500.0, 20.0, 0.01)
+  feed(edit fitter, edit rng, [kind(10.0, 1.0, 0.99), rare], 4000)
+  before = ids(fitter)
+  expect before.size == 2
+  for step in 0..100 {
+    feed(edit fitter, edit rng, [kind(10.0 + F64(step) / 10.0, 1.0, 0.99), rare], 100)
+    expect ids(fitter) == before
+  }
+
+  expect fitter.humps()[0].center.is_near(20.0, 1.0)
+}
+
+test "a newcomer between two humps doesn't get them merged" {
+  var fitter = Fitter.new(0.1), rng = random.new(each(0..3))
+  feed(edit fitter, edit rng, [kind(12.0, 2.0, 0.8), kind(90.0, 10.0, 0.2)], each(2000, 2100))
+  [fast, slow] = ids(fitter) else panic("there are two humps")
+  after = [kind(12.0, 2.0, 0.3), kind(40.0, 3.0, 0.6), kind(90.0, 10.0, 0.1)]
+  feed(edit fitter, edit rng, after, 4000)
+  expect_humps(fitter, after)
+  expect ids(fitter)[0] == fast and ids(fitter)[2] == slow
+}
+
+test "at the limit, a curve is moved to where it's needed" {
+  var fitter = Fitter.new(0.1, limit: 3), rng = random.new(each(0..3))
+  feed(edit fitter, edit rng, List.filled_by(3, i => kind(10.0 * F64(i), 1.0, 1.0 / 3.0)), 2000)
+  after = [kind(5.0, 4.0, 0.4), kind(100.0, 1.0, 0.3), kind(120.0, 1.0, 0.3)]
+  feed(edit fitter, edit rng, after, 4000)
+  expect_humps(fitter, after)
+}
