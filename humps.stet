@@ -7,7 +7,7 @@ import ./fit/curve { Curve, Reading }
 import ./fit/mixture { Mixture }
 import ./fit/proposals
 import ./fit/roster { Roster }
-import ./fit/trial { Par, Trial, steady_gain, survivors }
+import ./fit/trial { Par, Trial, survivors }
 
 // The first hump is worked out directly from this many readings. Until then too little is known to
 // say that a reading is wild.
@@ -99,9 +99,10 @@ fn Fitter.run_trials(edit self, reading: F64) {
 fn Fitter.end_round(edit self) {
   @roster.remember(@fit.curves)
   @trials = survivors(@trials)
-  @trials.push(Trial(proposals.challenger(@fit, @recent, @limit)))
+  @trials.push(Trial(proposals.challenger(@fit, @recent, @limit), :challenger))
   if proposals.merger(@fit, @recent.last_items(round_size)) is some(merger) {
-    @trials.push(Trial(merger, steady_gain))
+    @trials.push(Trial(merger, :merger))
+    @trials.push(Trial(merger, :patient_merger))
   }
 
   if @recent.size == 2 * round_size { @recent.remove_range(0, round_size) }

@@ -1,3 +1,5 @@
+import random
+
 test "there are no humps until the first reading" {
   var fitter = Fitter.new(0.5)
   expect fitter.humps() == [] and fitter.memberships(3.0) == []
@@ -28,4 +30,16 @@ test "a bad reading is refused, and changes nothing" {
   expect fitter.add(value) fails BadReading { .. }
   expect fitter.memberships(value) fails BadReading { .. }
   expect fitter == before
+}
+
+test "two humps that describe one kind of reading are merged in the end" {
+  var fitter = Fitter.new(0.01, memory: 256), rng = random.new(each(0..3))
+  for _ in 0..100 { fitter.add(rng.normal()) }
+  halves = [-0.3, 0.3].map(center => Curve { center, spread: 0.95, weight: 128.0 })
+  fitter.roster.hand_over(fitter.fit.curves, halves)
+  fitter.fit = Mixture(halves, 0.01)
+  fitter.trials.clear()
+
+  for _ in 0..15_000 { fitter.add(rng.normal()) }
+  expect fitter.humps().size == 1
 }

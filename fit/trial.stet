@@ -6,15 +6,21 @@ import ./mixture { Mixture }
 // its fresh readings about 160,000 times as likely as the current fit did.
 const winning_lead = 12.0
 
-// The most that one reading can add to a lead, so that no fluke decides a trial.
-pub const largest_gain = 4.0
-
-// The same for a trial that has to win by steady gains. A merged curve is wider than its parts, so
-// it would otherwise profit from any surprise, such as a new kind of reading between the two.
-pub const steady_gain = 0.25
+// `gain_cap` is the most that one reading can add to a lead, so that no fluke decides a trial. A
+// merger's is low because a merged curve is wider than its parts. It would otherwise profit from
+// any surprise, such as a new kind of reading between the two.
+//
+// Two humps that are really one predict almost exactly as their merger does. So a patient merger
+// doesn't forget while it's on trial, and pulls ahead once the readings show that one precise curve
+// does better than two rough ones. The other merger is for streams that never hold that still.
+pub table Style  | gain_cap: F64 | forgets: Bool {
+  challenger     | 4.0           | true
+  merger         | 0.25          | true
+  patient_merger | 0.25          | false
+}
 
 // The lead is the sum of its edges on the readings that have arrived since the trial began.
-pub type Trial { pub readonly mixture: Mixture, pub readonly gain_cap: F64, pub readonly lead: F64 }
+pub type Trial { pub readonly mixture: Mixture, pub readonly style: Style, pub readonly lead: F64 }
 
 // How the current fit did on a reading, which is wild if it's out of reach of all the fit's curves.
 pub data Par { score: F64, is_wild: Bool }
@@ -31,18 +37,18 @@ pub fn Par.edge(self, score: F64, gain_cap: F64) -> F64 {
 }
 
 // What a trial was built from earns it nothing.
-pub fn Trial.new(take mixture: Mixture, gain_cap: F64 = largest_gain) -> Trial {
+pub fn Trial.new(take mixture: Mixture, style: Style) -> Trial {
   claim result.lead == 0.0
 
-  Trial { mixture, gain_cap, lead: 0.0 }
+  Trial { mixture, style, lead: 0.0 }
 }
 
 // Scores the trial on a fresh reading, and only then lets it learn that reading.
 pub fn Trial.face(edit self, reading: F64, par: Par, memory: Int) {
-  claim identical(@lead, old @lead + par.edge((old @mixture).score(reading), @gain_cap))
+  claim identical(@lead, old @lead + par.edge((old @mixture).score(reading), @style.gain_cap))
 
-  @lead += par.edge(@mixture.score(reading), @gain_cap)
-  @mixture.learn(reading, memory)
+  @lead += par.edge(@mixture.score(reading), @style.gain_cap)
+  @mixture.learn(reading, if @style.forgets { memory } else { Int.max_value() })
 }
 
 // A trial with as many curves as the current fit needs twice the lead. When a hump has vanished,
@@ -51,10 +57,11 @@ pub fn Trial.has_won(self, current_size: Size) -> Bool {
   @lead >= if @mixture.size() == current_size { 2.0 * winning_lead } else { winning_lead }
 }
 
-// The trials that go on to the next round: of those that are ahead, the best of each size.
+// The trials that go on to the next round: of those that are ahead, the best of each style and
+// size.
 pub fn survivors(take trials: List<Trial>) -> List<Trial> {
   trials.retain(trial => trial.lead > 0.0)
-  trials.sort_by(trial => (trial.mixture.size(), -trial.lead))
-  trials.dedup_by(trial => trial.mixture.size())
+  trials.sort_by(trial => (Int(trial.style), trial.mixture.size(), -trial.lead))
+  trials.dedup_by(trial => (trial.style, trial.mixture.size()))
   trials
 }

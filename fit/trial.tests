@@ -6,14 +6,14 @@ fn bells(centers: [F64]) -> Mixture {
 
 test "a trial is scored on a reading before it learns it" {
   // This curve is so light that learning first would move it halfway to the reading.
-  var trial = Trial(bells([0.0]))
+  var trial = Trial(bells([0.0]), :challenger)
   trial.face(2.0, Par(bells([2.0]), 2.0), 1000)
   expect trial.lead.is_near(-2.0, 1e-12)
   expect trial.mixture.curves[0].center == 1.0
 }
 
 test "it takes three readings to win, however badly the current fit predicts them" {
-  var trial = Trial(bells([0.0, 9.0]))
+  var trial = Trial(bells([0.0, 9.0]), :challenger)
   for _ in 0..3 {
     expect not trial.has_won(1)
     trial.face(9.0, Par(bells([-1e6]), 9.0), 1000)
@@ -28,13 +28,14 @@ test "a loss counts in full, unless the reading is wild" {
   expect Par(fit, 200.0).edge(bells([0.0]).score(200.0), 4.0) == -4.0
 }
 
-test "only the best trial of each size survives a round, and only if it's ahead" {
+test "only the best trial of each style and size survives a round, and only if it's ahead" {
   trials: List<Trial> = [
-    Trial { mixture: bells([0.0, 1.0]), gain_cap: 4.0, lead: 2.0 },
-    Trial { mixture: bells([0.0]), gain_cap: 4.0, lead: 1.0 },
-    Trial { mixture: bells([0.0, 2.0]), gain_cap: 4.0, lead: 5.0 },
-    Trial { mixture: bells([0.0, 1.0, 2.0]), gain_cap: 4.0, lead: -1.0 },
+    Trial { mixture: bells([0.0, 1.0]), style: :challenger, lead: 2.0 },
+    Trial { mixture: bells([0.0]), style: :challenger, lead: 1.0 },
+    Trial { mixture: bells([0.0, 2.0]), style: :challenger, lead: 5.0 },
+    Trial { mixture: bells([0.0, 1.0, 2.0]), style: :challenger, lead: -1.0 },
+    Trial { mixture: bells([0.0]), style: :merger, lead: 0.5 },
   ]
 
-  expect survivors(trials).map(trial => trial.lead) == [1.0, 5.0]
+  expect survivors(trials).map(trial => trial.lead) == [1.0, 5.0, 0.5]
 }
