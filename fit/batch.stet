@@ -61,5 +61,5 @@ fn Tally.move(self, curve: Curve, floor: Floor) -> Curve {
     @squares / @weight - shift * shift
   }
 
-  Curve(curve.center + shift, variance, @weight, floor)
+  Curve(curve.center + shift, variance, @weight, floor, curve.idle)
 }

@@ -15,11 +15,17 @@ const reach = 5.0
 // costing its mixture something, so that a trial without it can win.
 const least_weight = 1.0
 
-// The weight is the number of remembered readings that the curve accounts for.
-pub data Curve { center: F64, spread: F64, weight: F64 } where center.is_finite()
+pub data Curve {
+  center: F64,
+  spread: F64,
+  // The number of remembered readings that the curve accounts for.
+  weight: F64,
+  // The number of readings since the last one that was mostly this curve's.
+  idle: Int = 0,
+} where center.is_finite()
 
 // Makes a curve whose spread is at least the floor.
-pub fn Curve.new(center: F64, variance: F64, weight: F64, floor: Floor) -> Curve {
+pub fn Curve.new(center: F64, variance: F64, weight: F64, floor: Floor, idle: Int = 0) -> Curve {
   claim result.spread >= floor
 
   // Rounding can leave the variance of equal readings just below zero.
@@ -28,6 +34,7 @@ pub fn Curve.new(center: F64, variance: F64, weight: F64, floor: Floor) -> Curve
     center,
     spread: if spread > floor { spread } else { floor },
     weight: max(weight, least_weight),
+    idle,
   }
 }
 
@@ -61,7 +68,8 @@ pub fn Curve.after(self, reading: F64, portion: F64, kept: F64, floor: Floor) ->
   weight = max(@weight * kept, least_weight) + portion
   step = portion / weight
   pull = @pull(reading)
-  Curve(@center + step * pull, (1.0 - step) * (@variance() + step * pull * pull), weight, floor)
+  variance = (1.0 - step) * (@variance() + step * pull * pull)
+  Curve(@center + step * pull, variance, weight, floor, if portion > 0.5 { 0 } else { @idle + 1 })
 }
 
 // Zero for curves of the same shape, and larger the less they overlap. This is the Bhattacharyya

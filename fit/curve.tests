@@ -21,5 +21,5 @@ test "a wild reading pulls no harder than one that is five spreads away" {
 test "a curve that gets no readings fades to the weight of one, and keeps its shape" {
   var curve = Curve { center: 10.0, spread: 2.0, weight: 100.0 }
   for _ in 0..100 { curve = curve.after(50.0, 0.0, 0.9, 0.1) }
-  expect curve == Curve { center: 10.0, spread: 2.0, weight: 1.0 }
+  expect curve == Curve { center: 10.0, spread: 2.0, weight: 1.0, idle: 100 }
 }

@@ -9,6 +9,9 @@ import ./trial { Par, Style }
 // A curve that expects fewer recent readings than this could be missing from them by chance.
 const fewest_to_judge = 8.0
 
+// But a curve that has had none of this many readings is gone, or too rare to have been found.
+const longest_absence = 2000
+
 // The mixture that best explains the recent readings, with one curve more or fewer than `fit`, or
 // the same number. The refit of the same size matters: without it, a hump that has only moved would
 // be caught up with by adding another.
@@ -22,7 +25,9 @@ pub fn challenger(fit: Mixture, recent: [F64], limit: Int) -> Mixture {
   if fit.size() < limit { options.append(with_extra_curve(refit, recent)) }
 
   // A challenger may win for some other reason, so it mustn't take a rare curve away with it.
-  smaller = with_one_fewer(fit, fewest_to_judge / F64(recent.size) * fit.weight())
+  rare_weight = fewest_to_judge / F64(recent.size) * fit.weight()
+  smaller =
+    with_one_fewer(fit, curve => curve.weight >= rare_weight or curve.idle > longest_absence)
   if not smaller.is_empty() {
     reduced = refine(best_of(smaller, refit, recent), recent)
 
@@ -38,22 +43,21 @@ pub fn challenger(fit: Mixture, recent: [F64], limit: Int) -> Mixture {
 // all else that the fit knows, so it can win by a small, steady gain that a challenger would lose
 // in its own noise. It's none if there is only one curve.
 pub fn merger(fit: Mixture, latest: [F64]) -> Mixture? {
-  options = with_one_fewer(fit, 0.0)
+  options = with_one_fewer(fit, _ => true)
   if options.is_empty() { none } else { best_of(options, fit, latest) }
 }
 
-// The ways to drop a curve or merge it with the one most like it. Curves that are lighter than
-// `least_weight` are left alone.
-fn with_one_fewer(mixture: Mixture, least_weight: F64) -> List<Mixture> {
+// The ways to drop a curve or merge it with the one most like it.
+fn with_one_fewer(mixture: Mixture, may_remove: fn(Curve) -> Bool) -> List<Mixture> {
   var options = List<Mixture>()
   for at, curve in mixture.curves {
     others = List.filled_by(mixture.size(), other => other).filter(other => other != at)
     closest = others.min_by(other => curve.distance(mixture.curves[other])) else continue
-    if curve.weight < least_weight { continue }
+    if not may_remove(curve) { continue }
     options.push(mixture.replacing([at], []))
 
     partner = mixture.curves[closest]
-    if partner.weight < least_weight { continue }
+    if not may_remove(partner) { continue }
     options.push(mixture.replacing([at, closest], [merged(curve, partner)]))
   }
 

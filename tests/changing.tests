@@ -46,6 +46,17 @@ test "a rare hump keeps its identifier while a common one drifts" {
   expect fitter.humps()[0].center.is_near(20.0, 1.0)
 }
 
+test "a rare hump that stops is dropped, even while a common one drifts" {
+  var fitter = Fitter.new(0.1), rng = random.new(each(0..3))
+  feed(edit fitter, edit rng, [kind(10.0, 1.0, 0.99), kind(500.0, 20.0, 0.01)], 4000)
+  [common, _] = ids(fitter) else panic("there are two humps")
+  for step in 0..50 {
+    feed(edit fitter, edit rng, [kind(10.0 + F64(step) / 5.0, 1.0)], 100)
+  }
+
+  expect ids(fitter) == [common]
+}
+
 test "a newcomer between two humps doesn't get them merged" {
   var fitter = Fitter.new(0.1), rng = random.new(each(0..3))
   feed(edit fitter, edit rng, [kind(12.0, 2.0, 0.8), kind(90.0, 10.0, 0.2)], each(2000, 2100))
