@@ -3,6 +3,7 @@
 
 pub module
 
+import ./fit/boundaries { crossings }
 import ./fit/curve { Curve, Reading }
 import ./fit/mixture { Mixture }
 import ./fit/proposals
@@ -31,6 +32,10 @@ pub data Hump { id: Int, center: F64, spread: F64, share: F64 }
 
 // The probability that a reading belongs to the hump with this id.
 pub data Membership { id: Int, probability: F64 }
+
+// A place where one hump gives way to another. `below` and `above` are the ids of the likeliest
+// humps for a reading just below `at` and just above it.
+pub data Boundary { at: F64, below: Int, above: Int }
 
 // The failure for a reading that is NaN, infinite, or too large to square safely.
 pub data BadReading { value: F64 }
@@ -127,6 +132,23 @@ pub fn Fitter.humps(self) -> List<Hump> {
 pub fn Fitter.memberships(self, value: F64) -> List<Membership> fails BadReading {
   portions = @fit.portions(checked(value))
   @by_center().map(at => Membership { id: @roster.ids[at], probability: portions[at] })
+}
+
+// The id of the hump that a reading most probably belongs to, or none before the first reading.
+pub fn Fitter.likeliest(self, value: F64) -> Int? fails BadReading {
+  reading = checked(value)
+  if @count == 0 { none } else { @roster.ids[@fit.likeliest(reading)] }
+}
+
+// The places where the likeliest hump changes, from lowest to highest, out to three spreads beyond
+// the outermost humps. A narrow hump inside a wide one has a boundary on each side, and a hump that
+// is never the likeliest has none.
+pub fn Fitter.boundaries(self) -> List<Boundary> {
+  crossings(@fit).map(crossing => Boundary {
+    at: crossing.at,
+    below: @roster.ids[crossing.below],
+    above: @roster.ids[crossing.above],
+  })
 }
 
 // The positions of the curves, in the order that callers see them.

@@ -3,6 +3,7 @@ import random
 test "there are no humps until the first reading" {
   var fitter = Fitter.new(0.5)
   expect fitter.humps() == [] and fitter.memberships(3.0) == []
+  expect fitter.likeliest(3.0) is none and fitter.boundaries() == []
   fitter.add(7.0)
   expect fitter.humps() == [Hump { id: 1, center: 7.0, spread: 0.5, share: 1.0 }]
   expect fitter.memberships(3.0) == [Membership { id: 1, probability: 1.0 }]
@@ -29,6 +30,7 @@ test "a bad reading is refused, and changes nothing" {
   before = copy fitter
   expect fitter.add(value) fails BadReading { .. }
   expect fitter.memberships(value) fails BadReading { .. }
+  expect fitter.likeliest(value) fails BadReading { .. }
   expect fitter == before
 }
 

@@ -40,6 +40,11 @@ pub fn Mixture.portions(self, reading: F64) -> List<F64> {
   portions
 }
 
+// The position of the curve that a reading most probably belongs to.
+pub fn Mixture.likeliest(self, reading: F64) -> Int {
+  @portions(reading).find_max_by(portion => portion) else panic("there are curves")
+}
+
 // How well the mixture predicts a reading, as the natural logarithm of its probability density.
 pub fn Mixture.score(self, reading: F64) -> F64 {
   least = @least_misfit(reading)

@@ -17,6 +17,16 @@ test "a fast path and a slow path are told apart" {
   expect fitter.memberships(70.0).map(membership => membership.id) == ids(fitter)
 }
 
+test "at the boundary, a reading is as likely to be fast as slow" {
+  var fitter = Fitter.new(0.1), rng = random.new(each(0..3))
+  feed(edit fitter, edit rng, fast_and_slow(), 2000)
+  [boundary] = fitter.boundaries() else panic("there is one boundary")
+  expect boundary.at.is_near(22.3, 1.5) and ids(fitter) == [boundary.below, boundary.above]
+  expect fitter.memberships(boundary.at).all(one => one.probability.is_near(0.5, 1e-9))
+  expect fitter.likeliest(boundary.at - 0.001) == boundary.below
+  expect fitter.likeliest(boundary.at + 0.001) == boundary.above
+}
+
 test "one kind of reading stays one hump" {
   var fitter = Fitter.new(0.001), rng = random.new(each(0..3))
   for _ in 0..200 {

@@ -1,0 +1,56 @@
+// Finds where one curve gives way to another as the likeliest source of a reading.
+
+import ./curve { Curve }
+import ./mixture { Mixture }
+
+// The widest curve always takes over far enough out, on both sides. That says nothing about real
+// readings, so the search stops this many spreads beyond the outermost curves.
+const margin = 3.0
+
+// `below` and `above` are the positions of the likeliest curves on each side of `at`.
+pub data Crossing { at: F64, below: Int, above: Int }
+
+// The crossings, from lowest to highest.
+pub fn crossings(mixture: Mixture) -> List<Crossing> {
+  var low = F64.infinity(), high = -F64.infinity(), points = List<F64>()
+  for at, curve in mixture.curves {
+    low = min(low, curve.center - margin * curve.spread)
+    high = max(high, curve.center + margin * curve.spread)
+    for other in mixture.curves[..at] { points.append(ties(curve, other)) }
+  }
+
+  points.retain(point => low < point < high)
+  points.extend([low, high])
+  points.sort()
+
+  // Between two neighboring points no curves tie, so the same one is likeliest all the way.
+  leaders =
+    List.filled_by(points.size - 1, i => mixture.likeliest((points[i] + points[i + 1]) / 2.0))
+  var found = List<Crossing>()
+  for i in 1..leaders.size {
+    if leaders[i - 1] != leaders[i] {
+      found.push(Crossing { at: points[i], below: leaders[i - 1], above: leaders[i] })
+    }
+  }
+
+  found
+}
+
+// The readings at which two curves are equally high. There are at most two.
+fn ties(a: Curve, b: Curve) -> List<F64> {
+  (narrow, wide) = if a.spread <= b.spread { (a, b) } else { (b, a) }
+
+  // At u narrow spreads from the narrow center, they tie if u² - (ratio·u + gap)² = advantage.
+  ratio = narrow.spread / wide.spread
+  gap = (narrow.center - wide.center) / wide.spread
+  advantage = 2.0 * (narrow.weight / wide.weight / ratio).ln()
+  bend = 1.0 - ratio * ratio
+  discriminant = gap * gap + advantage * bend
+  if discriminant <= 0.0 { return [] }
+
+  // This form of the quadratic formula stays accurate when the spreads are nearly equal.
+  pivot = ratio * gap + discriminant.sqrt().copysign(gap)
+  var roots: List<F64> = [-(gap * gap + advantage) / pivot]
+  if bend > 0.0 { roots.push(pivot / bend) }
+  roots.map(u => narrow.center + u * narrow.spread)
+}
