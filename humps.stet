@@ -91,7 +91,7 @@ pub fn Fitter.add(edit self, value: F64) fails BadReading {
 fn Fitter.run_trials(edit self, reading: F64) {
   par = Par(@fit, reading)
   @fit.learn(reading, @memory)
-  for edit trial in @trials { trial.face(reading, par, @memory) }
+  for edit trial in @trials { trial.face(par, @memory) }
 
   winner = @trials.first_where(trial => trial.has_won(@fit.size())) else return
   @roster.hand_over(@fit.curves, winner.mixture.curves)

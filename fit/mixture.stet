@@ -45,6 +45,9 @@ pub fn Mixture.likeliest(self, reading: F64) -> Int {
   @portions(reading).find_max_by(portion => portion) else panic("there are curves")
 }
 
+// False for a wild reading, which is far from every curve.
+pub fn Mixture.reaches(self, reading: F64) -> Bool { @curves.any(curve => curve.reaches(reading)) }
+
 // How well the mixture predicts a reading, as the natural logarithm of its probability density.
 pub fn Mixture.score(self, reading: F64) -> F64 {
   least = @least_misfit(reading)

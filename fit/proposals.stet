@@ -4,7 +4,7 @@
 import ./batch { refine, weight_for_a_spread }
 import ./curve { Curve }
 import ./mixture { Mixture }
-import ./trial { Par, Style }
+import ./trial { Par }
 
 // A curve that expects fewer recent readings than this could be missing from them by chance.
 const fewest_to_judge = 8.0
@@ -118,12 +118,7 @@ fn best_of(options: [Mixture], baseline: Mixture, readings: [F64]) -> Mixture {
   pars = readings.map(reading => Par(baseline, reading))
   charge = 1.5 * F64(readings.size).ln()
   merits = options.map(option => {
-    var lead = 0.0
-    for at, reading in readings {
-      lead += pars[at].edge(option.score(reading), Style.challenger.gain_cap)
-    }
-
-    lead - charge * F64(option.size())
+    pars.sum(par => par.edge(option, :challenger)) - charge * F64(option.size())
   })
 
   options[merits.find_max_by(merit => merit) else panic("there are options")]

@@ -32,8 +32,9 @@ pub fn Roster.hand_over(edit self, current: [Curve], successors: [Curve]) {
   claim every id in @ids { (old @ids).has(id) or id > old @last_id }
 
   known = List.filled_by(current.size, at => @earlier.get(at) else current[at])
+  matches = forerunners(known, current, successors)
   var ids = List<Int>()
-  for forerunner in forerunners(known, current, successors) {
+  for forerunner in matches {
     if forerunner is some(at) {
       ids.push(@ids[at])
     } else {
@@ -43,8 +44,15 @@ pub fn Roster.hand_over(edit self, current: [Curve], successors: [Curve]) {
   }
 
   @ids = ids
-  @earlier = copy successors
-  @later = copy successors
+  @earlier = inherited(@earlier, matches, successors)
+  @later = inherited(@later, matches, successors)
+}
+
+// A successor keeps its forerunner's past, since it may be stretched too.
+fn inherited(past: [Curve], matches: [Int?], successors: [Curve]) -> List<Curve> {
+  List.filled_by(successors.size, to => {
+    if matches[to] is some(from) and from < past.size { past[from] } else { successors[to] }
+  })
 }
 
 // For each successor, the position of the curve that it continues. The closest pairs are matched

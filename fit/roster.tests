@@ -20,6 +20,7 @@ test "a newcomer doesn't take the identifier of the curve that it stretched" {
   stretched = [bell(80.0, 40.0)]
   roster.remember([bell(10.0)])
   roster.remember(stretched)
+  if each(false, true) { roster.hand_over(stretched, stretched) }
   roster.hand_over(stretched, [bell(100.0, 10.0), bell(10.0)])
   expect roster.ids == [2, 1]
 }

@@ -22,18 +22,19 @@ pub table Style  | gain_cap: F64 | forgets: Bool {
 // The lead is the sum of its edges on the readings that have arrived since the trial began.
 pub type Trial { pub readonly mixture: Mixture, pub readonly style: Style, pub readonly lead: F64 }
 
-// How the current fit did on a reading, which is wild if it's out of reach of all the fit's curves.
-pub data Par { score: F64, is_wild: Bool }
+// How the current fit did on a reading.
+pub data Par { reading: F64, score: F64, is_reached: Bool }
 
 pub fn Par.new(fit: Mixture, reading: F64) -> Par {
-  Par { score: fit.score(reading), is_wild: not fit.curves.any(curve => curve.reaches(reading)) }
+  Par { reading, score: fit.score(reading), is_reached: fit.reaches(reading) }
 }
 
-// What a score adds to a lead. A loss counts in full, so that a trial can't win by giving up on
-// readings that the fit explains. But on a wild reading, both scores are guesses about far tails.
-pub fn Par.edge(self, score: F64, gain_cap: F64) -> F64 {
-  edge = min(score - @score, gain_cap)
-  if @is_wild { max(edge, -gain_cap) } else { edge }
+// What the reading adds to a rival's lead. A loss counts in full, so that a trial can't win by
+// giving up on readings that the fit explains. A reading that is wild to both counts for nothing,
+// since it would only reward the wider guess.
+pub fn Par.edge(self, rival: Mixture, style: Style) -> F64 {
+  if not @is_reached and not rival.reaches(@reading) { return 0.0 }
+  min(rival.score(@reading) - @score, style.gain_cap)
 }
 
 // What a trial was built from earns it nothing.
@@ -44,11 +45,11 @@ pub fn Trial.new(take mixture: Mixture, style: Style) -> Trial {
 }
 
 // Scores the trial on a fresh reading, and only then lets it learn that reading.
-pub fn Trial.face(edit self, reading: F64, par: Par, memory: Int) {
-  claim identical(@lead, old @lead + par.edge((old @mixture).score(reading), @style.gain_cap))
+pub fn Trial.face(edit self, par: Par, memory: Int) {
+  claim identical(@lead, old @lead + par.edge(old @mixture, @style))
 
-  @lead += par.edge(@mixture.score(reading), @style.gain_cap)
-  @mixture.learn(reading, if @style.forgets { memory } else { Int.max_value() })
+  @lead += par.edge(@mixture, @style)
+  @mixture.learn(par.reading, if @style.forgets { memory } else { Int.max_value() })
 }
 
 // A trial with as many curves as the current fit needs twice the lead. When a hump has vanished,

@@ -7,7 +7,7 @@ fn bells(centers: [F64]) -> Mixture {
 test "a trial is scored on a reading before it learns it" {
   // This curve is so light that learning first would move it halfway to the reading.
   var trial = Trial(bells([0.0]), :challenger)
-  trial.face(2.0, Par(bells([2.0]), 2.0), 1000)
+  trial.face(Par(bells([2.0]), 2.0), 1000)
   expect trial.lead.is_near(-2.0, 1e-12)
   expect trial.mixture.curves[0].center == 1.0
 }
@@ -16,16 +16,16 @@ test "it takes three readings to win, however badly the current fit predicts the
   var trial = Trial(bells([0.0, 9.0]), :challenger)
   for _ in 0..3 {
     expect not trial.has_won(1)
-    trial.face(9.0, Par(bells([-1e6]), 9.0), 1000)
+    trial.face(Par(bells([-1e6]), 9.0), 1000)
   }
 
   expect trial.has_won(1) and not trial.has_won(2)
 }
 
-test "a loss counts in full, unless the reading is wild" {
+test "a loss counts in full, unless the reading is wild to both" {
   fit = bells([0.0, 100.0])
-  expect Par(fit, 100.0).edge(bells([0.0]).score(100.0), 4.0) < -4000.0
-  expect Par(fit, 200.0).edge(bells([0.0]).score(200.0), 4.0) == -4.0
+  expect Par(fit, 100.0).edge(bells([0.0]), :challenger) < -4000.0
+  expect Par(fit, 200.0).edge(bells([0.0]), :challenger) == 0.0
 }
 
 test "only the best trial of each style and size survives a round, and only if it's ahead" {

@@ -1,0 +1,90 @@
+// Checks the rules in NOTES.md after every reading of hostile streams.
+
+import humps { Fitter, Floor, Hump }
+import random { Rng }
+
+table Scale | value: F64 {
+  zero      | 0.0
+  denormal  | 5e-324
+  tiny      | 1e-50
+  one       | 1.0
+  ten       | 10.0
+  large     | 1e17
+  largest   | 1e100
+}
+
+type Shape = bell | either_sign | whole_numbers | any_magnitude | ramp
+type Length = Int where 1 <= it <= 400
+type SmallLimit = Int where 1 <= it <= 4
+
+// A run of readings that are `center` plus a multiple of `width`.
+data Stretch { shape: Shape, center: Scale, width: Scale, length: Length }
+
+fn Stretch.reading(self, at: Int, edit rng: Rng) -> F64 {
+  multiple = match @shape {
+    :bell => rng.normal()
+    :either_sign => if rng.chance(0.5) { 1.0 } else { -2.0 }
+    :whole_numbers => F64(rng.below(6))
+    :any_magnitude => rng.normal() * 10.0.powi(-rng.below(120))
+    :ramp => F64(at)
+  }
+
+  (@center.value + multiple * @width.value).clamp(-1e100, 1e100)
+}
+
+fn expect_sound(fitter: Fitter, probe: F64) {
+  humps = fitter.humps()
+  expect 1 <= humps.size <= fitter.limit
+  expect humps.all(hump => hump.spread >= fitter.floor() and hump.spread.is_finite())
+  expect every at in 1..humps.size { humps[at - 1].center <= humps[at].center }
+  expect humps.all(hump => hump.share > 0.0) and humps.sum(hump => hump.share).is_near(1.0, 1e-12)
+
+  memberships = fitter.memberships(probe)
+  expect memberships.map(one => one.id) == humps.map(hump => hump.id)
+  expect memberships.all(one => 0.0 <= one.probability <= 1.0)
+  expect memberships.sum(one => one.probability).is_near(1.0, 1e-12)
+
+  boundaries = fitter.boundaries()
+  expect boundaries.all(one => one.at.is_finite() and one.below != one.above)
+  for at in 1..boundaries.size {
+    expect boundaries[at - 1].at <= boundaries[at].at
+    expect boundaries[at - 1].above == boundaries[at].below
+  }
+}
+
+fn run(stretches: [Stretch], floor: Floor, limit: Int, seed: Int) {
+  var fitter = Fitter.new(floor, limit, memory: 256), rng = random.new(seed)
+  var listed = Set<Int>(), retired = Set<Int>()
+  for stretch in stretches {
+    for at in 0..stretch.length {
+      reading = stretch.reading(at, edit rng)
+      fitter.add(reading)
+      expect_sound(fitter, if at % 2 == 0 { reading } else { -1e100 })
+
+      ids = Set.of(fitter.humps().map(hump => hump.id))
+      expect ids.size == fitter.humps().size and not ids.has_any(retired)
+      expect (ids.size - listed.size).abs() <= 1
+      retired.add_all(listed.difference(ids))
+      listed = ids
+    }
+  }
+}
+
+test "the rules hold on any stream" (
+  stretches: [Stretch; 5],
+  floor: Scale,
+  limit: SmallLimit,
+  seed: u8,
+) {
+  set_time_limit(120s)
+  run(stretches, max(floor.value, 1e-50), limit, seed)
+}
+
+test "no hump is added for readings that never come again" {
+  // These would be a fine second hump, and a trial is built from them when the round ends at 1,024.
+  var fitter = Fitter.new(0.01), rng = random.new(each(0..5))
+  for at in 0..3000 {
+    fitter.add(rng.normal() + if 1014 <= at < 1024 { 50.0 } else { 0.0 })
+    expect fitter.humps().size == 1
+  }
+}
