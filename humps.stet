@@ -104,7 +104,7 @@ fn Fitter.run_trials(edit self, reading: F64) {
 fn Fitter.end_round(edit self) {
   @roster.remember(@fit.curves)
   @trials = survivors(@trials)
-  @trials.push(Trial(proposals.challenger(@fit, @recent, @limit), :challenger))
+  @trials.push(proposals.challenger(@fit, @recent, @limit))
   if proposals.merger(@fit, @recent.last_items(round_size)) is some(merger) {
     @trials.push(Trial(merger, :merger))
     @trials.push(Trial(merger, :patient_merger))

@@ -4,7 +4,7 @@
 import ./batch { refine, weight_for_a_spread }
 import ./curve { Curve }
 import ./mixture { Mixture }
-import ./trial { Par }
+import ./trial { Par, Trial }
 
 // A curve that expects fewer recent readings than this could be missing from them by chance.
 const fewest_to_judge = 8.0
@@ -12,13 +12,11 @@ const fewest_to_judge = 8.0
 // But a curve that has had none of this many readings is gone, or too rare to have been found.
 const longest_absence = 2000
 
-// The mixture that best explains the recent readings, with one curve more or fewer than `fit`, or
-// the same number. The refit of the same size matters: without it, a hump that has only moved would
-// be caught up with by adding another.
-pub fn challenger(fit: Mixture, recent: [F64], limit: Int) -> Mixture {
+// A trial of the mixture that best explains the recent readings, with one curve more or fewer than
+// `fit`, or the same number. The refit of the same size matters: without it, a hump that has only
+// moved would be caught up with by adding another.
+pub fn challenger(fit: Mixture, recent: [F64], limit: Int) -> Trial {
   require not recent.is_empty(), fit.size() <= limit
-
-  claim result.size() <= limit and identical(result.floor, fit.floor)
 
   refit = refine(fit, recent)
   var options: List<Mixture> = [refit]
@@ -36,7 +34,8 @@ pub fn challenger(fit: Mixture, recent: [F64], limit: Int) -> Mixture {
     options.push(reduced)
   }
 
-  best_of(options, refit, recent)
+  best = best_of(options, refit, recent)
+  Trial(best, :challenger, control: if best.size() > fit.size() { refit } else { none })
 }
 
 // The fit with one curve dropped or two merged, whichever suits the latest readings best. It keeps

@@ -19,8 +19,18 @@ pub table Style  | gain_cap: F64 | forgets: Bool {
   patient_merger | 0.25          | false
 }
 
-// The lead is the sum of its edges on the readings that have arrived since the trial began.
-pub type Trial { pub readonly mixture: Mixture, pub readonly style: Style, pub readonly lead: F64 }
+pub type Trial {
+  pub readonly mixture: Mixture,
+  pub readonly style: Style,
+  // The sum of its edges over the current fit, on the readings that have arrived since it began.
+  pub readonly lead: F64,
+  control: Control? = none,
+}
+
+// When the fit is out of date, any newer mixture beats it, even one with a needless curve. So a
+// trial with an extra curve also has to beat a control, which is just as new and lacks that curve.
+// `deficit` is the trial's lead over it.
+type Control { mixture: Mixture, deficit: F64 = 0.0 }
 
 // How the current fit did on a reading.
 pub data Par { reading: F64, score: F64, is_reached: Bool }
@@ -38,10 +48,10 @@ pub fn Par.edge(self, rival: Mixture, style: Style) -> F64 {
 }
 
 // What a trial was built from earns it nothing.
-pub fn Trial.new(take mixture: Mixture, style: Style) -> Trial {
+pub fn Trial.new(take mixture: Mixture, style: Style, control: Mixture? = none) -> Trial {
   claim result.lead == 0.0
 
-  Trial { mixture, style, lead: 0.0 }
+  Trial { mixture, style, lead: 0.0, control: control.map(start => Control { mixture: start }) }
 }
 
 // Scores the trial on a fresh reading, and only then lets it learn that reading.
@@ -49,12 +59,18 @@ pub fn Trial.face(edit self, par: Par, memory: Int) {
   claim identical(@lead, old @lead + par.edge(old @mixture, @style))
 
   @lead += par.edge(@mixture, @style)
+  if edit @control is some(control) {
+    control.deficit += Par(control.mixture, par.reading).edge(@mixture, @style)
+    control.mixture.learn(par.reading, memory)
+  }
+
   @mixture.learn(par.reading, if @style.forgets { memory } else { Int.max_value() })
 }
 
 // A trial with as many curves as the current fit needs twice the lead. When a hump has vanished,
 // the trial that drops it then wins before one that only makes it faint.
 pub fn Trial.has_won(self, current_size: Size) -> Bool {
+  if @control is some(control) and control.deficit < winning_lead { return false }
   @lead >= if @mixture.size() == current_size { 2.0 * winning_lead } else { winning_lead }
 }
 

@@ -22,6 +22,12 @@ test "it takes three readings to win, however badly the current fit predicts the
   expect trial.has_won(1) and not trial.has_won(2)
 }
 
+test "a needless curve doesn't win just because the fit is out of date" {
+  var trial = Trial(bells([0.0, 9.0]), :challenger, control: bells([0.0]))
+  for at in 0..100 { trial.face(Par(bells([4.0]), F64(at % 3 - 1)), 1000) }
+  expect trial.lead > 100.0 and not trial.has_won(1)
+}
+
 test "a loss counts in full, unless the reading is wild to both" {
   fit = bells([0.0, 100.0])
   expect Par(fit, 100.0).edge(bells([0.0]), :challenger) < -4000.0
