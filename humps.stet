@@ -102,7 +102,7 @@ fn Fitter.run_trials(edit self, reading: F64) {
 }
 
 fn Fitter.end_round(edit self) {
-  @roster.remember(@fit.curves)
+  if @count % (2 * round_size) == 0 { @roster.remember(@fit.curves) }
   @trials = survivors(@trials)
   @trials.push(proposals.challenger(@fit, @recent, @limit))
   if proposals.merger(@fit, @recent.last_items(round_size)) is some(merger) {

@@ -6,7 +6,8 @@ import ./curve { Curve }
 //
 // When a new kind of reading appears, it stretches the nearest curve until a trial gives it a curve
 // of its own. By then the stretched curve may look more like the newcomer than like itself. So the
-// roster knows each curve by how it looked two rounds ago, in `earlier`.
+// roster knows each curve by how it looked the time before last that it was shown them, in
+// `earlier`.
 pub type Roster {
   pub readonly ids: List<Int> = [1],
   pub readonly last_id: Int = 1,
@@ -21,7 +22,7 @@ pub type Roster {
 // A roster for one curve.
 pub fn Roster.new() -> Roster { Roster {} }
 
-// Records how the curves look at the end of a round.
+// Records how the curves look. Calls have to be far enough apart for a trial to win in between.
 pub fn Roster.remember(edit self, curves: [Curve]) { @earlier = replace(edit @later, copy curves) }
 
 // Gives each successor the identifier of the current curve that it's most like, or else a new one.

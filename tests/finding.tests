@@ -64,9 +64,10 @@ test "there are no more humps than the limit, however many kinds there are" {
 
 test "a newcomer gets a new identifier, even if it soon outnumbers its neighbor" {
   var fitter = Fitter.new(0.1), rng = random.new(each(0..5))
-  feed(edit fitter, edit rng, [kind(12.0, 2.0, 0.95), kind(90.0, 5.0, 0.05)], 3000)
+  share = each(0.05, 0.02)
+  feed(edit fitter, edit rng, [kind(12.0, 2.0, 1.0 - share), kind(90.0, 5.0, share)], 3000)
   before = ids(fitter)
-  after = [kind(12.0, 2.0, 0.45), kind(90.0, 5.0, 0.05), kind(400.0, 20.0, 0.5)]
+  after = [kind(12.0, 2.0, 0.5 - share), kind(90.0, 5.0, share), kind(400.0, 20.0, 0.5)]
   feed(edit fitter, edit rng, after, 3000)
   expect_humps(fitter, after)
   expect ids(fitter)[..2] == before
