@@ -3,9 +3,11 @@
 import ./curve { Curve, Floor }
 import ./mixture { Mixture }
 
-// Passes stop once one improves the batch's total score by less than this.
-const settled_gain = 0.3
-const most_passes = 20
+// Passes stop once one improves the batch's total score by less than about this.
+const settled_gain = 0.15
+
+// A pass widens a curve at most fivefold, so it can take this many to rise from a tiny floor.
+const most_passes = 100
 
 // A curve with less weight than this in the batch keeps its spread. Otherwise it would shrink onto
 // a single reading, and seem to explain it perfectly.
@@ -18,29 +20,37 @@ const weight_for_a_center = 0.5
 pub fn refine(start: Mixture, readings: [F64]) -> Mixture {
   claim result.size() == start.size() and identical(result.floor, start.floor)
 
-  var mixture = start, last_score = -F64.infinity()
+  var mixture = start
   for _ in 0..most_passes {
-    (next, score) = pass(mixture, readings)
-    mixture = next
-    if (score - last_score).abs() < settled_gain { break }
-    last_score = score
+    before = replace(edit mixture, pass(mixture, readings))
+    if progress(before, mixture) < settled_gain { break }
   }
 
   mixture
 }
 
-// Returns the next mixture, and the total score of the one that was given.
-fn pass(mixture: Mixture, readings: [F64]) -> (Mixture, F64) {
-  var tallies = List.filled(mixture.size(), Tally {}), score = 0.0
+// Estimates what a pass gained from how far the curves moved. That's cheaper than scoring the
+// readings again, and a wild one can't drown out the rest.
+fn progress(before: Mixture, after: Mixture) -> F64 {
+  var gain = 0.0
+  for at, curve in after.curves {
+    was = before.curves[at]
+    growth = curve.weight - was.weight / before.weight() * after.weight()
+    gain += 4.0 * curve.weight * curve.distance(was) + growth * growth / (2.0 * curve.weight)
+  }
+
+  gain
+}
+
+fn pass(mixture: Mixture, readings: [F64]) -> Mixture {
+  var tallies = List.filled(mixture.size(), Tally {}), portions = List.filled(mixture.size(), 0.0)
   for reading in readings {
-    score += mixture.score(reading)
-    for at, portion in mixture.portions(reading) {
-      tallies[at].add(mixture.curves[at].pull(reading), portion)
-    }
+    mixture.share_out(reading, edit portions)
+    for at, portion in portions { tallies[at].add(mixture.curves[at].pull(reading), portion) }
   }
 
   curves = List.filled_by(tallies.size, at => tallies[at].move(mixture.curves[at], mixture.floor))
-  (Mixture(curves, mixture.floor), score)
+  Mixture(curves, mixture.floor)
 }
 
 // Sums of the pulls on one curve. They are measured from its center, which keeps them accurate

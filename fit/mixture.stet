@@ -33,11 +33,19 @@ pub fn Mixture.replacing(self, removed: [Int], added: [Curve]) -> Mixture {
 pub fn Mixture.portions(self, reading: F64) -> List<F64> {
   claim result.size == @curves.size
 
+  var portions = List.filled(@curves.size, 0.0)
+  @share_out(reading, edit portions)
+  portions
+}
+
+// Works out the portions in a list that the caller can use again.
+pub fn Mixture.share_out(self, reading: F64, edit portions: [F64]) {
+  require portions.size == @curves.size
+
   least = @least_misfit(reading)
-  var portions = @curves.map(curve => height(curve, reading, least))
+  for at, curve in @curves { portions[at] = height(curve, reading, least) }
   total = portions.sum()
   for edit portion in portions { portion /= total }
-  portions
 }
 
 // The position of the curve that a reading most probably belongs to.
@@ -76,5 +84,11 @@ fn Mixture.least_misfit(self, reading: F64) -> F64 {
 // A curve's height at a reading, up to a factor that all the curves share. Taking out the least
 // misfit keeps the heights from all rounding to zero, however far away the reading is.
 fn height(curve: Curve, reading: F64, least_misfit: F64) -> F64 {
-  curve.weight / curve.spread * ((least_misfit - curve.misfit(reading)) / 2.0).exp()
+  peak = curve.weight / curve.spread
+  excess = curve.misfit(reading) - least_misfit
+
+  // These cases are common, and `exp` would give the same answers slowly.
+  if excess == 0.0 { return peak }
+  if excess > 1500.0 { return 0.0 }
+  peak * (-excess / 2.0).exp()
 }

@@ -57,6 +57,13 @@ test "a rare hump that stops is dropped, even while a common one drifts" {
   expect ids(fitter) == [common]
 }
 
+test "a value that starts to vary is followed, however low the floor" {
+  var fitter = Fitter.new(1e-50, limit: each(1, 5)), rng = random.new(1)
+  feed(edit fitter, edit rng, [kind(0.0, 0.0)], 1000)
+  feed(edit fitter, edit rng, [kind(0.0, 1.0)], 2000)
+  expect_humps(fitter, [kind(0.0, 1.0)])
+}
+
 test "a newcomer between two humps doesn't get them merged" {
   var fitter = Fitter.new(0.1), rng = random.new(each(0..3))
   feed(edit fitter, edit rng, [kind(12.0, 2.0, 0.8), kind(90.0, 10.0, 0.2)], each(2000, 2100))
