@@ -47,6 +47,7 @@ BadReading is Shown {
 }
 
 pub type Fitter {
+  pub readonly floor: Floor,
   pub readonly limit: Limit,
   pub readonly memory: Memory,
   // The number of readings that have been added.
@@ -58,28 +59,46 @@ pub type Fitter {
   // The readings of this round and the one before it.
   recent: List<F64>,
 }
-  claim @fit.curves.size <= @limit
+  claim @fit.curves.size <= @limit and @fit.floor == @floor
+  claim every trial in @trials {
+    trial.mixture.curves.size <= @limit and trial.mixture.floor == @floor
+  }
   claim @roster.ids.size == @fit.curves.size
+  claim @count >= 0 and if @count < opening_size { @fit.curves.size == 1 and @trials.is_empty() }
+  claim every method { @floor == old @floor and @limit == old @limit }
 
 // Choose a floor no smaller than the step between possible readings, such as 1.0 for whole
 // milliseconds. With a smaller one, each common value looks like a hump of its own.
 pub fn Fitter.new(floor: Floor, limit: Limit = 5, memory: Memory = 1000) -> Fitter {
-  fit = Mixture([Curve.around([0.0], floor)], floor)
-  Fitter { limit, memory, count: 0, fit, roster: Roster.new(), trials: [], recent: [] }
-}
+  claim result.floor == floor and result.limit == limit and result.count == 0
 
-pub fn Fitter.floor(self) -> Floor { @fit.floor }
+  fit = Mixture([Curve.around([0.0], floor)], floor)
+  Fitter { floor, limit, memory, count: 0, fit, roster: Roster.new(), trials: [], recent: [] }
+}
 
 // Learns a reading.
 pub fn Fitter.add(edit self, value: F64) fails BadReading {
   claim fails == not (-1e100 <= value <= 1e100)
   claim if fails { identical(self, old self) } else { @count == old @count + 1 }
 
+  // The number of humps changes only to that of a trial whose lead has reached 12. A lead starts at
+  // zero, and grows only by how the trial predicted a reading before the call that learned it.
+  claim if @fit.curves.size != old @fit.curves.size { was_won(@fit, old @trials, old @fit, value) }
+  claim if succeeds {
+    every trial in @trials {
+      trial.lead == 0.0 or was_earned(trial, old @trials, old @fit, value)
+    }
+  }
+
+  // An identifier is either carried on or has never been used.
+  claim every id in @roster.ids { (old @roster.ids).has(id) or id > old @roster.last_id }
+  claim @roster.last_id >= old @roster.last_id
+
   reading = checked(value)
   @count += 1
   @recent.push(reading)
   if @count <= opening_size {
-    @fit = Mixture([Curve.around(@recent, @floor())], @floor())
+    @fit = Mixture([Curve.around(@recent, @floor)], @floor)
   } else {
     @run_trials(reading)
   }
@@ -89,6 +108,17 @@ pub fn Fitter.add(edit self, value: F64) fails BadReading {
 
 // Has the fit and each trial predict a reading and then learn it, and adopts a trial that has won.
 fn Fitter.run_trials(edit self, reading: F64) {
+  require @count > opening_size
+
+  claim @count == old @count
+  claim if @fit.curves.size != old @fit.curves.size {
+    was_won(@fit, old @trials, old @fit, reading)
+  }
+
+  claim every trial in @trials { was_earned(trial, old @trials, old @fit, reading) }
+  claim every id in @roster.ids { (old @roster.ids).has(id) or id > old @roster.last_id }
+  claim @roster.last_id >= old @roster.last_id
+
   par = Par(@fit, reading)
   @fit.learn(reading, @memory)
   for edit trial in @trials { trial.face(par, @memory) }
@@ -102,6 +132,14 @@ fn Fitter.run_trials(edit self, reading: F64) {
 }
 
 fn Fitter.end_round(edit self) {
+  require @count >= opening_size
+
+  claim @count == old @count and identical(@fit, old @fit)
+  claim @roster.ids == old @roster.ids and @roster.last_id == old @roster.last_id
+  claim every trial in @trials {
+    trial.lead == 0.0 or any before in old @trials { identical(trial, before) }
+  }
+
   if @count % (2 * round_size) == 0 { @roster.remember(@fit.curves) }
   @trials = survivors(@trials)
   @trials.push(proposals.challenger(@fit, @recent, @limit))
@@ -115,6 +153,15 @@ fn Fitter.end_round(edit self) {
 
 // The humps, from the lowest center to the highest. There are none before the first reading.
 pub fn Fitter.humps(self) -> List<Hump> {
+  claim result.size == if @count == 0 { 0 } else { @fit.curves.size }
+  claim result.size <= @limit and (result.size == 0) == (@count == 0)
+  claim every hump in result { hump.spread >= @floor and @roster.ids.has(hump.id) }
+  claim every i in 0..result.size {
+    every j in 0..i {
+      result[j].center <= result[i].center and result[j].id != result[i].id
+    }
+  }
+
   total = @fit.weight()
   @by_center().map(at => {
     curve = @fit.curves[at]
@@ -158,3 +205,23 @@ fn Fitter.by_center(self) -> List<Int> {
 }
 
 fn checked(value: F64) -> Reading { Reading.of(value) else fail BadReading { value } }
+
+// The claims are written in terms of these definitions. In each, `fit` and the trials are as they
+// were before the reading arrived.
+
+spec fn lead_after(trial: Trial, fit: Mixture, reading: F64) -> F64 {
+  trial.lead + Par(fit, reading).edge(trial.mixture, trial.style)
+}
+
+spec fn was_won(successor: Mixture, trials: [Trial], fit: Mixture, reading: F64) -> Bool {
+  any trial in trials {
+    trial.mixture.curves.size == successor.curves.size and lead_after(trial, fit, reading) >= 12.0
+  }
+}
+
+spec fn was_earned(later: Trial, trials: [Trial], fit: Mixture, reading: F64) -> Bool {
+  any trial in trials {
+    trial.mixture.curves.size == later.mixture.curves.size
+      and identical(later.lead, lead_after(trial, fit, reading))
+  }
+}

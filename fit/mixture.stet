@@ -21,8 +21,16 @@ pub fn Mixture.weight(self) -> F64 { @curves.sum(curve => curve.weight) }
 // A copy without the curves at the positions in `removed`, and with those in `added`, which are
 // widened to the floor if they're narrower.
 pub fn Mixture.replacing(self, removed: [Int], added: [Curve]) -> Mixture {
+  require every i in 0..removed.size {
+    0 <= removed[i] < @curves.size and every j in 0..i { removed[i] != removed[j] }
+  }
+
+  claim result.curves.size == @curves.size - removed.size + added.size and result.floor == @floor
+
   var curves = added.map(curve => Curve(curve.center, curve.variance(), curve.weight, @floor))
   for at, curve in @curves {
+    invariant curves.size == added.size + at - removed.count(gone => gone < at)
+
     if not removed.has(at) { curves.push(curve) }
   }
 

@@ -18,6 +18,9 @@ const longest_absence = 2000
 pub fn challenger(fit: Mixture, recent: [F64], limit: Int) -> Trial {
   require not recent.is_empty(), fit.size() <= limit
 
+  claim result.lead == 0.0
+  claim result.mixture.curves.size <= limit and result.mixture.floor == fit.floor
+
   refit = refine(fit, recent)
   var options: List<Mixture> = [refit]
   if fit.size() < limit { options.append(with_extra_curve(refit, recent)) }
@@ -42,12 +45,20 @@ pub fn challenger(fit: Mixture, recent: [F64], limit: Int) -> Trial {
 // all else that the fit knows, so it can win by a small, steady gain that a challenger would lose
 // in its own noise. It's none if there is only one curve.
 pub fn merger(fit: Mixture, latest: [F64]) -> Mixture? {
+  claim if result is some(smaller) {
+    smaller.curves.size < fit.curves.size and smaller.floor == fit.floor
+  }
+
   options = with_one_fewer(fit, _ => true)
   if options.is_empty() { none } else { best_of(options, fit, latest) }
 }
 
 // The ways to drop a curve or merge it with the one most like it.
 fn with_one_fewer(mixture: Mixture, may_remove: fn(Curve) -> Bool) -> List<Mixture> {
+  claim every option in result {
+    option.curves.size < mixture.curves.size and option.floor == mixture.floor
+  }
+
   var options = List<Mixture>()
   for at, curve in mixture.curves {
     others = List.filled_by(mixture.size(), other => other).filter(other => other != at)
@@ -74,6 +85,10 @@ fn merged(a: Curve, b: Curve) -> Curve {
 
 // The ways to add a curve, each of them refined.
 fn with_extra_curve(mixture: Mixture, recent: [F64]) -> List<Mixture> {
+  claim every option in result {
+    option.curves.size <= mixture.curves.size + 1 and option.floor == mixture.floor
+  }
+
   var starts: List<Mixture> = [with_newborn(mixture, recent)]
   for at, curve in mixture.curves {
     // A pair side by side, and a narrow curve inside a wide one. Both keep the mean and variance.
@@ -113,6 +128,8 @@ fn with_newborn(mixture: Mixture, recent: [F64]) -> Mixture {
 // numbers in a curve.
 fn best_of(options: [Mixture], baseline: Mixture, readings: [F64]) -> Mixture {
   require not options.is_empty()
+
+  claim any option in options { identical(result, option) }
 
   pars = readings.map(reading => Par(baseline, reading))
   charge = 1.5 * F64(readings.size).ln()

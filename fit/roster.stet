@@ -35,7 +35,20 @@ pub fn Roster.hand_over(edit self, current: [Curve], successors: [Curve]) {
   known = List.filled_by(current.size, at => @earlier.get(at) else current[at])
   matches = forerunners(known, current, successors)
   var ids = List<Int>()
-  for forerunner in matches {
+  for to, forerunner in matches {
+    invariant ids.size == to and @ids == old @ids and @last_id >= old @last_id
+    invariant every i in 0..to {
+      if matches[i] is some(from) {
+        ids[i] == @ids[from]
+      } else {
+        old @last_id < ids[i] <= @last_id
+      }
+    }
+
+    invariant every i in 0..to {
+      every j in 0..i { ids[i] != ids[j] }
+    }
+
     if forerunner is some(at) {
       ids.push(@ids[at])
     } else {
@@ -59,9 +72,22 @@ fn inherited(past: [Curve], matches: [Int?], successors: [Curve]) -> List<Curve>
 // For each successor, the position of the curve that it continues. The closest pairs are matched
 // first, and a successor that is clear of a curve, both as it's known and as it is, can't match it.
 fn forerunners(known: [Curve], current: [Curve], successors: [Curve]) -> List<Int?> {
+  claim result.size == successors.size
+  claim every found in result {
+    if found is some(from) { 0 <= from < current.size }
+  }
+
+  claim every i in 0..result.size {
+    every j in 0..i { result[i] is none or result[i] != result[j] }
+  }
+
   var pairs = List<(Int, Int)>()
   for from, curve in current {
+    invariant every pair in pairs { 0 <= pair.0 < current.size }
+
     for to, successor in successors {
+      invariant every pair in pairs { 0 <= pair.0 < current.size }
+
       if successor.touches(known[from]) or successor.touches(curve) { pairs.push((from, to)) }
     }
   }
@@ -69,6 +95,10 @@ fn forerunners(known: [Curve], current: [Curve], successors: [Curve]) -> List<In
   pairs.sort_by(((from, to)) => known[from].distance(successors[to]))
   var matches: List<Int?> = List.filled(successors.size, none)
   for (from, to) in pairs {
+    invariant every found in matches {
+      if found is some(at) { 0 <= at < current.size }
+    }
+
     if matches[to] is none and not matches.has(from) { matches[to] = from }
   }
 

@@ -43,6 +43,9 @@ pub fn Par.new(fit: Mixture, reading: F64) -> Par {
 // giving up on readings that the fit explains. A reading that is wild to both counts for nothing,
 // since it would only reward the wider guess.
 pub fn Par.edge(self, rival: Mixture, style: Style) -> F64 {
+  // A gain is never more than the rival really did better by, and never decides a trial alone.
+  claim if result > 0.0 { result <= rival.score(@reading) - @score and result <= 4.0 }
+
   if not @is_reached and not rival.reaches(@reading) { return 0.0 }
   min(rival.score(@reading) - @score, style.gain_cap)
 }
@@ -57,6 +60,7 @@ pub fn Trial.new(take mixture: Mixture, style: Style, control: Mixture? = none) 
 // Scores the trial on a fresh reading, and only then lets it learn that reading.
 pub fn Trial.face(edit self, par: Par, memory: Int) {
   claim identical(@lead, old @lead + par.edge(old @mixture, @style))
+  claim @mixture.curves.size == old @mixture.curves.size and @mixture.floor == old @mixture.floor
 
   @lead += par.edge(@mixture, @style)
   if edit @control is some(control) {
@@ -77,6 +81,10 @@ pub fn Trial.has_won(self, current_size: Size) -> Bool {
 // The trials that go on to the next round: of those that are ahead, the best of each style and
 // size.
 pub fn survivors(take trials: List<Trial>) -> List<Trial> {
+  claim every kept in result {
+    any trial in old trials { identical(kept, trial) }
+  }
+
   trials.retain(trial => trial.lead > 0.0)
   trials.sort_by(trial => (Int(trial.style), trial.mixture.size(), -trial.lead))
   trials.dedup_by(trial => (trial.style, trial.mixture.size()))

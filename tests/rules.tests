@@ -35,7 +35,7 @@ fn Stretch.reading(self, at: Int, edit rng: Rng) -> F64 {
 fn expect_sound(fitter: Fitter, probe: F64) {
   humps = fitter.humps()
   expect 1 <= humps.size <= fitter.limit
-  expect humps.all(hump => hump.spread >= fitter.floor() and hump.spread.is_finite())
+  expect humps.all(hump => hump.spread >= fitter.floor and hump.spread.is_finite())
   expect every at in 1..humps.size { humps[at - 1].center <= humps[at].center }
   expect humps.all(hump => hump.share > 0.0) and humps.sum(hump => hump.share).is_near(1.0, 1e-12)
 

@@ -25,9 +25,9 @@ pub fn expect_humps(fitter: Fitter, kinds: [Kind]) {
   expect fitter.humps().size == kinds.size
   for at, hump in fitter.humps() {
     Kind { center, spread, share } = kinds[at]
-    error = max(spread, fitter.floor()) / (1000.0 * share).sqrt()
+    error = max(spread, fitter.floor) / (1000.0 * share).sqrt()
     expect hump.center.is_near(center, 4.0 * error)
-    expect hump.spread.is_near(max(spread, fitter.floor()), 4.0 * error / 2.0.sqrt())
+    expect hump.spread.is_near(max(spread, fitter.floor), 4.0 * error / 2.0.sqrt())
     expect hump.share.is_near(share, 4.0 * (share * (1.0 - share) / 1000.0).sqrt())
   }
 }
