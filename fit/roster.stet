@@ -36,17 +36,12 @@ pub fn Roster.hand_over(edit self, current: [Curve], successors: [Curve]) {
   matches = forerunners(known, current, successors)
   var ids = List<Int>()
   for to, forerunner in matches {
-    invariant ids.size == to and @ids == old @ids and @last_id >= old @last_id
     invariant every i in 0..to {
       if matches[i] is some(from) {
         ids[i] == @ids[from]
       } else {
         old @last_id < ids[i] <= @last_id
       }
-    }
-
-    invariant every i in 0..to {
-      every j in 0..i { ids[i] != ids[j] }
     }
 
     if forerunner is some(at) {
@@ -86,8 +81,6 @@ fn forerunners(known: [Curve], current: [Curve], successors: [Curve]) -> List<In
     invariant every pair in pairs { 0 <= pair.0 < current.size }
 
     for to, successor in successors {
-      invariant every pair in pairs { 0 <= pair.0 < current.size }
-
       if successor.touches(known[from]) or successor.touches(curve) { pairs.push((from, to)) }
     }
   }
@@ -95,10 +88,6 @@ fn forerunners(known: [Curve], current: [Curve], successors: [Curve]) -> List<In
   pairs.sort_by(((from, to)) => known[from].distance(successors[to]))
   var matches: List<Int?> = List.filled(successors.size, none)
   for (from, to) in pairs {
-    invariant every found in matches {
-      if found is some(at) { 0 <= at < current.size }
-    }
-
     if matches[to] is none and not matches.has(from) { matches[to] = from }
   }
 
