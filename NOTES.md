@@ -12,3 +12,12 @@
 5. A hump keeps its identifier, no two humps share one, and a retired one never comes back.
 6. The shares add up to 1, and so do a reading's probabilities. None of them is ever NaN.
 7. A reading that is refused changes nothing.
+
+## Other rules that a user would notice
+- A reading more than five spreads from a hump pulls on it as if it were five away. The first 32 readings are the exception, so a wild one among them distorts the fit until a refit wins, within a few hundred readings.
+- It takes about three similar readings among the last 256 to suggest a new hump. Wild readings that keep coming can earn one.
+- A refit with the same number of humps can also win, with a lead of 24. Centers and spreads then jump. After a refit of any size wins, the fit rests on the readings that it was built from and tried on, and its memory fills again from there.
+- A hump that moves abruptly by several spreads is usually listed twice for a few hundred readings, and ends up under a new identifier.
+- When humps split or merge, an identifier goes to the successor most like that hump as it was 256 to 512 readings earlier. A very rare hump can still lose its identifier to a common newcomer beside it, if no trial tells them apart in that time.
+- A hump's share never falls much below one reading's worth, so one whose readings have stopped stays faintly listed until a trial drops it.
+- Boundaries are given only out to three spreads beyond the outermost humps. Far enough out, the widest hump is the likeliest on both sides, and `memberships` and `likeliest` say so.
