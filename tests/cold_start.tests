@@ -1,6 +1,8 @@
 // Streams that begin with a few slow readings, which never come again.
 
 import humps { Fitter }
+import random { Rng }
+import ./streams { Kind, fast_and_slow, feed, kind }
 
 // Four fast readings and then a slow one, over and over.
 fn steady(at: Int) -> F64 {
@@ -75,4 +77,96 @@ test "with no slow readings, the steady stream's humps are found within 200 read
   }
 
   expect_steady_answer(fitter)
+}
+
+// A drawn stream: `before` real readings, and then the slow ones, with up to `most_between` real
+// ones between each and the next. Says whether just the real kinds are listed at each of `checks`
+// hundredth readings, from the 1,000th after the last slow one.
+fn recovers(
+  take fitter: Fitter,
+  edit rng: Rng,
+  kinds: [Kind],
+  before: Int,
+  slow: [F64],
+  most_between: Int = 0,
+  checks: Int = 1,
+) -> Bool {
+  for at, reading in slow {
+    feed(edit fitter, edit rng, kinds, if at == 0 { before } else { rng.below(most_between + 1) })
+    fitter.add(reading)
+  }
+
+  feed(edit fitter, edit rng, kinds, 900)
+  for _ in 0..checks {
+    feed(edit fitter, edit rng, kinds, 100)
+    if not lists_only(fitter, kinds) { return false }
+  }
+
+  true
+}
+
+// There is one hump for each kind, with its center and not much more than its width.
+fn lists_only(fitter: Fitter, kinds: [Kind]) -> Bool {
+  humps = fitter.humps()
+  humps.size == kinds.size and every at in 0..kinds.size {
+    humps[at].center.is_near(kinds[at].center, kinds[at].spread)
+      and humps[at].spread < 2.5 * kinds[at].spread
+  }
+}
+
+// From `least` to five readings, between 150 and `most`, evenly on a logarithmic scale.
+fn draw_slow(edit rng: Rng, least: Int, most: F64) -> List<F64> {
+  count = least + rng.below(6 - least)
+  List.filled_by(count, _ => 150.0 * (most / 150.0).pow(rng.float()))
+}
+
+test "at least 95 of 100 streams list only their real kinds, from 1,000 readings on" {
+  set_time_limit(120s)
+  slow: List<F64> = each([300.0], [3000.0, 800.0, 400.0], [900.0, 500.0, 300.0, 200.0, 150.0])
+  before = each(0, 100, 1000)
+  var rng = random.new(1), recovered = 0
+  for _ in 0..100 {
+    if recovers(Fitter.new(0.1), edit rng, fast_and_slow(), before, slow, checks: 21) {
+      recovered += 1
+    }
+  }
+
+  expect recovered >= 95
+}
+
+test "a few slow readings leave no hump, whatever their size, their place and the real kinds" {
+  set_time_limit(120s)
+  (kinds, limit): (List<Kind>, Int) = each(
+    ([kind(12.0, 2.0)], 5),
+    (fast_and_slow(), 5),
+    ([kind(12.0, 2.0, 0.3), kind(90.0, 15.0, 0.7)], 5),
+    ([kind(12.0, 2.0, 0.5), kind(40.0, 4.0, 0.3), kind(90.0, 10.0, 0.2)], 5),
+    ([kind(12.0, 2.0, 0.5), kind(40.0, 4.0, 0.3), kind(90.0, 10.0, 0.2)], 3),
+  )
+
+  most_between = each(0, 100)
+  var rng = random.new(2), recovered = 0
+  for _ in 0..100 {
+    slow = draw_slow(edit rng, 1, [210.0, 3000.0, 1e9][rng.below(3)])
+    before = rng.below(300)
+    if recovers(Fitter.new(0.1, limit), edit rng, kinds, before, slow, most_between) {
+      recovered += 1
+    }
+  }
+
+  expect recovered >= 95
+}
+
+test "five barely slow readings leave no hump, even if a trial meets most of them fresh" {
+  set_time_limit(120s)
+  most_between = each(30, 100, 250)
+  var rng = random.new(3), recovered = 0
+  for _ in 0..100 {
+    slow = draw_slow(edit rng, 5, 210.0)
+    if recovers(Fitter.new(0.1), edit rng, fast_and_slow(), 0, slow, most_between) {
+      recovered += 1
+    }
+  }
+
+  expect recovered >= 95
 }

@@ -2,9 +2,7 @@
 
 import humps { Fitter }
 import random
-import ./streams { Kind, draw, expect_humps, feed, ids, kind }
-
-fn fast_and_slow() -> List<Kind> { [kind(12.0, 2.0, 0.8), kind(90.0, 15.0, 0.2)] }
+import ./streams { Kind, draw, expect_humps, fast_and_slow, feed, ids, kind }
 
 test "a fast path and a slow path are told apart" {
   var fitter = Fitter.new(0.1), rng = random.new(each(0..5))

@@ -8,6 +8,8 @@ pub data Kind { center: F64, spread: F64, share: F64 }
 
 pub fn kind(center: F64, spread: F64, share: F64 = 1.0) -> Kind { Kind { center, spread, share } }
 
+pub fn fast_and_slow() -> List<Kind> { [kind(12.0, 2.0, 0.8), kind(90.0, 15.0, 0.2)] }
+
 pub fn draw(edit rng: Rng, kinds: [Kind]) -> F64 {
   chosen = kinds[rng.weighted(kinds.map(one => one.share)) else panic("a kind has a share")]
   chosen.center + chosen.spread * rng.normal()
