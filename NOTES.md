@@ -1,21 +1,22 @@
 # Notes
 
 ## Open questions about the spec
-- **Should a merge win a tie?** The spec adopts a trial when it predicts "clearly better", and that is applied to merges as written. Two humps that describe one kind of reading predict almost as well as their merger, so they can last a long time. Letting the simpler fit win a tie would be quicker, but isn't what the spec says.
-- **How many humps are there before the first reading?** None are listed, since any center would be made up. The first reading makes the first hump, and that is the one change in number that needs no trial.
+None.
 
 ## Rules that must always hold
-1. The number of humps changes only after a trial wins on readings that it hadn't yet learned.
+1. The number of humps changes only after a trial clearly wins on readings that it hadn't yet learned. The one exception is the first reading, which makes the first hump.
 2. There are never more humps than my limit.
 3. No spread falls below my floor, even when a value repeats endlessly.
 4. Humps are listed by center.
 5. A hump keeps its identifier, no two humps share one, and a retired one never comes back.
 6. The shares add up to 1, and so do a reading's probabilities. None of them is ever NaN.
 7. A reading that is refused changes nothing.
+8. A few slow readings at the start don't leave me a kind of reading that my service doesn't have. README.md gives the limit.
 
 ## Other rules that a user would notice
 - A reading more than five spreads from a hump pulls on it as if it were five away. The first 32 readings are the exception, so a wild one among them distorts the fit until a refit wins, within a few hundred readings.
-- It takes about three similar readings among the last 256 to suggest a new hump. Wild readings that keep coming can earn one.
+- It takes about three similar readings among the last 256 to suggest a new hump. A hump built from so few then has to predict at least three fresh ones before it's listed, and to account for six or more in all. Wild readings that keep coming can earn one.
+- A merge doesn't win a tie. Two humps that describe one kind of reading predict almost as well as their merger, so they can last a long time.
 - A refit with the same number of humps can also win, with a lead of 24. Centers and spreads then jump. After a refit of any size wins, the fit rests on the readings that it was built from and tried on, and its memory fills again from there.
 - A hump that moves abruptly by several spreads is usually listed twice for a few hundred readings, and ends up under a new identifier.
 - When humps split or merge, an identifier goes to the successor most like that hump as it was 256 to 512 readings earlier. A very rare hump can still lose its identifier to a common newcomer beside it, if no trial tells them apart in that time.

@@ -4,7 +4,7 @@
 import ./batch { refine, weight_for_a_spread }
 import ./curve { Curve }
 import ./mixture { Mixture }
-import ./trial { Par, Trial }
+import ./trial { Par, Probation, Trial, most_strays }
 
 // A curve that expects fewer recent readings than this could be missing from them by chance.
 const fewest_to_judge = 8.0
@@ -12,11 +12,19 @@ const fewest_to_judge = 8.0
 // But a curve that has had none of this many readings is gone, or too rare to have been found.
 const longest_absence = 2000
 
+// A curve with less weight than this in a batch may be no more than strays, and the tails of its
+// neighbors.
+const thin_weight = 16.0
+
+// A hump with a smaller share than this often has five recent readings or fewer, as strays do.
+const rare_share = 1.0 / 32.0
+
 // A trial of the mixture that best explains the recent readings, with one curve more or fewer than
 // `fit`, or the same number. The refit of the same size matters: without it, a hump that has only
-// moved would be caught up with by adding another.
-pub fn challenger(fit: Mixture, recent: [F64], limit: Int) -> Trial {
-  require not recent.is_empty(), fit.size() <= limit
+// moved would be caught up with by adding another. `known` is how the roster knows the fit's
+// curves.
+pub fn challenger(fit: Mixture, known: [Curve], recent: [F64], limit: Int) -> Trial {
+  require recent.size > most_strays, fit.size() <= limit
 
   claim result.lead == 0.0
   claim result.mixture.curves.size <= limit and result.mixture.floor == fit.floor
@@ -38,7 +46,49 @@ pub fn challenger(fit: Mixture, recent: [F64], limit: Int) -> Trial {
   }
 
   best = best_of(options, refit, recent)
-  Trial(best, :challenger, control: if best.size() > fit.size() { refit } else { none })
+  rare = rare_curves(known)
+
+  // Strays stretch the refit, and then even a needless split beats it. So there's a second control,
+  // which is fitted without them.
+  controls: List<Mixture> = if best.size() > fit.size() {
+    [refit, refine(refit, without_strays(recent, rare))]
+  } else {
+    []
+  }
+
+  Trial(best, :challenger, controls, probations(best, rare, recent))
+}
+
+// Leaves out the readings that are likeliest to be strays. Those are the farthest from the median
+// that no rare hump accounts for.
+fn without_strays(readings: [F64], rare: [Curve]) -> List<F64> {
+  require readings.size > most_strays
+
+  var ranked = readings.sorted()
+  median = ranked[ranked.size / 2]
+  ranked.sort_by(reading => (not rare.any(hump => hump.reaches(reading)), (reading - median).abs()))
+  ranked.truncate(ranked.size - most_strays)
+  ranked
+}
+
+// Each thin curve is put on probation, unless it carries on a rare hump. That has already won its
+// place, and waiting for its readings would hold up whatever else the trial has found.
+fn probations(mixture: Mixture, rare: [Curve], recent: [F64]) -> List<Probation> {
+  if mixture.size() == 1 { return [] }
+  carried = rare.filter_map(hump => mixture.curves.find_min_by(curve => curve.distance(hump)))
+  var found = List<Probation>()
+  for at, curve in mixture.curves {
+    if curve.weight < thin_weight and not carried.has(at) {
+      found.push(Probation(mixture, at, recent))
+    }
+  }
+
+  found
+}
+
+fn rare_curves(curves: [Curve]) -> List<Curve> {
+  total = curves.sum(curve => curve.weight)
+  curves.filter(curve => curve.weight < rare_share * total)
 }
 
 // The fit with one curve dropped or two merged, whichever suits the latest readings best. It keeps
@@ -96,8 +146,8 @@ fn with_extra_curve(mixture: Mixture, recent: [F64]) -> List<Mixture> {
     starts.push(mixture.replacing([at], [half(curve, 0.0, 0.2), half(curve, 0.0, 1.4)]))
   }
 
-  // A curve that only tucks away a wild reading or two would win a trial, by letting the others
-  // narrow, and would then be listed as a hump. The refit narrows them without it.
+  // A curve that only tucks away a wild reading or two isn't worth a trial. The refit narrows the
+  // others without it.
   starts
     .map(start => refine(start, recent))
     .filter(option => supported(option) > supported(mixture))

@@ -25,6 +25,11 @@ pub fn Roster.new() -> Roster { Roster {} }
 // Records how the curves look. Calls have to be far enough apart for a trial to win in between.
 pub fn Roster.remember(edit self, curves: [Curve]) { @earlier = replace(edit @later, copy curves) }
 
+// How each current curve looked before anything recent could stretch it, if it's that old.
+pub fn Roster.known(self, current: [Curve]) -> List<Curve> {
+  List.filled_by(current.size, at => @earlier.get(at) else current[at])
+}
+
 // Gives each successor the identifier of the current curve that it's most like, or else a new one.
 pub fn Roster.hand_over(edit self, current: [Curve], successors: [Curve]) {
   require current.size == @ids.size
@@ -32,8 +37,7 @@ pub fn Roster.hand_over(edit self, current: [Curve], successors: [Curve]) {
   claim @ids.size == successors.size and @last_id >= old @last_id
   claim every id in @ids { (old @ids).has(id) or id > old @last_id }
 
-  known = List.filled_by(current.size, at => @earlier.get(at) else current[at])
-  matches = forerunners(known, current, successors)
+  matches = forerunners(@known(current), current, successors)
   var ids = List<Int>()
   for to, forerunner in matches {
     invariant every i in 0..to {

@@ -6,6 +6,9 @@ import ./mixture { Mixture }
 // its fresh readings about 160,000 times as likely as the current fit did.
 const winning_lead = 12.0
 
+// Up to this many readings that are unlike the rest, or strays, must not leave a hump behind.
+pub const most_strays = 5
+
 // `gain_cap` is the most that one reading can add to a lead, so that no fluke decides a trial. A
 // merger's is low because a merged curve is wider than its parts. It would otherwise profit from
 // any surprise, such as a new kind of reading between the two.
@@ -24,13 +27,33 @@ pub type Trial {
   pub readonly style: Style,
   // The sum of its edges over the current fit, on the readings that have arrived since it began.
   pub readonly lead: F64,
-  control: Control? = none,
+  controls: List<Control> = [],
+  probations: List<Probation> = [],
 }
 
 // When the fit is out of date, any newer mixture beats it, even one with a needless curve. So a
-// trial with an extra curve also has to beat a control, which is just as new and lacks that curve.
-// `deficit` is the trial's lead over it.
+// trial with an extra curve also has to beat controls, which are just as new and lack that curve.
+// `deficit` is the trial's lead over one.
 type Control { mixture: Mixture, deficit: F64 = 0.0 }
+
+// A curve that only holds strays lets the others narrow, so its trial can get far ahead without it
+// ever predicting a reading. It would then cost the fit so little that no trial could soon drop it.
+// So the curve at `at` has to earn `owed` by itself, on fresh readings, before its trial can win.
+pub type Probation { at: Int, owed: F64 }
+
+// The curve owes at least a winning lead. Some strays may arrive during the trial, so with its
+// worth on the readings that it was built from, it also has to earn more than they could all give
+// it.
+pub fn Probation.new(mixture: Mixture, at: Int, built_from: [F64]) -> Probation {
+  beyond_strays = F64(most_strays + 1) * Style.challenger.gain_cap
+  Probation { at, owed: max(winning_lead, beyond_strays - worth(mixture, at, built_from)) }
+}
+
+// The lead that the readings give a mixture over itself without the curve at `at`.
+fn worth(mixture: Mixture, at: Int, readings: [F64]) -> F64 {
+  without = mixture.replacing([at], [])
+  readings.sum(reading => Par(without, reading).edge(mixture, :challenger))
+}
 
 // How the current fit did on a reading.
 pub data Par { reading: F64, score: F64, is_reached: Bool }
@@ -51,10 +74,21 @@ pub fn Par.edge(self, rival: Mixture, style: Style) -> F64 {
 }
 
 // What a trial was built from earns it nothing.
-pub fn Trial.new(take mixture: Mixture, style: Style, control: Mixture? = none) -> Trial {
+pub fn Trial.new(
+  take mixture: Mixture,
+  style: Style,
+  controls: [Mixture] = [],
+  take probations: List<Probation> = [],
+) -> Trial {
   claim result.lead == 0.0
 
-  Trial { mixture, style, lead: 0.0, control: control.map(start => Control { mixture: start }) }
+  Trial {
+    mixture,
+    style,
+    lead: 0.0,
+    controls: controls.map(start => Control { mixture: start }),
+    probations,
+  }
 }
 
 // Scores the trial on a fresh reading, and only then lets it learn that reading.
@@ -63,9 +97,13 @@ pub fn Trial.face(edit self, par: Par, memory: Int) {
   claim @mixture.curves.size == old @mixture.curves.size and @mixture.floor == old @mixture.floor
 
   @lead += par.edge(@mixture, @style)
-  if edit @control is some(control) {
+  for edit control in @controls {
     control.deficit += Par(control.mixture, par.reading).edge(@mixture, @style)
     control.mixture.learn(par.reading, memory)
+  }
+
+  for edit probation in @probations {
+    probation.owed -= worth(@mixture, probation.at, [par.reading])
   }
 
   @mixture.learn(par.reading, if @style.forgets { memory } else { Int.max_value() })
@@ -74,9 +112,12 @@ pub fn Trial.face(edit self, par: Par, memory: Int) {
 // A trial with as many curves as the current fit needs twice the lead. When a hump has vanished,
 // the trial that drops it then wins before one that only makes it faint.
 pub fn Trial.has_won(self, current_size: Size) -> Bool {
-  if @control is some(control) and control.deficit < winning_lead { return false }
+  if @controls.any(control => control.deficit < winning_lead) { return false }
+  if @is_on_probation() { return false }
   @lead >= if @mixture.size() == current_size { 2.0 * winning_lead } else { winning_lead }
 }
+
+pub fn Trial.is_on_probation(self) -> Bool { @probations.any(probation => probation.owed > 0.0) }
 
 // The trials that go on to the next round: of those that are ahead, the best of each style and
 // size.

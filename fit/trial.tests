@@ -23,9 +23,27 @@ test "it takes three readings to win, however badly the current fit predicts the
 }
 
 test "a needless curve doesn't win just because the fit is out of date" {
-  var trial = Trial(bells([0.0, 9.0]), :challenger, control: bells([0.0]))
+  var trial = Trial(bells([0.0, 9.0]), :challenger, controls: [bells([4.0]), bells([0.0])])
   for at in 0..100 { trial.face(Par(bells([4.0]), F64(at % 3 - 1)), 1000) }
   expect trial.lead > 100.0 and not trial.has_won(1)
+}
+
+test "a curve on probation holds its trial back until it has predicted fresh readings" {
+  curves =
+    [(0.0, 1000.0), (50.0, 1.0)].map(((center, weight)) => Curve { center, spread: 1.0, weight })
+  mixture = Mixture(curves, 1.0)
+
+  // However many readings it was built from, it takes three fresh ones, and six in all.
+  (built_from, needed) = each((1, 5), (2, 4), (3, 3), (20, 3))
+  probation = Probation(mixture, 1, List.filled(built_from, 50.0))
+  var trial = Trial(mixture, :challenger, probations: [probation])
+  trial.lead = 100.0
+  for _ in 0..needed {
+    expect not trial.has_won(1)
+    trial.face(Par(bells([0.0]), 50.0), 1000)
+  }
+
+  expect trial.has_won(1)
 }
 
 test "a loss counts in full, unless the reading is wild to both" {

@@ -46,6 +46,21 @@ test "a rare hump keeps its identifier while a common one drifts" {
   expect fitter.humps()[0].center.is_near(20.0, 1.0)
 }
 
+test "a rare hump usually keeps its identifier, and doesn't hold up a common newcomer" {
+  before = [kind(12.0, 2.0, 0.99), kind(500.0, 20.0, 0.01)]
+  after = [kind(-40.0, 3.0, 0.23), kind(12.0, 2.0, 0.762), kind(500.0, 20.0, 0.008)]
+  var rng = random.new(1), kept = 0
+  for _ in 0..40 {
+    var fitter = Fitter.new(0.1)
+    feed(edit fitter, edit rng, before, 4000)
+    rare = ids(fitter).last()
+    feed(edit fitter, edit rng, after, 400)
+    if fitter.humps().size == 3 and ids(fitter).last() == rare { kept += 1 }
+  }
+
+  expect kept >= 30
+}
+
 test "a rare hump that stops is dropped, even while a common one drifts" {
   var fitter = Fitter.new(0.1), rng = random.new(each(0..3))
   feed(edit fitter, edit rng, [kind(10.0, 1.0, 0.99), kind(500.0, 20.0, 0.01)], 4000)
