@@ -142,7 +142,7 @@ fn Fitter.end_round(edit self) {
 
   if @count % (2 * round_size) == 0 { @roster.remember(@fit.curves) }
   @trials = survivors(@trials)
-  @trials.push(proposals.challenger(@fit, @roster.known(@fit.curves), @recent, @limit))
+  @trials.append(proposals.challengers(@fit, @roster.known(@fit.curves), @recent, @limit))
   if proposals.merger(@fit, @recent.last_items(round_size)) is some(merger) {
     @trials.push(Trial(merger, :merger))
     @trials.push(Trial(merger, :patient_merger))

@@ -19,11 +19,25 @@ const thin_weight = 16.0
 // A hump with a smaller share than this often has five recent readings or fewer, as strays do.
 const rare_share = 1.0 / 32.0
 
+// The challengers for a round. `known` is how the roster knows the fit's curves. If the first is on
+// probation, it may never win, so another is built without the readings that may be strays.
+pub fn challengers(fit: Mixture, known: [Curve], recent: [F64], limit: Int) -> List<Trial> {
+  require recent.size > 2 * most_strays, fit.size() <= limit
+
+  claim every trial in result {
+    trial.lead == 0.0 and trial.mixture.curves.size <= limit and trial.mixture.floor == fit.floor
+  }
+
+  rare = rare_curves(known)
+  first = challenger(fit, rare, recent, limit)
+  if not first.is_on_probation() { return [first] }
+  [first, challenger(fit, rare, without_strays(recent, rare), limit)]
+}
+
 // A trial of the mixture that best explains the recent readings, with one curve more or fewer than
 // `fit`, or the same number. The refit of the same size matters: without it, a hump that has only
-// moved would be caught up with by adding another. `known` is how the roster knows the fit's
-// curves.
-pub fn challenger(fit: Mixture, known: [Curve], recent: [F64], limit: Int) -> Trial {
+// moved would be caught up with by adding another.
+fn challenger(fit: Mixture, rare: [Curve], recent: [F64], limit: Int) -> Trial {
   require recent.size > most_strays, fit.size() <= limit
 
   claim result.lead == 0.0
@@ -46,7 +60,6 @@ pub fn challenger(fit: Mixture, known: [Curve], recent: [F64], limit: Int) -> Tr
   }
 
   best = best_of(options, refit, recent)
-  rare = rare_curves(known)
 
   // Strays stretch the refit, and then even a needless split beats it. So there's a second control,
   // which is fitted without them.

@@ -170,3 +170,13 @@ test "five barely slow readings leave no hump, even if a trial meets most of the
 
   expect recovered >= 95
 }
+
+test "a cold start doesn't hold up finding many kinds, which takes a round for each" {
+  kinds = List.filled_by(5, i => kind(10.0 + 20.0 * F64(i), 2.0, 0.2))
+  var rng = random.new(4), recovered = 0
+  for _ in 0..40 {
+    if recovers(Fitter.new(0.1), edit rng, kinds, 0, [3000.0, 800.0, 400.0]) { recovered += 1 }
+  }
+
+  expect recovered >= 34
+}
