@@ -19,8 +19,9 @@ const thin_weight = 16.0
 // A hump with a smaller share than this often has five recent readings or fewer, as strays do.
 const rare_share = 1.0 / 32.0
 
-// The challengers for a round. `known` is how the roster knows the fit's curves. If the first is on
-// probation, it may never win, so another is built without the readings that may be strays.
+// The challengers for a round. `known` is how the roster knows the fit's curves. If the first adds
+// a curve and is on probation, it may never win, and would keep a real curve from being tried. So
+// another is built without the readings that may be strays.
 pub fn challengers(fit: Mixture, known: [Curve], recent: [F64], limit: Int) -> List<Trial> {
   require recent.size > 2 * most_strays, fit.size() <= limit
 
@@ -30,7 +31,7 @@ pub fn challengers(fit: Mixture, known: [Curve], recent: [F64], limit: Int) -> L
 
   rare = rare_curves(known)
   first = challenger(fit, rare, recent, limit)
-  if not first.is_on_probation() { return [first] }
+  if first.mixture.size() <= fit.size() or not first.is_on_probation() { return [first] }
   [first, challenger(fit, rare, without_strays(recent, rare), limit)]
 }
 
