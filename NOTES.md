@@ -14,7 +14,7 @@ None.
 8. A few slow readings at the start don't leave me a kind of reading that my service doesn't have. README.md gives the limit.
 
 ## Other rules that a user would notice
-- A reading more than five spreads from a hump pulls on it as if it were five away. The first 32 readings are the exception, so a wild one among them distorts the fit until a refit wins, within a few hundred readings.
+- A reading more than five spreads from a hump pulls on it as if it were five away. The first 32 readings are the exception, so a wild one among them distorts the fit until a refit wins. That usually takes a few hundred readings, but a rare hump that has taken in a wild reading can stay too wide for about 2,000.
 - It takes about three similar readings among the last 256 to suggest a new hump. A hump built from so few then has to predict at least three fresh ones before it's listed, and to account for six or more in all. Wild readings that keep coming can earn one.
 - A merge doesn't win a tie. Two humps that describe one kind of reading predict almost as well as their merger, so they can last a long time.
 - A refit with the same number of humps can also win, with a lead of 24. Centers and spreads then jump. After a refit of any size wins, the fit rests on the readings that it was built from and tried on, and its memory fills again from there.
