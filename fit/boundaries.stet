@@ -14,18 +14,21 @@ pub data Crossing { at: F64, below: Int, above: Int }
 pub fn crossings(mixture: Mixture) -> List<Crossing> {
   var low = F64.infinity(), high = -F64.infinity(), points = List<F64>()
   for at, curve in mixture.curves {
-    low = min(low, curve.center - margin * curve.spread)
-    high = max(high, curve.center + margin * curve.spread)
+    low = min(low, beside(curve, -margin))
+    high = max(high, beside(curve, margin))
     for other in mixture.curves[..at] { points.append(ties(curve, other)) }
   }
 
   points.retain(point => low < point < high)
   points.extend([low, high])
   points.sort()
+  points.dedup()
 
   // Between two neighboring points no curves tie, so the same one is likeliest all the way.
-  leaders =
-    List.filled_by(points.size - 1, i => mixture.likeliest((points[i] + points[i + 1]) / 2.0))
+  leaders = List.filled_by(
+    points.size - 1,
+    i => mixture.likeliest(between(mixture, points[i], points[i + 1])),
+  )
   var found = List<Crossing>()
   for i in 1..leaders.size {
     if leaders[i - 1] != leaders[i] {
@@ -52,5 +55,19 @@ fn ties(a: Curve, b: Curve) -> List<F64> {
   pivot = ratio * gap + discriminant.sqrt().copysign(gap)
   var roots: List<F64> = [-(gap * gap + advantage) / pivot]
   if bend > 0.0 { roots.push(pivot / bend) }
-  roots.map(u => narrow.center + u * narrow.spread)
+  roots.map(u => beside(narrow, u))
+}
+
+// The reading that is this many spreads from a curve's center. A repeated value's curve can be
+// narrower than the step between floats, and then its two sides are the floats next to it.
+fn beside(curve: Curve, spreads: F64) -> F64 {
+  reading = curve.center + spreads * curve.spread
+  if reading != curve.center or spreads == 0.0 { return reading }
+  reading.nextafter(F64.infinity().copysign(spreads))
+}
+
+// A reading between two points. A center is best, since enormously far from two curves, rounding
+// hides which of them is nearer.
+fn between(mixture: Mixture, low: F64, high: F64) -> F64 {
+  mixture.curves.first_where(curve => low < curve.center < high)?.center else ((low + high) / 2.0)
 }

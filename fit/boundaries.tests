@@ -22,6 +22,21 @@ test "there is no crossing if one curve is always likeliest" {
   expect crossings_of([bell(0.0, 2.0, 100.0), bell(0.5, 1.0, 1.0)]) == []
 }
 
+test "a curve that is narrower than the step between floats has a crossing on each side" {
+  center = each(1.0, 1.1, 1.0.nextafter(2.0))
+  curves = [bell(0.0, 1.0, 5.0), bell(center, 1e-50, 5.0)]
+  expect crossings(Mixture(curves, 1e-50)) == [
+    Crossing { at: center.nextafter(0.0), below: 0, above: 1 },
+    Crossing { at: center.nextafter(2.0), below: 1, above: 0 },
+  ]
+}
+
+test "a curve that is enormously far away doesn't hide the crossing between two others" {
+  found = crossings_of([bell(0.0, 1.0, 5.0), bell(20.0, 1.0, 5.0), bell(1e19, 1.0, 5.0)])
+  expect found
+    == [Crossing { at: 10.0, below: 0, above: 1 }, Crossing { at: 5e18, below: 1, above: 2 }]
+}
+
 test "the crossings agree with a scan of the textbook densities" {
   var rng = random.new(each(0..200))
   curves = List.filled_by(rng.between(2, 5), _ => {

@@ -80,3 +80,14 @@ test "a wild reading makes no hump and spoils none, even if it comes first" {
 
   expect_humps(fitter, fast_and_slow())
 }
+
+test "a repeated timeout has a boundary, however low the floor" {
+  timeout = each(3000.0, 4096.0, -3000.0)
+  kinds = [kind(12.0, 2.0, 0.9), kind(timeout, 0.0, 0.1)]
+  var fitter = Fitter.new(each(1e-9, 1e-15, 1e-50)), rng = random.new(1)
+  feed(edit fitter, edit rng, kinds, 2000)
+  expect fitter.humps().size == 2 and fitter.boundaries().size == 1
+  boundary = fitter.boundaries()[0]
+  expect ids(fitter) == [boundary.below, boundary.above]
+  expect boundary.at != timeout and boundary.at.is_near(timeout, 1e-5)
+}
