@@ -20,5 +20,6 @@ None.
 - A refit with the same number of humps can also win, with a lead of 24. Centers and spreads then jump. After a refit of any size wins, the fit rests on the readings that it was built from and tried on, and its memory fills again from there.
 - A hump that moves abruptly by several spreads is usually listed twice for a few hundred readings, and ends up under a new identifier.
 - When humps split or merge, an identifier goes to the successor most like that hump as it was 256 to 512 readings earlier. A very rare hump can still lose its identifier to a common newcomer beside it, if no trial tells them apart in that time.
+- Humps that drift the same way keep their identifiers, unless they move so fast that they blur into one. For two that are six spreads apart, that takes about a spread in 100 readings.
 - A hump's share never falls much below one reading's worth, so one whose readings have stopped stays faintly listed until a trial drops it.
 - Boundaries are given only out to three spreads beyond the outermost humps. Far enough out, the widest hump is the likeliest on both sides, and `memberships` and `likeliest` say so.

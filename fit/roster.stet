@@ -2,6 +2,10 @@
 
 import ./curve { Curve }
 
+// This is the distance between equal curves that are two spreads apart. Any closer, and they make a
+// single peak.
+const twin_distance = 0.5
+
 // `ids` has an identifier for each curve, by position.
 //
 // When a new kind of reading appears, it stretches the nearest curve until a trial gives it a curve
@@ -70,6 +74,9 @@ fn inherited(past: [Curve], matches: [Int?], successors: [Curve]) -> List<Curve>
 
 // For each successor, the position of the curve that it continues. The closest pairs are matched
 // first, and a successor that is clear of a curve, both as it's known and as it is, can't match it.
+//
+// A drifting curve can reach the place where its neighbor is known to be. So a successor that is
+// the twin of one current curve only gets another's identifier if nothing else wants that.
 fn forerunners(known: [Curve], current: [Curve], successors: [Curve]) -> List<Int?> {
   claim result.size == successors.size
   claim every found in result {
@@ -89,11 +96,21 @@ fn forerunners(known: [Curve], current: [Curve], successors: [Curve]) -> List<In
     }
   }
 
-  pairs.sort_by(((from, to)) => known[from].distance(successors[to]))
+  twins = successors.map(successor => twin_of(successor, current))
+  pairs.sort_by(((from, to)) => {
+    (twins[to] is some(twin) and twin != from, known[from].distance(successors[to]))
+  })
+
   var matches: List<Int?> = List.filled(successors.size, none)
   for (from, to) in pairs {
     if matches[to] is none and not matches.has(from) { matches[to] = from }
   }
 
   matches
+}
+
+// The position of the closest curve, if the successor is much the same as it.
+fn twin_of(successor: Curve, current: [Curve]) -> Int? {
+  at = try current.find_min_by(curve => curve.distance(successor))
+  if current[at].distance(successor) < twin_distance { at } else { none }
 }

@@ -24,3 +24,13 @@ test "a newcomer doesn't take the identifier of the curve that it stretched" {
   roster.hand_over(stretched, [bell(100.0, 10.0), bell(10.0)])
   expect roster.ids == [2, 1]
 }
+
+test "a curve that has drifted to where its neighbor was keeps its own identifier" {
+  var roster = Roster.new()
+  start = [bell(0.0), bell(6.0)]
+  roster.hand_over([bell(0.0)], start)
+  roster.remember(start)
+  roster.remember(start)
+  roster.hand_over([bell(4.0), bell(10.0)], [bell(5.5), bell(11.5)])
+  expect roster.ids == [1, 2]
+}

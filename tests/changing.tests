@@ -96,3 +96,17 @@ test "at the limit, a curve is moved to where it's needed" {
   feed(edit fitter, edit rng, after, 4000)
   expect_humps(fitter, after)
 }
+
+test "humps that drift the same way don't take each other's identifiers" {
+  // Each soon reaches the place where its neighbor was a few hundred readings before.
+  (count, step) = each((2, 0.5), (2, -1.0), (3, 1.0))
+  var fitter = Fitter.new(0.1), rng = random.new(each(0..3))
+  kinds = List.filled_by(count, i => kind(8.0 * F64(i), 1.0, 1.0 / F64(count)))
+  feed(edit fitter, edit rng, kinds, 2000)
+  before = ids(fitter)
+  for steps in 1..=40 {
+    moved = kinds.map(one => Kind { ..one, center: one.center + step * F64(steps) })
+    feed(edit fitter, edit rng, moved, 100)
+    expect ids(fitter) == before
+  }
+}
