@@ -16,6 +16,10 @@ pub const weight_for_a_spread = 2.5
 // A curve with less weight than this keeps its center too, since it may just be rare.
 const weight_for_a_center = 0.5
 
+// After an enormous shift, a variance below this fraction of its square is lost in rounding. A
+// curve stays that wide until the next pass, or it would collapse far from all of its readings.
+const rounding = 1e-14
+
 // Returns the mixture that the passes lead to from `start`. Its weights count only these readings.
 pub fn refine(start: Mixture, readings: [F64]) -> Mixture {
   claim result.size() == start.size() and identical(result.floor, start.floor)
@@ -68,7 +72,7 @@ fn Tally.move(self, curve: Curve, floor: Floor) -> Curve {
   variance = if @weight < weight_for_a_spread {
     curve.variance()
   } else {
-    @squares / @weight - shift * shift
+    max(@squares / @weight - shift * shift, rounding * shift * shift)
   }
 
   Curve(curve.center + shift, variance, @weight, floor, curve.idle)

@@ -29,3 +29,10 @@ test "a curve shrinks onto a repeated value as far as the floor" {
   fitted = refine(starting_at([10.0, 99.0], 2.0), near_ten() + [100.0; 5])
   expect fitted.curves[1] == Curve { center: 100.0, spread: 0.001, weight: 5.0 }
 }
+
+test "a curve that an enormous reading stretched comes back to the readings that are left" {
+  far = each(1e19, 1e40, 1e99)
+  start = Mixture([Curve { center: far, spread: 3.0 * far, weight: 1.0 }], 0.001)
+  fitted = refine(start, near_ten()).curves[0]
+  expect fitted.center.is_near(10.0, 1e-6) and fitted.spread.is_near(1.0, 1e-6)
+}

@@ -171,6 +171,27 @@ test "five barely slow readings leave no hump, even if a trial meets most of the
   expect recovered >= 95
 }
 
+// Of 100 streams that begin with five equal slow readings, evenly spaced, how many recover.
+fn recoveries(kinds: [Kind], slow: F64, between: Int) -> Int {
+  var rng = random.new(5), recovered = 0
+  for _ in 0..100 {
+    var fitter = Fitter.new(0.1)
+    for _ in 0..4 {
+      fitter.add(slow)
+      feed(edit fitter, edit rng, kinds, between)
+    }
+
+    if recovers(fitter, edit rng, kinds, 0, [slow]) { recovered += 1 }
+  }
+
+  recovered
+}
+
+test "five enormous readings leave no hump stretched" {
+  set_time_limit(120s)
+  expect recoveries([kind(12.0, 2.0, 0.95), kind(90.0, 15.0, 0.05)], 1e100, each(5, 150)) >= 95
+}
+
 test "a cold start doesn't hold up finding many kinds, which takes a round for each" {
   kinds = List.filled_by(5, i => kind(10.0 + 20.0 * F64(i), 2.0, 0.2))
   var rng = random.new(4), recovered = 0
