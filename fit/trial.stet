@@ -33,7 +33,7 @@ pub type Trial {
 
 // When the fit is out of date, any newer mixture beats it, even one with a needless curve. So a
 // trial with an extra curve also has to beat controls, which are just as new and lack that curve.
-// `deficit` is the trial's lead over one.
+// The last is the one that was fitted without strays. `deficit` is the trial's lead over one.
 type Control { mixture: Mixture, deficit: F64 = 0.0 }
 
 // A curve that only holds strays lets the others narrow, so its trial can get far ahead without it
@@ -97,13 +97,18 @@ pub fn Trial.face(edit self, par: Par, memory: Int) {
   claim @mixture.curves.size == old @mixture.curves.size and @mixture.floor == old @mixture.floor
 
   @lead += par.edge(@mixture, @style)
+  var most_earned = F64.infinity()
   for edit control in @controls {
-    control.deficit += Par(control.mixture, par.reading).edge(@mixture, @style)
+    edge = Par(control.mixture, par.reading).edge(@mixture, @style)
+    most_earned = max(edge, 0.0)
+    control.deficit += edge
     control.mixture.learn(par.reading, memory)
   }
 
+  // A wide curve can take over a real hump's tails, and then seem to be needed for them. So it
+  // earns no more than the trial gained on the last control, where that hump still has its tails.
   for edit probation in @probations {
-    probation.owed -= worth(@mixture, probation.at, [par.reading])
+    probation.owed -= min(worth(@mixture, probation.at, [par.reading]), most_earned)
   }
 
   @mixture.learn(par.reading, if @style.forgets { memory } else { Int.max_value() })

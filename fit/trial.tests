@@ -46,6 +46,14 @@ test "a curve on probation holds its trial back until it has predicted fresh rea
   expect trial.has_won(1)
 }
 
+test "a curve on probation earns nothing from readings that the last control predicts as well" {
+  mixture = bells([0.0, 9.0])
+  (last, owed) = each((mixture, 12.0), (bells([9.0]), 12.0), (bells([0.0]), 8.0))
+  var trial = Trial(mixture, :challenger, [bells([0.0]), last], [Probation { at: 1, owed: 12.0 }])
+  trial.face(Par(bells([0.0]), 9.0), 1000)
+  expect trial.probations[0].owed == owed
+}
+
 test "a loss counts in full, unless the reading is wild to both" {
   fit = bells([0.0, 100.0])
   expect Par(fit, 100.0).edge(bells([0.0]), :challenger) < -4000.0

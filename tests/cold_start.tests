@@ -192,6 +192,13 @@ test "five enormous readings leave no hump stretched" {
   expect recoveries([kind(12.0, 2.0, 0.95), kind(90.0, 15.0, 0.05)], 1e100, each(5, 150)) >= 95
 }
 
+test "five barely slow readings leave no wide curve that lives on a real hump's tails" {
+  set_time_limit(120s)
+  three = [kind(12.0, 2.0, 0.5), kind(40.0, 4.0, 0.3), kind(90.0, 10.0, 0.2)]
+  (kinds, slow): (List<Kind>, F64) = each((three, 150.0), (fast_and_slow(), 180.0))
+  expect recoveries(kinds, slow, 150) >= 95
+}
+
 test "a cold start doesn't hold up finding many kinds, which takes a round for each" {
   kinds = List.filled_by(5, i => kind(10.0 + 20.0 * F64(i), 2.0, 0.2))
   var rng = random.new(4), recovered = 0
