@@ -27,24 +27,26 @@ pub type Trial {
   pub readonly style: Style,
   // The sum of its edges over the current fit, on the readings that have arrived since it began.
   pub readonly lead: F64,
-  controls: List<Control> = [],
-  probations: List<Probation> = [],
+  pub readonly controls: List<Control> = [],
+  pub readonly probations: List<Probation> = [],
 }
 
 // When the fit is out of date, any newer mixture beats it, even one with a needless curve. So a
 // trial with an extra curve also has to beat controls, which are just as new and lack that curve.
 // The last is the one that was fitted without strays. `deficit` is the trial's lead over one.
-type Control { mixture: Mixture, deficit: F64 = 0.0 }
+pub type Control { pub readonly mixture: Mixture, pub readonly deficit: F64 = 0.0 }
 
 // A curve that only holds strays lets the others narrow, so its trial can get far ahead without it
 // ever predicting a reading. It would then cost the fit so little that no trial could soon drop it.
 // So the curve at `at` has to earn `owed` by itself, on fresh readings, before its trial can win.
-pub type Probation { at: Int, owed: F64 }
+pub type Probation { pub readonly at: Int, pub readonly owed: F64 }
 
 // The curve owes at least a winning lead. Some strays may arrive during the trial, so with its
 // worth on the readings that it was built from, it also has to earn more than they could all give
 // it.
 pub fn Probation.new(mixture: Mixture, at: Int, built_from: [F64]) -> Probation {
+  claim result.at == at and not result.owed < 12.0
+
   beyond_strays = F64(most_strays + 1) * Style.challenger.gain_cap
   Probation { at, owed: max(winning_lead, beyond_strays - worth(mixture, at, built_from)) }
 }
@@ -59,6 +61,9 @@ fn worth(mixture: Mixture, at: Int, readings: [F64]) -> F64 {
 pub data Par { reading: F64, score: F64, is_reached: Bool }
 
 pub fn Par.new(fit: Mixture, reading: F64) -> Par {
+  claim identical(result.reading, reading) and identical(result.score, fit.score(reading))
+  claim result.is_reached == fit.reaches(reading)
+
   Par { reading, score: fit.score(reading), is_reached: fit.reaches(reading) }
 }
 
@@ -68,6 +73,14 @@ pub fn Par.new(fit: Mixture, reading: F64) -> Par {
 pub fn Par.edge(self, rival: Mixture, style: Style) -> F64 {
   // A gain is never more than the rival really did better by, and never decides a trial alone.
   claim if result > 0.0 { result <= rival.score(@reading) - @score and result <= 4.0 }
+  claim style == :challenger or not result > 0.25
+
+  // A loss counts in full, unless the reading is wild to both.
+  claim if not @is_reached and not rival.reaches(@reading) {
+    result == 0.0
+  } else if rival.score(@reading) - @score < 0.0 {
+    result == rival.score(@reading) - @score
+  }
 
   if not @is_reached and not rival.reaches(@reading) { return 0.0 }
   min(rival.score(@reading) - @score, style.gain_cap)
@@ -117,12 +130,16 @@ pub fn Trial.face(edit self, par: Par, memory: Int) {
 // A trial with as many curves as the current fit needs twice the lead. When a hump has vanished,
 // the trial that drops it then wins before one that only makes it faint.
 pub fn Trial.has_won(self, current_size: Size) -> Bool {
-  if @controls.any(control => control.deficit < winning_lead) { return false }
+  claim result == is_clear_win(self, current_size)
+
+  if not @controls.all(control => control.deficit >= winning_lead) { return false }
   if @is_on_probation() { return false }
   @lead >= if @mixture.size() == current_size { 2.0 * winning_lead } else { winning_lead }
 }
 
-pub fn Trial.is_on_probation(self) -> Bool { @probations.any(probation => probation.owed > 0.0) }
+pub fn Trial.is_on_probation(self) -> Bool {
+  not @probations.all(probation => probation.owed <= 0.0)
+}
 
 // The trials that go on to the next round: of those that are ahead, the best of each style and
 // size.
@@ -135,4 +152,14 @@ pub fn survivors(take trials: List<Trial>) -> List<Trial> {
   trials.sort_by(trial => (Int(trial.style), trial.mixture.size(), -trial.lead))
   trials.dedup_by(trial => (trial.style, trial.mixture.size()))
   trials
+}
+
+// The claims are written in terms of these definitions. Their numbers are the ones in README.md and
+// NOTES.md, and not the code's constants, so that a slip in those is caught.
+
+pub spec fn is_clear_win(trial: Trial, fit_size: Int) -> Bool {
+  needed = if trial.mixture.curves.size == fit_size { 24.0 } else { 12.0 }
+  trial.lead >= needed
+    and every control in trial.controls { control.deficit >= 12.0 }
+    and every probation in trial.probations { probation.owed <= 0.0 }
 }

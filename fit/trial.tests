@@ -22,6 +22,41 @@ test "it takes three readings to win, however badly the current fit predicts the
   expect trial.has_won(1) and not trial.has_won(2)
 }
 
+test "a trial needs a lead of 12 to change the number of curves, and of 24 to keep it" {
+  (fit_size, needed) = each((1, 12.0), (2, 24.0), (3, 12.0))
+  var trial = Trial(bells([0.0, 9.0]), each(Style.all))
+  trial.lead = needed.nextafter(0.0)
+  expect not trial.has_won(fit_size)
+  trial.lead = needed
+  expect trial.has_won(fit_size)
+}
+
+test "a trial needs a lead of 12 over each control, and nothing owed by any curve" {
+  at = each(0, 1)
+  controls = List.filled(2, Control { mixture: bells([0.0]), deficit: 12.0 })
+  probations = List.filled_by(2, curve => Probation { at: curve, owed: 0.0 })
+  trial = Trial {
+    mixture: bells([0.0, 9.0]),
+    style: :challenger,
+    lead: 100.0,
+    controls,
+    probations,
+  }
+
+  expect trial.has_won(1)
+
+  var behind = copy trial, owing = copy trial
+  behind.controls[at].deficit = each(12.0.nextafter(0.0), F64.nan())
+  owing.probations[at].owed = each(1e-9, F64.nan())
+  expect not behind.has_won(1) and not owing.has_won(1)
+}
+
+test "one reading gives a challenger at most 4, and a merger at most a quarter" {
+  (style, most): (Style, F64) = each((:challenger, 4.0), (:merger, 0.25), (:patient_merger, 0.25))
+  expect Par(bells([0.0]), 9.0).edge(bells([9.0]), style) == most
+  expect Par(bells([0.5]), 0.0).edge(bells([0.0]), style).is_near(0.125, 1e-12)
+}
+
 test "a needless curve doesn't win just because the fit is out of date" {
   var trial = Trial(bells([0.0, 9.0]), :challenger, controls: [bells([4.0]), bells([0.0])])
   for at in 0..100 { trial.face(Par(bells([4.0]), F64(at % 3 - 1)), 1000) }
