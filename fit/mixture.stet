@@ -83,6 +83,13 @@ pub fn Mixture.learn(edit self, reading: F64, memory: Int) {
   }
 }
 
+// What `learn` would make of the mixture. Claims use this, since they can't edit anything.
+pub fn Mixture.after(self, reading: F64, memory: Int) -> Mixture {
+  var next = copy self
+  next.learn(reading, memory)
+  next
+}
+
 fn Mixture.least_misfit(self, reading: F64) -> F64 {
   var least = F64.infinity()
   for curve in @curves { least = min(least, curve.misfit(reading)) }

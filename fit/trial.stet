@@ -109,6 +109,17 @@ pub fn Trial.face(edit self, par: Par, memory: Int) {
   claim identical(@lead, old @lead + par.edge(old @mixture, @style))
   claim @mixture.curves.size == old @mixture.curves.size and @mixture.floor == old @mixture.floor
 
+  spec own_memory = if old @style == :patient_merger { Int.max_value() } else { memory }
+
+  claim @style == old @style and identical(@mixture, (old @mixture).after(par.reading, own_memory))
+
+  // Each control is scored before either side learns the reading, and then learns it too.
+  claim @controls.size == old @controls.size and every at, was in old @controls {
+    edge = Par(was.mixture, par.reading).edge(old @mixture, @style)
+    identical(@controls[at].deficit, was.deficit + edge)
+      and identical(@controls[at].mixture, was.mixture.after(par.reading, memory))
+  }
+
   @lead += par.edge(@mixture, @style)
   var most_earned = F64.infinity()
   for edit control in @controls {
@@ -125,6 +136,13 @@ pub fn Trial.face(edit self, par: Par, memory: Int) {
   }
 
   @mixture.learn(par.reading, if @style.forgets { memory } else { Int.max_value() })
+}
+
+// What `face` would make of the trial. Claims use this, since they can't edit anything.
+pub fn Trial.after(self, par: Par, memory: Int) -> Trial {
+  var next = copy self
+  next.face(par, memory)
+  next
 }
 
 // A trial with as many curves as the current fit needs twice the lead. When a hump has vanished,

@@ -12,6 +12,33 @@ test "a trial is scored on a reading before it learns it" {
   expect trial.mixture.curves[0].center == 1.0
 }
 
+test "each control is scored on a reading, and then learns it" {
+  var trial = Trial(bells([1.0]), :challenger, controls: [bells([0.0]), bells([4.0])])
+  trial.face(Par(bells([2.0]), 2.0), 1000)
+  [low, high] = trial.controls else panic("there are two controls")
+  expect low.deficit.is_near(1.5, 1e-12) and low.mixture.curves[0].center == 1.0
+  expect high.deficit.is_near(1.5, 1e-12) and high.mixture.curves[0].center == 3.0
+}
+
+test "a needless curve doesn't win just because its control started out of date" {
+  var trial = Trial(bells([0.0, 9.0]), :challenger, controls: [bells([3.0])])
+  for at in 0..100 {
+    trial.face(Par(bells([4.0]), F64(at % 3 - 1)), 1000)
+    expect not trial.has_won(1)
+  }
+
+  expect trial.lead > 100.0
+}
+
+test "a trial and its controls forget as the fit does, but a patient merger doesn't" {
+  (style, weight): (Style, F64) =
+    each((:challenger, 300.0), (:merger, 300.0), (:patient_merger, 2001.0))
+  var trial = Trial(bells([0.0]), style, controls: [bells([0.0])])
+  for at in 0..2000 { trial.face(Par(bells([0.0]), F64(at % 3 - 1)), 300) }
+  expect trial.mixture.weight().is_near(weight, 1e-9)
+  expect trial.controls[0].mixture.weight().is_near(300.0, 1e-9)
+}
+
 test "it takes three readings to win, however badly the current fit predicts them" {
   var trial = Trial(bells([0.0, 9.0]), :challenger)
   for _ in 0..3 {
