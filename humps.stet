@@ -8,7 +8,7 @@ import ./fit/curve { Curve, Reading }
 import ./fit/mixture { Mixture }
 import ./fit/proposals
 import ./fit/roster { Roster }
-import ./fit/trial { Par, Trial, survivors }
+import ./fit/trial { Par, Trial, is_clear_win, survivors }
 
 // The first hump is worked out directly from this many readings. Until then too little is known to
 // say that a reading is wild.
@@ -65,12 +65,15 @@ pub type Fitter {
   }
   claim @roster.ids.size == @fit.curves.size
   claim @count >= 0 and if @count < opening_size { @fit.curves.size == 1 and @trials.is_empty() }
-  claim every method { @floor == old @floor and @limit == old @limit }
+  claim every method {
+    @floor == old @floor and @limit == old @limit and @memory == old @memory
+  }
 
 // Choose a floor no smaller than the step between possible readings, such as 1.0 for whole
 // milliseconds. With a smaller one, each common value looks like a hump of its own.
 pub fn Fitter.new(floor: Floor, limit: Limit = 5, memory: Memory = 1000) -> Fitter {
-  claim result.floor == floor and result.limit == limit and result.count == 0
+  claim result.floor == floor and result.limit == limit and result.memory == memory
+  claim result.count == 0
 
   fit = Mixture([Curve.around([0.0], floor)], floor)
   Fitter { floor, limit, memory, count: 0, fit, roster: Roster.new(), trials: [], recent: [] }
@@ -87,6 +90,16 @@ pub fn Fitter.add(edit self, value: F64) fails BadReading {
   claim if succeeds {
     every trial in @trials {
       trial.lead == 0.0 or was_earned(trial, old @trials, old @fit, value)
+    }
+  }
+
+  // If a trial wins, it becomes the fit, and no other lead outlives the fit that it was earned on.
+  // Otherwise the fit learns with the whole memory, and each curve keeps its identifier.
+  claim if succeeds and @count > opening_size {
+    if has_winner(old self, value) {
+      is_winner(@fit, old self, value) and every trial in @trials { trial.lead == 0.0 }
+    } else {
+      identical(@fit, (old @fit).after(value, @memory)) and @roster.ids == old @roster.ids
     }
   }
 
@@ -116,12 +129,31 @@ fn Fitter.run_trials(edit self, reading: F64) {
   }
 
   claim every trial in @trials { was_earned(trial, old @trials, old @fit, reading) }
+  claim if has_winner(old self, reading) {
+    is_winner(@fit, old self, reading) and @trials.is_empty()
+  } else {
+    identical(@fit, (old @fit).after(reading, @memory))
+      and identical(@roster, old @roster)
+      and @trials.size == old @trials.size
+      and every at, trial in old @trials { identical(@trials[at], faced(trial, old self, reading)) }
+  }
+
   claim every id in @roster.ids { (old @roster.ids).has(id) or id > old @roster.last_id }
   claim @roster.last_id >= old @roster.last_id
 
   par = Par(@fit, reading)
   @fit.learn(reading, @memory)
   for edit trial in @trials { trial.face(par, @memory) }
+
+  prove identical(@fit, (old @fit).after(reading, @memory))
+  prove @trials.size == old @trials.size
+  prove every at, trial in old @trials { identical(@trials[at], faced(trial, old self, reading)) }
+  prove every trial in @trials {
+    trial.has_won(@fit.size()) == is_clear_win(trial, old @fit.curves.size)
+  }
+
+  prove has_winner(old self, reading)
+    == any trial in @trials { is_clear_win(trial, old @fit.curves.size) }
 
   winner = @trials.first_where(trial => trial.has_won(@fit.size())) else return
   @roster.hand_over(@fit.curves, winner.mixture.curves)
@@ -223,5 +255,22 @@ spec fn was_earned(later: Trial, trials: [Trial], fit: Mixture, reading: F64) ->
   any trial in trials {
     trial.mixture.curves.size == later.mixture.curves.size
       and identical(later.lead, lead_after(trial, fit, reading))
+  }
+}
+
+spec fn faced(trial: Trial, before: Fitter, reading: F64) -> Trial {
+  trial.after(Par(before.fit, reading), before.memory)
+}
+
+spec fn has_winner(before: Fitter, reading: F64) -> Bool {
+  any trial in before.trials {
+    is_clear_win(faced(trial, before, reading), before.fit.curves.size)
+  }
+}
+
+spec fn is_winner(successor: Mixture, before: Fitter, reading: F64) -> Bool {
+  any trial in before.trials {
+    later = faced(trial, before, reading)
+    is_clear_win(later, before.fit.curves.size) and identical(successor, later.mixture)
   }
 }

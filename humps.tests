@@ -45,3 +45,53 @@ test "two humps that describe one kind of reading are merged in the end" {
   for _ in 0..15_000 { fitter.add(rng.normal()) }
   expect fitter.humps().size == 1
 }
+
+test "the limit is 5 and the memory is 1,000, unless they're given" {
+  expect Fitter.new(0.5).limit == 5 and Fitter.new(0.5).memory == 1000
+}
+
+test "each setting has the range that README.md gives" {
+  expect [1e-50, 1e100].all(floor => Floor.of(floor) is not none)
+  expect [0.0, 0.9e-50, 1.1e100, F64.nan()].all(floor => Floor.of(floor) is none)
+  expect Limit.of(1) is not none and Limit.of(0) is none
+  expect Memory.of(256) is not none and Memory.of(255) is none
+}
+
+test "old readings fade to 1/e of their weight in one memory, however long that is" {
+  // The floor is so wide that no trial can gain from the change.
+  memory = each(256, 1000, 5000, 20_000)
+  var fitter = Fitter.new(100.0, memory: memory)
+  for _ in 0..memory { fitter.add(1.0) }
+  for _ in 0..memory { fitter.add(0.0) }
+  expect fitter.humps()[0].center.is_near((1.0 - 1.0 / F64(memory)).powi(memory), 1e-9)
+}
+
+test "trials forget at the same rate as the fit" {
+  memory = each(256, 5000)
+  var fitter = Fitter.new(100.0, memory: memory)
+  for _ in 0..1024 { fitter.add(1.0) }
+  fitter.trials = [
+    Trial(Mixture([Curve { center: 1.0, spread: 100.0, weight: 1e6 }], 100.0), :challenger),
+  ]
+  fitter.add(1.0)
+  expect fitter.trials[0].mixture.weight().is_near(F64(memory), 1e-9)
+}
+
+test "a win ends every other trial, however far ahead it was" {
+  var fitter = Fitter.new(0.01), rng = random.new(each(0..3)), wins = 0, rivals_ahead = 0
+  for at in 0..4000 {
+    reading = rng.normal() + 10.0 * F64(rng.below(1 + at / 500 % 3))
+    par = Par(fitter.fit, reading)
+    trials = fitter.trials.map(trial => trial.after(par, 1000))
+    winner =
+      trials.first_where(trial => trial.has_won(fitter.fit.size())).map(trial => trial.mixture)
+    fitter.add(reading)
+    if winner is some(mixture) {
+      expect fitter.fit == mixture and fitter.trials.all(trial => trial.lead == 0.0)
+      wins += 1
+      rivals_ahead += trials.count(trial => 0.0 < trial.lead < 12.0)
+    }
+  }
+
+  expect wins > 0 and rivals_ahead > 0
+}
