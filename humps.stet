@@ -8,7 +8,7 @@ import ./fit/curve { Curve, Reading }
 import ./fit/mixture { Mixture }
 import ./fit/proposals
 import ./fit/roster { Roster }
-import ./fit/trial { Par, Trial, is_clear_win, survivors }
+import ./fit/trial { Par, Trial, is_clear_win, is_controlled, survivors }
 
 // The first hump is worked out directly from this many readings. Until then too little is known to
 // say that a reading is wild.
@@ -63,6 +63,7 @@ pub type Fitter {
   claim every trial in @trials {
     trial.mixture.curves.size <= @limit and trial.mixture.floor == @floor
   }
+  claim every trial in @trials { is_controlled(trial, @fit.curves.size) }
   claim @roster.ids.size == @fit.curves.size
   claim @count >= 0 and if @count < opening_size { @fit.curves.size == 1 and @trials.is_empty() }
   claim every method {

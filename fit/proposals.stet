@@ -4,7 +4,7 @@
 import ./batch { refine, weight_for_a_spread }
 import ./curve { Curve }
 import ./mixture { Mixture }
-import ./trial { Par, Probation, Trial, most_strays }
+import ./trial { Par, Probation, Trial, is_controlled, most_strays }
 
 // A curve that expects fewer recent readings than this could be missing from them by chance.
 const fewest_to_judge = 8.0
@@ -29,6 +29,8 @@ pub fn challengers(fit: Mixture, known: [Curve], recent: [F64], limit: Int) -> L
     trial.lead == 0.0 and trial.mixture.curves.size <= limit and trial.mixture.floor == fit.floor
   }
 
+  claim every trial in result { is_controlled(trial, fit.curves.size) }
+
   rare = rare_curves(known)
   first = challenger(fit, rare, recent, limit)
   if first.mixture.size() <= fit.size() or not first.is_on_probation() { return [first] }
@@ -43,6 +45,7 @@ fn challenger(fit: Mixture, rare: [Curve], recent: [F64], limit: Int) -> Trial {
 
   claim result.lead == 0.0
   claim result.mixture.curves.size <= limit and result.mixture.floor == fit.floor
+  claim is_controlled(result, fit.curves.size)
 
   refit = refine(fit, recent)
   var options: List<Mixture> = [refit]
@@ -77,6 +80,8 @@ fn challenger(fit: Mixture, rare: [Curve], recent: [F64], limit: Int) -> Trial {
 // that no rare hump accounts for.
 fn without_strays(readings: [F64], rare: [Curve]) -> List<F64> {
   require readings.size > most_strays
+
+  claim result.size == readings.size - 5
 
   var ranked = readings.sorted()
   median = ranked[ranked.size / 2]

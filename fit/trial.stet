@@ -94,6 +94,9 @@ pub fn Trial.new(
   take probations: List<Probation> = [],
 ) -> Trial {
   claim result.lead == 0.0
+  claim result.controls.size == controls.size and every at, control in result.controls {
+    control.deficit == 0.0 and identical(control.mixture, controls[at])
+  }
 
   Trial {
     mixture,
@@ -180,4 +183,11 @@ pub spec fn is_clear_win(trial: Trial, fit_size: Int) -> Bool {
   trial.lead >= needed
     and every control in trial.controls { control.deficit >= 12.0 }
     and every probation in trial.probations { probation.owed <= 0.0 }
+}
+
+// If the trial adds a curve, it has two controls that lack one.
+pub spec fn is_controlled(trial: Trial, fit_size: Int) -> Bool {
+  trial.mixture.curves.size <= fit_size
+    or (trial.controls.size == 2
+      and every control in trial.controls { control.mixture.curves.size == fit_size })
 }

@@ -1,0 +1,80 @@
+fn bell(center: F64, spread: F64, weight: F64) -> Curve { Curve { center, spread, weight } }
+
+// The floor is the step between these readings, or each value would be a hump.
+fn mixture_of(curves: [Curve]) -> Mixture { Mixture(curves, 1.0) }
+
+// Readings from 2 below the center to 2 above it, with a standard deviation of 1.
+fn around(center: F64, count: Int) -> List<F64> {
+  offsets = [0.0, -1.0, 1.0, 0.0, -2.0, 1.0, 0.0, -1.0, 0.0, 1.0, -1.0, 0.0, 2.0, -1.0, 1.0, 0.0]
+  List.filled_by(count, at => center + offsets[at % offsets.size])
+}
+
+fn challenger_for(fit: Mixture, recent: [F64], limit: Int = 5) -> Trial {
+  challengers(fit, fit.curves, recent, limit)[0]
+}
+
+test "a trial that adds a curve has a control with the strays, and then one without them" {
+  recent = around(10.0, 240) + [298.0, 299.0, 300.0, 301.0, 302.0]
+  trial = challenger_for(mixture_of([Curve.around(recent, 1.0)]), recent)
+  expect trial.mixture.size() == 2
+  expect trial.controls.map(control => control.mixture.size()) == [1, 1]
+
+  stretched = trial.controls[0].mixture.curves[0]
+  expect stretched.weight == 245.0 and stretched.center > 10.1 and stretched.spread > 1.2
+  clean = trial.controls[1].mixture.curves[0]
+  expect clean.weight == 240.0
+    and clean.center.is_near(10.0, 1e-9)
+    and clean.spread.is_near(1.0, 1e-9)
+}
+
+test "the strays are the five readings farthest from the median, on either side" {
+  readings = [900.0, 11.0, -70.0, 10.0, 40.0, 9.0, 50.0, 12.0, -30.0, 25.0, 8.0]
+  expect without_strays(readings, []).sorted() == [8.0, 9.0, 10.0, 11.0, 12.0, 25.0]
+}
+
+test "a rare hump's readings aren't strays" {
+  kept = without_strays(around(10.0, 32) + [500.0, 501.0, 90.0], [bell(500.0, 5.0, 10.0)])
+  expect kept.has(500.0) and kept.has(501.0) and not kept.has(90.0)
+}
+
+test "it takes three similar readings to suggest a curve" {
+  (count, size) = each((1, 1), (2, 1), (3, 2))
+  recent = around(10.0, 240) + around(300.0, count)
+  expect challenger_for(mixture_of([bell(10.0, 1.0, 1000.0)]), recent).mixture.size() == size
+}
+
+test "a new curve is on probation if it rests on fewer than 16 readings" {
+  (count, owed): (Int, List<F64>) = each((5, [12.0]), (15, [12.0]), (16, []))
+  recent = around(10.0, 240) + around(300.0, count)
+  trial = challenger_for(mixture_of([bell(10.0, 1.0, 1000.0)]), recent)
+  expect trial.mixture.size() == 2 and trial.probations.map(probation => probation.owed) == owed
+  expect trial.probations.all(probation => trial.mixture.curves[probation.at].center > 290.0)
+}
+
+test "a rare hump that's already listed isn't on probation, but a thin newcomer beside it is" {
+  fit = mixture_of([bell(10.0, 1.0, 980.0), bell(-500.0, 1.0, 20.0)])
+  trial = challenger_for(fit, around(10.0, 240) + around(-500.0, 4) + around(300.0, 5))
+  expect trial.mixture.size() == 3
+  expect trial.probations.map(probation => trial.mixture.curves[probation.at].center.round())
+    == [300.0]
+}
+
+test "while the first challenger is on probation for strays, a second tries a real curve" {
+  strays = each(around(60.0, 5), [])
+  recent = around(10.0, 120) + around(14.0, 120) + strays
+  fit = mixture_of([Curve.around(recent, 1.0)])
+  trials = challengers(fit, fit.curves, recent, 5)
+  expect trials.map(trial => trial.is_on_probation())
+    == if strays.is_empty() { [false] } else { [true, false] }
+  last = trials[trials.size - 1]
+  expect last.mixture.curves.map(curve => curve.center.round()).sorted() == [10.0, 14.0]
+}
+
+test "merging two curves keeps their weight, mean and variance" {
+  low = around(10.0, 48)
+  high = around(0.0, 16).map(offset => 20.0 + 3.0 * offset)
+  both = Curve.around(low + high, 1.0)
+  curve = merged(Curve.around(low, 1.0), Curve.around(high, 1.0))
+  expect curve.center.is_near(both.center, 1e-12) and curve.spread.is_near(both.spread, 1e-12)
+  expect curve.weight == 64.0
+}
