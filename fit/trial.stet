@@ -57,6 +57,12 @@ fn worth(mixture: Mixture, at: Int, readings: [F64]) -> F64 {
   readings.sum(reading => Par(without, reading).edge(mixture, :challenger))
 }
 
+// Whether the curve at `at` has a narrower one within two spreads of its center.
+fn covers_another(mixture: Mixture, at: Int) -> Bool {
+  wide = mixture.curves[at]
+  mixture.curves.any(other => other.spread < wide.spread and wide.misfit(other.center) <= 4.0)
+}
+
 // How the current fit did on a reading.
 pub data Par { reading: F64, score: F64, is_reached: Bool }
 
@@ -135,7 +141,12 @@ pub fn Trial.face(edit self, par: Par, memory: Int) {
   // A wide curve can take over a real hump's tails, and then seem to be needed for them. So it
   // earns no more than the trial gained on the last control, where that hump still has its tails.
   for edit probation in @probations {
-    probation.owed -= min(worth(@mixture, probation.at, [par.reading]), most_earned)
+    earned = worth(@mixture, probation.at, [par.reading])
+    probation.owed -= if covers_another(@mixture, probation.at) {
+      min(earned, most_earned)
+    } else {
+      earned
+    }
   }
 
   @mixture.learn(par.reading, if @style.forgets { memory } else { Int.max_value() })

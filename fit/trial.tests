@@ -108,12 +108,13 @@ test "a curve on probation holds its trial back until it has predicted fresh rea
   expect trial.has_won(1)
 }
 
-test "a curve on probation earns nothing from readings that the last control predicts as well" {
-  mixture = bells([0.0, 9.0])
-  (last, owed) = each((mixture, 12.0), (bells([9.0]), 12.0), (bells([0.0]), 8.0))
-  var trial = Trial(mixture, :challenger, [bells([0.0]), last], [Probation { at: 1, owed: 12.0 }])
+test "a wide curve earns nothing on another's tails, if the last control predicts them as well" {
+  (center, covers) = each((9.0, true), (11.0, false))
+  mixture = bells([0.0]).replacing([], [Curve { center, spread: 5.0, weight: 1.0 }])
+  (last, is_beaten) = each((mixture, false), (bells([9.0]), false), (bells([0.0]), true))
+  var trial = Trial(mixture, :challenger, [bells([0.0]), last], [Probation { at: 0, owed: 12.0 }])
   trial.face(Par(bells([0.0]), 9.0), 1000)
-  expect trial.probations[0].owed == owed
+  expect trial.probations[0].owed == if covers and not is_beaten { 12.0 } else { 8.0 }
 }
 
 test "a loss counts in full, unless the reading is wild to both" {

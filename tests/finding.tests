@@ -91,3 +91,13 @@ test "a repeated timeout has a boundary, however low the floor" {
   expect ids(fitter) == [boundary.below, boundary.above]
   expect boundary.at != timeout and boundary.at.is_near(timeout, 1e-5)
 }
+
+test "a small hump keeps its identifier when a common newcomer arrives six spreads away" {
+  set_time_limit(120s)
+  after = [kind(12.0, 2.0, 0.45), kind(90.0, 5.0, 0.05), kind(120.0, 5.0, 0.5)]
+  var fitter = Fitter.new(0.1), rng = random.new(each(0..12))
+  feed(edit fitter, edit rng, [kind(12.0, 2.0, 0.95), kind(90.0, 5.0, 0.05)], 3000 + rng.below(256))
+  before = ids(fitter)
+  feed(edit fitter, edit rng, after, 2000)
+  expect fitter.humps().size == 3 and ids(fitter)[..2] == before
+}
