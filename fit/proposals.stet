@@ -56,11 +56,18 @@ fn challenger(fit: Mixture, rare: [Curve], recent: [F64], limit: Int) -> Trial {
   smaller =
     with_one_fewer(fit, curve => curve.weight >= rare_weight or curve.idle > longest_absence)
   if not smaller.is_empty() {
-    reduced = refine(best_of(smaller, refit, recent), recent)
+    start = best_of(smaller, refit, recent)
+    reduced = refine(start, recent)
 
     // At the limit, a curve can only be added where it's needed by taking one from elsewhere.
     if fit.size() == limit { options.append(with_extra_curve(reduced, recent)) }
-    options.push(reduced)
+
+    // A rare curve is also gone if the passes drew it off to stand in for the one that was removed.
+    keeps_rare = every at, curve in start.curves {
+      curve.weight >= rare_weight or reduced.curves[at].weight < thin_weight
+    }
+
+    if keeps_rare { options.push(reduced) }
   }
 
   best = best_of(options, refit, recent)

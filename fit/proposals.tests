@@ -70,6 +70,12 @@ test "while the first challenger is on probation for strays, a second tries a re
   expect last.mixture.curves.map(curve => curve.center.round()).sorted() == [10.0, 14.0]
 }
 
+test "a challenger drops a rare curve only once it has missed 2,000 readings" {
+  (idle, size) = each((2000, 2), (2001, 1))
+  fit = mixture_of([bell(10.0, 1.0, 990.0), Curve { ..bell(500.0, 1.0, 10.0), idle }])
+  expect challenger_for(fit, around(10.0, 256)).mixture.size() == size
+}
+
 test "merging two curves keeps their weight, mean and variance" {
   low = around(10.0, 48)
   high = around(0.0, 16).map(offset => 20.0 + 3.0 * offset)

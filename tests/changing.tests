@@ -46,6 +46,21 @@ test "a rare hump keeps its identifier while a common one drifts" {
   expect fitter.humps()[0].center.is_near(20.0, 1.0)
 }
 
+test "a rare hump isn't dropped while others drift, even if it's wide enough to be drawn to them" {
+  common: List<Kind> =
+    each([kind(10.0, 1.0, 0.99)], [kind(-20.0, 1.0, 0.33), kind(10.0, 1.0, 0.66)])
+  rare = kind(90.0, 15.0, 0.01)
+  var fitter = Fitter.new(1.0), rng = random.new(each(0..4))
+  feed(edit fitter, edit rng, common + [rare], 5000)
+  before = ids(fitter)
+  expect before.size == common.size + 1
+  for step in 0..50 {
+    moved = common.map(one => Kind { ..one, center: one.center + 0.3 * F64(step) })
+    feed(edit fitter, edit rng, moved + [rare], 100)
+    expect ids(fitter) == before
+  }
+}
+
 test "a rare hump usually keeps its identifier, and doesn't hold up a common newcomer" {
   before = [kind(12.0, 2.0, 0.99), kind(500.0, 20.0, 0.01)]
   after = [kind(-40.0, 3.0, 0.23), kind(12.0, 2.0, 0.762), kind(500.0, 20.0, 0.008)]
