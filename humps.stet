@@ -195,6 +195,14 @@ pub fn Fitter.humps(self) -> List<Hump> {
     }
   }
 
+  // An identifier is listed with its own curve.
+  claim every hump in result {
+    any at, curve in @fit.curves {
+      hump.id == @roster.ids[at]
+        and identical((hump.center, hump.spread), (curve.center, curve.spread))
+    }
+  }
+
   total = @fit.weight()
   @by_center().map(at => {
     curve = @fit.curves[at]
@@ -210,12 +218,22 @@ pub fn Fitter.humps(self) -> List<Hump> {
 // The probability that a reading belongs to each hump, in the order of `humps`. The reading isn't
 // learned.
 pub fn Fitter.memberships(self, value: F64) -> List<Membership> fails BadReading {
+  claim fails == not (-1e100 <= value <= 1e100)
+  claim if succeeds {
+    result.size == @humps().size and every at, hump in @humps() { result[at].id == hump.id }
+  }
+
   portions = @fit.portions(checked(value))
   @by_center().map(at => Membership { id: @roster.ids[at], probability: portions[at] })
 }
 
 // The id of the hump that a reading most probably belongs to, or none before the first reading.
 pub fn Fitter.likeliest(self, value: F64) -> Int? fails BadReading {
+  claim fails == not (-1e100 <= value <= 1e100)
+  claim if succeeds {
+    if result is some(id) { @count > 0 and @roster.ids.has(id) } else { @count == 0 }
+  }
+
   reading = checked(value)
   if @count == 0 { none } else { @roster.ids[@fit.likeliest(reading)] }
 }

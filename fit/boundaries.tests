@@ -63,3 +63,10 @@ test "the crossings agree with a scan of the textbook densities" {
     if found.is_empty() { expect likeliest == Mixture(curves, 0.001).likeliest(low) }
   }
 }
+
+test "crossings are given out to three spreads beyond the outermost curves" {
+  // These tie on each side at `at`, which is measured in the wider curve's spreads.
+  (at, count) = each((2.99, 2), (3.01, 0))
+  narrow = bell(0.0, 0.5, 0.5 * (1.5 * at * at).exp())
+  expect crossings_of([narrow, bell(0.0, 1.0, 1.0)]).size == count
+}

@@ -43,17 +43,24 @@ fn expect_sound(fitter: Fitter, probe: F64) {
   expect memberships.map(one => one.id) == humps.map(hump => hump.id)
   expect memberships.all(one => 0.0 <= one.probability <= 1.0)
   expect memberships.sum(one => one.probability).is_near(1.0, 1e-12)
+  best = memberships.max_by(one => one.probability) else panic("there are humps")
+  likeliest = fitter.likeliest(probe)
+  expect memberships.any(one => one.id == likeliest and one.probability == best.probability)
 
   boundaries = fitter.boundaries()
   expect boundaries.all(one => one.at.is_finite() and one.below != one.above)
   for at in 1..boundaries.size {
-    expect boundaries[at - 1].at <= boundaries[at].at
+    expect boundaries[at - 1].at < boundaries[at].at
     expect boundaries[at - 1].above == boundaries[at].below
   }
+
+  // Where two humps are each the likeliest at their own centers, one has to give way.
+  leaders = Set.of(humps.filter_map(hump => fitter.likeliest(hump.center.clamp(-1e100, 1e100))))
+  if leaders.size > 1 { expect not boundaries.is_empty() }
 }
 
-fn run(stretches: [Stretch], floor: Floor, limit: Int, seed: Int) {
-  var fitter = Fitter.new(floor, limit, memory: 256), rng = random.new(seed)
+fn run(stretches: [Stretch], floor: Floor, limit: Int, memory: Int, seed: Int) {
+  var fitter = Fitter.new(floor, limit, memory), rng = random.new(seed)
   var listed = Set<Int>(), retired = Set<Int>()
   for stretch in stretches {
     for at in 0..stretch.length {
@@ -77,7 +84,18 @@ test "the rules hold on any stream" (
   seed: u8,
 ) {
   set_time_limit(120s)
-  run(stretches, max(floor.value, 1e-50), limit, seed)
+  run(stretches, max(floor.value, 1e-50), limit, 256, seed)
+}
+
+test "the rules hold with no limit to speak of, and with any memory" (
+  stretches: [Stretch; 5],
+  floor: Scale,
+  forgets: Bool,
+  seed: u8,
+) {
+  set_time_limit(120s)
+  memory = if forgets { 1000 } else { Int.max_value() }
+  run(stretches, max(floor.value, 1e-50), Int.max_value(), memory, seed)
 }
 
 test "no hump is added for readings that never come again" {
