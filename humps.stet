@@ -74,7 +74,7 @@ pub type Fitter {
 // milliseconds. With a smaller one, each common value looks like a hump of its own.
 pub fn Fitter.new(floor: Floor, limit: Limit = 5, memory: Memory = 1000) -> Fitter {
   claim result.floor == floor and result.limit == limit and result.memory == memory
-  claim result.count == 0
+  claim result.count == 0 and has_window(result)
 
   fit = Mixture([Curve.around([0.0], floor)], floor)
   Fitter { floor, limit, memory, count: 0, fit, roster: Roster.new(), trials: [], recent: [] }
@@ -104,6 +104,14 @@ pub fn Fitter.add(edit self, value: F64) fails BadReading {
     }
   }
 
+  // What is kept for building trials is the latest readings, in order, and no more than 256.
+  claim if succeeds {
+    all = old @recent + [value]
+    @recent.size <= all.size and identical(@recent, all[all.size - @recent.size..])
+  }
+
+  claim if succeeds and has_window(old self) { has_window(self) }
+
   // An identifier is either carried on or has never been used.
   claim every id in @roster.ids { (old @roster.ids).has(id) or id > old @roster.last_id }
   claim @roster.last_id >= old @roster.last_id
@@ -124,7 +132,7 @@ pub fn Fitter.add(edit self, value: F64) fails BadReading {
 fn Fitter.run_trials(edit self, reading: F64) {
   require @count > opening_size
 
-  claim @count == old @count
+  claim @count == old @count and identical(@recent, old @recent)
   claim if @fit.curves.size != old @fit.curves.size {
     was_won(@fit, old @trials, old @fit, reading)
   }
@@ -168,6 +176,7 @@ fn Fitter.end_round(edit self) {
   require @count >= opening_size
 
   claim @count == old @count and identical(@fit, old @fit)
+  claim identical(@recent, if old @recent.size == 256 { (old @recent)[128..] } else { old @recent })
   claim @roster.ids == old @roster.ids and @roster.last_id == old @roster.last_id
   claim every trial in @trials {
     trial.lead == 0.0 or any before in old @trials { identical(trial, before) }
@@ -275,6 +284,11 @@ spec fn was_earned(later: Trial, trials: [Trial], fit: Mixture, reading: F64) ->
     trial.mixture.curves.size == later.mixture.curves.size
       and identical(later.lead, lead_after(trial, fit, reading))
   }
+}
+
+// The kept readings go back to the start of the round before this one.
+spec fn has_window(fitter: Fitter) -> Bool {
+  fitter.recent.size == if fitter.count < 256 { fitter.count } else { 128 + fitter.count % 128 }
 }
 
 spec fn faced(trial: Trial, before: Fitter, reading: F64) -> Trial {

@@ -95,3 +95,54 @@ test "a win ends every other trial, however far ahead it was" {
 
   expect wins > 0 and rivals_ahead > 0
 }
+
+test "trials start after 32, 64 and then every 128 readings, from the last 256" {
+  var fitter = Fitter.new(1e6), started = List<(Int, F64)>()
+  for _ in 0..700 {
+    // With so wide a floor, a challenger is a single curve at the mean of its readings.
+    fitter.trials.clear()
+    fitter.add(F64(fitter.count + 1))
+    for trial in fitter.trials { started.push((fitter.count, trial.mixture.curves[0].center)) }
+  }
+
+  expect started.map(((count, _)) => count) == [32, 64, 128, 256, 384, 512, 640]
+  for (count, center) in started {
+    expect center.is_near(F64(max(count - 255, 1) + count) / 2.0, 1e-6)
+  }
+}
+
+test "what a fitter keeps doesn't grow with the stream" {
+  // A long tail keeps several trials ahead without a winner.
+  var fitter = Fitter.new(0.01), rng = random.new(each(0..3))
+  for _ in 0..5000 {
+    fitter.add(rng.normal().exp())
+
+    // Three sizes of challenger and two styles of merger can survive a round, and four can start.
+    expect fitter.recent.size < 256 and fitter.trials.size <= 9
+  }
+}
+
+test "the roster knows a hump as it was 256 to 512 readings before" {
+  var fitter = Fitter.new(1e6), centers = List<F64>()
+  for count in 1..1300 {
+    fitter.add(F64(count))
+    centers.push(fitter.humps()[0].center)
+    if count >= 512 {
+      known = fitter.roster.known(fitter.fit.curves)[0]
+      expect centers[max(count - 513, 0)..count - 256].has(known.center)
+    }
+  }
+}
+
+test "a wild reading counts in full among the first 32, and as five spreads away after them" {
+  (before, center) = each((31, 1e6 / 32.0), (32, 5.0 / 33.0))
+  var fitter = Fitter.new(1.0)
+  for _ in 0..before { fitter.add(0.0) }
+  fitter.add(1e6)
+  expect fitter.humps()[0].center.is_near(center, 1e-9)
+}
+
+test "a refusal names the range and the reading" {
+  expect "{BadReading { value: 2e100 }}"
+    == "a reading must be a number from -1e100 to 1e100, but got 2e+100"
+}
