@@ -146,3 +146,15 @@ test "a refusal names the range and the reading" {
   expect "{BadReading { value: 2e100 }}"
     == "a reading must be a number from -1e100 to 1e100, but got 2e+100"
 }
+
+test "a round starts a merger of each style, for the curve that its own readings didn't need" {
+  var fitter = Fitter.new(1.0)
+  for at in 0..1023 { fitter.add(F64(at % 2) * 100.0) }
+  fitter.trials.clear()
+  fitter.recent = List.filled(128, 100.0) + List.filled(127, 0.0)
+  fitter.add(0.0)
+
+  mergers = fitter.trials.filter(trial => trial.style != :challenger)
+  expect mergers.map(trial => trial.style) == [:merger, :patient_merger]
+  expect mergers.all(trial => trial.mixture.curves.map(curve => curve.center) == [0.0])
+}

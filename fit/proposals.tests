@@ -15,7 +15,7 @@ fn challenger_for(fit: Mixture, recent: [F64], limit: Int = 5) -> Trial {
 
 test "a trial that adds a curve has a control with the strays, and then one without them" {
   recent = around(10.0, 240) + [298.0, 299.0, 300.0, 301.0, 302.0]
-  trial = challenger_for(mixture_of([Curve.around(recent, 1.0)]), recent)
+  trial = challenger_for(mixture_of([bell(16.0, 40.0, 1000.0)]), recent)
   expect trial.mixture.size() == 2
   expect trial.controls.map(control => control.mixture.size()) == [1, 1]
 
@@ -74,6 +74,42 @@ test "a challenger drops a rare curve only once it has missed 2,000 readings" {
   (idle, size) = each((2000, 2), (2001, 1))
   fit = mixture_of([bell(10.0, 1.0, 990.0), Curve { ..bell(500.0, 1.0, 10.0), idle }])
   expect challenger_for(fit, around(10.0, 256)).mixture.size() == size
+}
+
+test "a curve is only rare to a challenger if it expects fewer than 8 of the readings" {
+  (weight, size) = each((7.9, 2), (8.0, 1))
+  fit = mixture_of([bell(10.0, 1.0, 256.0 - weight), bell(500.0, 1.0, weight)])
+  expect challenger_for(fit, around(10.0, 256)).mixture.size() == size
+}
+
+test "a hump is only spared probation if its share is under 1 in 32" {
+  expect rare_curves([bell(0.0, 1.0, 937.0), bell(9.0, 1.0, 32.0), bell(20.0, 1.0, 31.0)])
+    == [bell(20.0, 1.0, 31.0)]
+}
+
+test "what is fitted without the strays still has a rare hump's readings" {
+  fit = mixture_of([bell(12.0, 2.0, 980.0), bell(-500.0, 1.0, 20.0)])
+  recent = around(10.0, 120) + around(14.0, 120) + around(-500.0, 4) + around(60.0, 5)
+  [first, second] = challengers(fit, fit.curves, recent, 5) else panic("there are two")
+  for mixture in [first.controls[1].mixture, second.mixture] {
+    expect mixture.curves.filter(curve => curve.center < 0.0).map(curve => curve.weight) == [4.0]
+  }
+}
+
+test "at the limit, a needless curve is moved to where it's needed, and is on probation if thin" {
+  (count, is_thin) = each((40, false), (10, true))
+  fit = mixture_of([bell(10.0, 1.0, 400.0), bell(10.0, 1.0, 400.0), bell(100.0, 1.0, 200.0)])
+  recent = around(10.0, 160) + around(100.0, 48) + around(130.0, count)
+  [trial] = challengers(fit, fit.curves, recent, 3) else panic("there is one")
+  expect trial.mixture.curves.map(curve => curve.center.round()).sorted() == [10.0, 100.0, 130.0]
+  expect trial.is_on_probation() == is_thin
+}
+
+test "a merger drops the curve that the latest readings don't need, and leaves the others alone" {
+  kept = [bell(10.0, 1.0, 600.0), bell(90.0, 1.0, 300.0)]
+  fit = mixture_of(kept + [bell(500.0, 1.0, 100.0)])
+  expect merger(fit, around(10.0, 64) + around(90.0, 32)) == mixture_of(kept)
+  expect merger(mixture_of(kept[..1]), around(10.0, 64)) is none
 }
 
 test "merging two curves keeps their weight, mean and variance" {

@@ -108,6 +108,12 @@ test "a curve on probation holds its trial back until it has predicted fresh rea
   expect trial.has_won(1)
 }
 
+test "a curve on probation owes more for each reading that does better without it" {
+  var trial = Trial(bells([0.0, 90.0]), :challenger, probations: [Probation { at: 1, owed: 12.0 }])
+  trial.face(Par(bells([0.0]), 0.0), 1000)
+  expect trial.probations[0].owed.is_near(12.0 + 2.0.ln(), 1e-12)
+}
+
 test "a wide curve earns nothing on another's tails, if the last control predicts them as well" {
   (center, covers) = each((9.0, true), (11.0, false))
   mixture = bells([0.0]).replacing([], [Curve { center, spread: 5.0, weight: 1.0 }])

@@ -101,3 +101,10 @@ test "a small hump keeps its identifier when a common newcomer arrives six sprea
   feed(edit fitter, edit rng, after, 2000)
   expect fitter.humps().size == 3 and ids(fitter)[..2] == before
 }
+
+test "a limit above the default can be reached" {
+  kinds = List.filled_by(8, i => kind(20.0 * F64(i), 1.0, 0.125))
+  var fitter = Fitter.new(0.1, limit: 8), rng = random.new(each(0..3))
+  feed(edit fitter, edit rng, kinds, 5000)
+  expect_humps(fitter, kinds)
+}
