@@ -36,3 +36,8 @@ test "a curve that an enormous reading stretched comes back to the readings that
   fitted = refine(start, near_ten()).curves[0]
   expect fitted.center.is_near(10.0, 1e-6) and fitted.spread.is_near(1.0, 1e-6)
 }
+
+test "a wild reading pulls on a refit no harder than on the fit" {
+  start = starting_at([10.0], 1.0)
+  expect pass(start, near_ten() + [1e100]) == pass(start, near_ten() + [15.0])
+}

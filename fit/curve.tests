@@ -23,3 +23,11 @@ test "a curve that gets no readings fades to the weight of one, and keeps its sh
   for _ in 0..100 { curve = curve.after(50.0, 0.0, 0.9, 0.1) }
   expect curve == Curve { center: 10.0, spread: 2.0, weight: 1.0, idle: 100 }
 }
+
+test "a curve reaches five spreads, and touches one whose center either of them reaches" {
+  wide = Curve { center: 10.0, spread: 2.0, weight: 1.0 }
+  (center, is_reached) = each((20.0, true), (0.0, true), (20.1, false), (-0.1, false))
+  narrow = Curve { center, spread: 0.1, weight: 1.0 }
+  expect wide.reaches(center) == is_reached
+  expect wide.touches(narrow) == is_reached and narrow.touches(wide) == is_reached
+}

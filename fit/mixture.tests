@@ -36,3 +36,31 @@ test "learning finds two overlapping curves from a rough start" {
   expect high.center.is_near(6.0, 0.1) and high.spread.is_near(1.5, 0.1)
   expect low.weight.is_near(1200.0, 60.0) and mixture.weight().is_near(3000.0, 1e-6)
 }
+
+test "a tiny portion is as accurate as a large one" {
+  reading = each(12.0, 20.0, 30.0)
+  odds = 3.0 * textbook_density(reading, 0.0, 1.0) / textbook_density(reading, 5.0, 2.0)
+  expect (pair().portions(reading)[0] / odds).is_near(1.0, 1e-9)
+}
+
+test "a step of learning agrees with the textbook's running sums, for any memory" {
+  reading = each(-1.0, 2.5, 4.0)
+  memory = each(256, 1000, 1_000_000_000)
+  filled = each(0.5, 1.0, 3.0)
+  curves = pair().curves
+    .map(curve => Curve { ..curve, weight: curve.weight / 40.0 * filled * F64(memory) })
+  heights =
+    curves.map(curve => curve.weight * textbook_density(reading, curve.center, curve.spread))
+  kept = min(1.0, F64(memory - 1) / (filled * F64(memory)))
+  for at, curve in Mixture(curves, 0.01).after(reading, memory).curves {
+    was = curves[at]
+    portion = heights[at] / heights.sum()
+    weight = kept * was.weight + portion
+    mean = (kept * was.weight * was.center + portion * reading) / weight
+    square = (
+      kept * was.weight * (was.spread.powi(2) + was.center.powi(2)) + portion * reading.powi(2)
+    ) / weight
+    expect (curve.weight / weight).is_near(1.0, 1e-12) and curve.center.is_near(mean, 1e-12)
+    expect curve.spread.is_near((square - mean * mean).sqrt(), 1e-12)
+  }
+}

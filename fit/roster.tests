@@ -34,3 +34,26 @@ test "a curve that has drifted to where its neighbor was keeps its own identifie
   roster.hand_over([bell(4.0), bell(10.0)], [bell(5.5), bell(11.5)])
   expect roster.ids == [1, 2]
 }
+
+test "a curve's past follows it to a new position" {
+  var roster = Roster.new()
+  roster.hand_over([bell(10.0)], [bell(10.0), bell(90.0)])
+  roster.remember([bell(11.0), bell(91.0)])
+  roster.remember([bell(12.0), bell(92.0)])
+  successors = [bell(500.0), bell(93.0), bell(13.0)]
+  roster.hand_over([bell(13.0), bell(93.0)], successors)
+  expect roster.ids == [3, 2, 1]
+  expect roster.known(successors) == [bell(500.0), bell(91.0), bell(11.0)]
+  roster.remember(successors)
+  expect roster.known(successors) == [bell(500.0), bell(92.0), bell(12.0)]
+}
+
+test "a hump gets its identifier back from a curve that a newcomer has drawn far away" {
+  var roster = Roster.new()
+  start = [bell(10.0), bell(30.0)]
+  roster.hand_over([bell(10.0)], start)
+  roster.remember(start)
+  roster.remember(start)
+  roster.hand_over([bell(10.0), bell(400.0, 20.0)], [bell(400.0, 5.0), bell(10.0), bell(22.0, 2.0)])
+  expect roster.ids == [3, 1, 2]
+}
