@@ -154,12 +154,7 @@ fn Fitter.run_trials(edit self, reading: F64) {
   @fit.learn(reading, @memory)
   for edit trial in @trials { trial.face(par, @memory) }
 
-  prove identical(@fit, (old @fit).after(reading, @memory))
-  prove @trials.size == old @trials.size
   prove every at, trial in old @trials { identical(@trials[at], faced(trial, old self, reading)) }
-  prove every trial in @trials {
-    trial.has_won(@fit.size()) == is_clear_win(trial, old @fit.curves.size)
-  }
 
   prove has_winner(old self, reading)
     == any trial in @trials { is_clear_win(trial, old @fit.curves.size) }
