@@ -67,7 +67,9 @@ fn beside(curve: Curve, spreads: F64) -> F64 {
 }
 
 // A reading between two points. A center is best, since enormously far from two curves, rounding
-// hides which of them is nearer.
+// hides which of them is nearer. If no float lies between them it's always the lower one, since a
+// midpoint would round up or down and could skip a point.
 fn between(mixture: Mixture, low: F64, high: F64) -> F64 {
+  if low.nextafter(high) == high { return low }
   mixture.curves.first_where(curve => low < curve.center < high)?.center else ((low + high) / 2.0)
 }

@@ -106,3 +106,15 @@ test "no hump is added for readings that never come again" {
     expect fitter.humps().size == 1
   }
 }
+
+test "humps that are a float or two apart have a boundary" {
+  stretches = [
+    Stretch { shape: :ramp, center: :large, width: :tiny, length: 6 },
+    Stretch { shape: :whole_numbers, center: :large, width: :ten, length: 125 },
+    Stretch { shape: :whole_numbers, center: :large, width: :ten, length: 125 },
+    Stretch { shape: :whole_numbers, center: :largest, width: :denormal, length: 128 },
+    Stretch { shape: :either_sign, center: :large, width: :zero, length: 217 },
+  ]
+
+  run(stretches, 1.0, 4, 256, 227)
+}
