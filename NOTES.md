@@ -1,7 +1,7 @@
 # Notes
 
 ## Open questions about the spec
-None.
+- Must an identifier be stable even when a common newcomer swamps a small hump? I took it that it needn't, since the two share one curve until a trial tells them apart. With a newcomer that has half of the readings, a 1% hump loses its identifier in up to about a third of streams. If the newcomer is within four spreads, so does a 5% hump, and a 2% hump usually does.
 
 ## Rules that must always hold
 1. The number of humps changes only after a trial clearly wins on readings that it hadn't yet learned. The one exception is the first reading, which makes the first hump.
@@ -19,7 +19,8 @@ None.
 - A merge doesn't win a tie. Two humps that describe one kind of reading predict almost as well as their merger, so they can last a long time.
 - A refit with the same number of humps can also win, with a lead of 24. Centers and spreads then jump. After a refit of any size wins, the fit rests on the readings that it was built from and tried on, and its memory fills again from there.
 - A hump that moves abruptly by several spreads is usually listed twice for a few hundred readings, and ends up under a new identifier.
-- When humps split or merge, an identifier goes to the successor most like that hump as it was 256 to 512 readings earlier. A very rare hump can still lose its identifier to a common newcomer beside it, if no trial tells them apart in that time.
+- When humps split or merge, an identifier goes to the successor most like that hump as it was 256 to 512 readings earlier. A small hump can still lose its identifier to a common newcomer, if no trial tells them apart in that time.
 - Humps that drift the same way keep their identifiers, unless they move so fast that they blur into one. For two that are six spreads apart, that takes about a spread in 100 readings.
 - A hump's share never falls much below one reading's worth, so one whose readings have stopped stays faintly listed until a trial drops it.
 - Boundaries are given only out to three spreads beyond the outermost humps. Far enough out, the widest hump is the likeliest on both sides, and `memberships` and `likeliest` say so.
+- A hump that is narrower than the step between floats has its boundaries at the floats next to its center. Within rounding of a boundary, `likeliest` may give either side.
