@@ -1,0 +1,95 @@
+// Streams in which an incident adds a new kind of reading, while the old kinds keep coming.
+
+import humps { Fitter }
+import ./streams { ids }
+
+// A service with a fast path and a slow path, whose readings are rolled from a seed.
+type Service {
+  fitter: Fitter = Fitter.new(1.0),
+  seed: Int,
+  slow_percent: Int,
+  // How much the slow path has drifted up.
+  drift: F64 = 0.0,
+  ever_listed: Set<Int> = Set(),
+}
+
+// The incident's readings are `base` plus `scale` times the roll.
+data Incident { base: F64, scale: F64 }
+
+fn Service.roll(edit self, sides: Int) -> Int {
+  @seed = 16807 * @seed % 2147483647
+  @seed % sides
+}
+
+fn Service.reading(edit self, incident: Incident?) -> F64 {
+  kind = @roll(200)
+  var roll = 0.0
+  for _ in 0..4 { roll += F64(@roll(26)) }
+  if incident is some(newcomer) and kind >= 100 { return newcomer.base + newcomer.scale * roll }
+  if kind % 100 < @slow_percent { 40.0 + roll + @drift } else { 7.0 + roll / 10.0 }
+}
+
+fn Service.run_until(edit self, count: Int, incident: Incident? = none) {
+  while @fitter.count < count {
+    reading = @reading(incident)
+    @fitter.add(reading)
+    @ever_listed.extend(ids(@fitter))
+  }
+}
+
+// Each pair is a center, and how far from it the hump may be.
+fn Service.expect_centers(self, centers: [(F64, F64)]) {
+  expect @fitter.humps().size == centers.size
+  for at, hump in @fitter.humps() { expect hump.center.is_near(centers[at].0, centers[at].1) }
+}
+
+test "the rolled readings are the ones that were reported" {
+  var service = Service { seed: 3, slow_percent: 5 }
+  for reading in [14.8, 10.8, 12.3, 10.5] { expect service.reading(none).is_near(reading, 1e-9) }
+}
+
+test "the slow path keeps its identifier through an incident, which gets a fresh one" {
+  (seed, slow_percent, incident, center) = each(
+    (3, 5, Incident { base: 350.0, scale: 3.0 }, (500.0, 15.0)),
+    (3, 2, Incident { base: 350.0, scale: 3.0 }, (500.0, 15.0)),
+    (6, 2, Incident { base: 3000.0, scale: 0.0 }, (3000.0, 1.0)),
+    (3, 5, Incident { base: 150.0, scale: 1.0 }, (200.0, 10.0)),
+  )
+
+  var service = Service { seed, slow_percent }
+  service.run_until(6000)
+  before = ids(service.fitter)
+  used = service.ever_listed
+  expect before.size == 2
+
+  service.run_until(9000, incident)
+  service.expect_centers([(12.0, 0.5), (90.0, 10.0), center])
+  expect ids(service.fitter)[..2] == before and not used.has(ids(service.fitter)[2])
+}
+
+test "the slow path still has its identifier when the incident is over" {
+  var service = Service { seed: 3, slow_percent: 5 }
+  service.run_until(6000)
+  before = ids(service.fitter)
+  service.run_until(9000, Incident { base: 350.0, scale: 3.0 })
+  service.run_until(12_000)
+  service.expect_centers([(12.0, 0.5), (90.0, 10.0)])
+  expect ids(service.fitter) == before
+}
+
+test "an incident where the slow path used to be doesn't get its identifier" {
+  var service = Service { seed: 1, slow_percent: 5 }
+  service.run_until(6000)
+  before = ids(service.fitter)
+  for count in 6001..=26_000 {
+    service.drift = F64(count - 6000) / 100.0
+    service.run_until(count)
+  }
+
+  service.run_until(30_000)
+  used = service.ever_listed
+  service.run_until(33_000, Incident { base: 40.0, scale: 1.0 })
+  service.expect_centers([(12.0, 0.5), (90.0, 10.0), (290.0, 10.0)])
+  after = ids(service.fitter)
+  expect [after[0], after[2]] == before and not used.has(after[1])
+}
