@@ -1,0 +1,98 @@
+// Drawn streams in which a newcomer arrives, within the limit that README.md gives.
+
+import humps { Fitter }
+import random { Rng }
+import ./streams { Kind, feed, ids, kind }
+
+// The hump that a kind's readings belong to, if it has about that kind's center and width.
+fn id_of(fitter: Fitter, one: Kind) -> Int? {
+  id = fitter.likeliest(one.center)
+  hump = try fitter.humps().first_where(listed => listed.id == id)
+  spread = max(one.spread, fitter.floor)
+  if hump.center.is_near(one.center, 2.0 * spread) and hump.spread < 3.0 * spread {
+    id
+  } else {
+    none
+  }
+}
+
+// Feeds the kinds until each has been listed for 2,000 readings, and for part of a round or two.
+// Returns the highest identifier that was listed, or none if they haven't all been found in time.
+fn settle(edit fitter: Fitter, edit rng: Rng, kinds: [Kind]) -> Int? {
+  var highest = 0, steady = 0
+  needed = 2000 + rng.below(256)
+  while steady < needed or kinds.any(one => id_of(fitter, one) is none) {
+    if fitter.count >= 10_000 { return none }
+    before = ids(fitter)
+    feed(edit fitter, edit rng, kinds, 10)
+    steady = if ids(fitter) == before and before.size == kinds.size { steady + 10 } else { 0 }
+    highest = max(highest, ids(fitter).max() else 0)
+  }
+
+  highest
+}
+
+// Whether, 3,000 readings after the newcomer arrives, each old kind has the identifier that it had
+// and the newcomer has a fresh one. It's none if the old kinds never had identifiers to keep.
+fn keeps_identifiers(edit rng: Rng, kinds: [Kind], newcomer: Kind) -> Bool? {
+  var fitter = Fitter.new(1.0)
+  highest = try settle(edit fitter, edit rng, kinds)
+  before = kinds.map(one => id_of(fitter, one))
+  thinned = kinds.map(one => Kind { ..one, share: one.share * (1.0 - newcomer.share) })
+  feed(edit fitter, edit rng, thinned + [newcomer], 3000)
+  kinds.map(one => id_of(fitter, one)) == before and (id_of(fitter, newcomer) else 0) > highest
+}
+
+// Of 100 streams whose old kinds were listed, how many keep their identifiers.
+fn count_kept(seed: Int, stream: fn(edit Rng) -> (List<Kind>, Kind)) -> Int {
+  var rng = random.new(seed), outcomes = List<Bool>()
+  for _ in 0..150 {
+    (kinds, newcomer) = stream(edit rng)
+    outcomes.push(keeps_identifiers(edit rng, kinds, newcomer) else continue)
+    if outcomes.size == 100 { break }
+  }
+
+  expect outcomes.size == 100
+  outcomes.count(is_kept => is_kept)
+}
+
+fn fast_and(share: F64) -> List<Kind> { [kind(12.0, 2.0, 1.0 - share), kind(90.0, 15.0, share)] }
+
+test "a slow path keeps its identifier when a newcomer takes half of the readings" {
+  set_time_limit(120s)
+  newcomer = each(kind(200.0, 15.0, 0.5), kind(500.0, 50.0, 0.5), kind(3000.0, 0.0, 0.5))
+  kinds = fast_and(each(0.05, 0.02))
+  expect count_kept(1, _ => (kinds, newcomer)) >= 95
+}
+
+test "the rarest hump keeps its identifier from the closest newcomer, whatever its share" {
+  set_time_limit(120s)
+  newcomer = kind(180.0, 15.0, each(0.5, 0.1, 0.02))
+  expect count_kept(2, _ => (fast_and(0.02), newcomer)) >= 95
+}
+
+// From `least` to `most`, evenly on a logarithmic scale.
+fn between(edit rng: Rng, least: F64, most: F64) -> F64 { least * (most / least).pow(rng.float()) }
+
+// Two to four old kinds and a newcomer, in any order. Each lies beyond the one before it by 6 to 9
+// of the widest spread so far, and a few are a single value. All but one of the old kinds are
+// small.
+fn draw_kinds(edit rng: Rng) -> (List<Kind>, Kind) {
+  var kinds = List<Kind>(), center = 0.0, widest = 1.0
+  for _ in 0..3 + rng.below(3) {
+    spread = if rng.chance(0.1) { 0.0 } else { between(edit rng, 5.0, 20.0) }
+    widest = max(widest, spread)
+    center += between(edit rng, 6.0, 9.0) * widest
+    kinds.push(kind(center, spread, between(edit rng, 0.02, 0.06)))
+  }
+
+  rng.shuffle(edit kinds)
+  first = kinds.remove(0)
+  kinds[0].share = 1.0 - kinds[1..].sum(one => one.share)
+  (kinds, Kind { ..first, share: between(edit rng, 0.02, 0.5) })
+}
+
+test "every hump keeps its identifier, whatever the kinds and wherever the newcomer is" {
+  set_time_limit(120s)
+  expect count_kept(each(0..3), draw_kinds) >= 95
+}
