@@ -177,7 +177,7 @@ fn Fitter.end_round(edit self) {
     trial.lead == 0.0 or any before in old @trials { identical(trial, before) }
   }
 
-  if @count % (2 * round_size) == 0 { @roster.remember(@fit.curves) }
+  if @count % (2 * round_size) == 0 { @roster.remember(@fit.curves, @recent) }
   @trials = survivors(@trials)
   @trials.append(proposals.challengers(@fit, @roster.known(@fit.curves), @recent, @limit))
   if proposals.merger(@fit, @recent.last_items(round_size)) is some(merger) {

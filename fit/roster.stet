@@ -6,32 +6,93 @@ import ./curve { Curve }
 // single peak.
 const twin_distance = 0.5
 
+// A hump with a larger share than this has so many readings that a trial soon tells it from a
+// newcomer, so it needs no home.
+const small_share = 1.0 / 8.0
+
+// A home is given up once it has missed this many readings in a row, going by its share. A newcomer
+// can halve that share, and a gap this long is still very unlikely to be chance.
+const most_missed = 20.0
+
 // `ids` has an identifier for each curve, by position.
 //
 // When a new kind of reading appears, it stretches the nearest curve until a trial gives it a curve
 // of its own. By then the stretched curve may look more like the newcomer than like itself. So the
 // roster knows each curve by how it looked the time before last that it was shown them, in
-// `earlier`.
+// `earlier`. A small hump can take much longer than that to get a curve back, so `homes` goes on
+// knowing it for as long as its readings keep coming.
 pub type Roster {
   pub readonly ids: List<Int> = [1],
   pub readonly last_id: Int = 1,
   earlier: List<Curve> = [],
   later: List<Curve> = [],
+  homes: List<Home?> = [],
 }
   claim every id in @ids { id <= @last_id }
   claim every i in 0..@ids.size {
     every j in 0..i { @ids[i] != @ids[j] }
   }
 
+// How a small hump looked before its curve left it. `absence` is the number of readings since the
+// last one that was within two spreads of it.
+type Home { curve: Curve, share: F64, absence: Int = 0 }
+
 // A roster for one curve.
 pub fn Roster.new() -> Roster { Roster {} }
 
-// Records how the curves look. Calls have to be far enough apart for a trial to win in between.
-pub fn Roster.remember(edit self, curves: [Curve]) { @earlier = replace(edit @later, copy curves) }
+// Records how the curves look, given the readings since the last call. Calls have to be far enough
+// apart for a trial to win in between.
+pub fn Roster.remember(edit self, curves: [Curve], readings: [F64]) {
+  @homes = List.filled_by(@earlier.size, at => @home_after(at, curves, readings))
+  @earlier = replace(edit @later, copy curves)
+}
 
-// How each current curve looked before anything recent could stretch it, if it's that old.
+// A home is kept until the curve is back, and until `earlier` will show that too. If its readings
+// have stopped, the hump itself has moved.
+fn Roster.home_after(self, at: Int, curves: [Curve], readings: [F64]) -> Home? {
+  var home = try @home(at, curves)
+  if not has_left(curves[at], home.curve) and not has_left(@later[at], home.curve) { return none }
+  for reading in readings {
+    home.absence = if home.curve.misfit(reading) <= 4.0 { 0 } else { home.absence + 1 }
+  }
+
+  if F64(home.absence) * home.share > most_missed { none } else { home }
+}
+
+// The home that the curve at `at` has, or would have if it left now. There is none where another
+// hump is drifting in, since the readings there would be that one's.
+fn Roster.home(self, at: Int, current: [Curve]) -> Home? {
+  curve = try @earlier.get(at)
+  home = @kept_home(at) else Home { curve, share: curve.weight / @earlier.sum(one => one.weight) }
+  is_taken = any other, was in @earlier {
+    other != at and has_drifted(current[other], was) and current[other].reaches(home.curve.center)
+  }
+
+  if is_taken or home.share > small_share { none } else { home }
+}
+
+fn Roster.kept_home(self, at: Int) -> Home? { try @homes.get(at) }
+
+// A curve that takes in a newcomer gets wider, until the newcomer outweighs all else and it narrows
+// again far away.
+fn has_left(now: Curve, was: Curve) -> Bool {
+  is_stretched(now, was) or was.misfit(now.center) > 16.0
+}
+
+fn has_drifted(now: Curve, was: Curve) -> Bool {
+  not is_stretched(now, was) and was.misfit(now.center) > 1.0
+}
+
+// Chance alone seldom widens even a rare hump's curve by this much.
+fn is_stretched(now: Curve, was: Curve) -> Bool { now.spread > 1.6 * was.spread }
+
+// How each current curve looked before anything recent could stretch it, if it's that old. A home
+// gives only its shape, so that the weights can still be compared.
 pub fn Roster.known(self, current: [Curve]) -> List<Curve> {
-  List.filled_by(current.size, at => @earlier.get(at) else current[at])
+  List.filled_by(current.size, at => {
+    curve = @earlier.get(at) else current[at]
+    if @kept_home(at) is some(home) { Curve { ..home.curve, weight: curve.weight } } else { curve }
+  })
 }
 
 // Gives each successor the identifier of the current curve that it's most like, or else a new one.
@@ -63,6 +124,7 @@ pub fn Roster.hand_over(edit self, current: [Curve], successors: [Curve]) {
   @ids = ids
   @earlier = inherited(@earlier, matches, successors)
   @later = inherited(@later, matches, successors)
+  @homes = matches.map(forerunner => @kept_home(try forerunner))
 }
 
 // A successor keeps its forerunner's past, since it may be stretched too.
