@@ -179,7 +179,9 @@ fn Fitter.end_round(edit self) {
 
   if @count % (2 * round_size) == 0 { @roster.remember(@fit.curves, @recent) }
   @trials = survivors(@trials)
-  @trials.append(proposals.challengers(@fit, @roster.known(@fit.curves), @recent, @limit))
+  known = @roster.known(@fit.curves)
+  homes = @roster.left_behind(@fit.curves)
+  @trials.append(proposals.challengers(@fit, known, @recent, @limit, homes))
   if proposals.merger(@fit, @recent.last_items(round_size)) is some(merger) {
     @trials.push(Trial(merger, :merger))
     @trials.push(Trial(merger, :patient_merger))

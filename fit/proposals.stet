@@ -22,7 +22,16 @@ const rare_share = 1.0 / 32.0
 // The challengers for a round. `known` is how the roster knows the fit's curves. If the first adds
 // a curve and is on probation, it may never win, and would keep a real curve from being tried. So
 // another is built without the readings that may be strays.
-pub fn challengers(fit: Mixture, known: [Curve], recent: [F64], limit: Int) -> List<Trial> {
+//
+// `homes` has the small hump that each curve has left behind, if any, and each of those gets a
+// trial too.
+pub fn challengers(
+  fit: Mixture,
+  known: [Curve],
+  recent: [F64],
+  limit: Int,
+  homes: [Curve?] = [],
+) -> List<Trial> {
   require recent.size > 2 * most_strays, fit.size() <= limit
 
   claim every trial in result {
@@ -33,8 +42,49 @@ pub fn challengers(fit: Mixture, known: [Curve], recent: [F64], limit: Int) -> L
 
   rare = rare_curves(known)
   first = challenger(fit, rare, recent, limit)
-  if first.mixture.size() <= fit.size() or not first.is_on_probation() { return [first] }
-  [first, challenger(fit, rare, without_strays(recent, rare), limit)]
+  var trials: List<Trial> = [first]
+  if first.mixture.size() > fit.size() and first.is_on_probation() {
+    trials.push(challenger(fit, rare, without_strays(recent, rare), limit))
+  }
+
+  if fit.size() == limit { return trials }
+  var homecomings = List<Trial>()
+  for at, left in homes {
+    if left is some(home) { homecomings.push(homecoming(fit, at, home, rare, recent)) }
+  }
+
+  // An extra curve that is fitted to so few readings is often wide enough to live on the newcomer's
+  // tails, and could win first. So it has to be worth its charge over the hump as it was.
+  trials.retain(trial => {
+    trial.mixture.size() <= fit.size() or homecomings.all(rival => {
+      recent.sum(reading => Par(rival.mixture, reading).edge(trial.mixture, :challenger))
+        >= charge(recent)
+    })
+  })
+
+  homecomings + trials
+}
+
+// A trial that gives a small hump a curve in its old shape, and refits the rest without its
+// readings. The curve at `at` has left it. The recent readings hold too few of the hump's to find
+// that shape again.
+fn homecoming(fit: Mixture, at: Int, home: Curve, rare: [Curve], recent: [F64]) -> Trial {
+  require recent.size > most_strays
+
+  claim result.lead == 0.0
+  claim result.mixture.curves.size == fit.curves.size + 1 and result.mixture.floor == fit.floor
+  claim is_controlled(result, fit.curves.size)
+
+  rest = recent.filter(reading => {
+    misfit = home.misfit(reading)
+    misfit > 9.0
+      or any other, curve in fit.curves { other != at and curve.misfit(reading) < misfit }
+  })
+
+  weight = max(F64(recent.size - rest.size), weight_for_a_spread)
+  mixture = refine(fit, rest).replacing([], [Curve { ..home, weight }])
+  rivals = controls(refine(fit, recent), rare, recent)
+  Trial(mixture, :challenger, rivals, probations(mixture, rare, recent))
 }
 
 // A trial of the mixture that best explains the recent readings, with one curve more or fewer than
@@ -71,16 +121,18 @@ fn challenger(fit: Mixture, rare: [Curve], recent: [F64], limit: Int) -> Trial {
   }
 
   best = best_of(options, refit, recent)
+  rivals: List<Mixture> = if best.size() > fit.size() { controls(refit, rare, recent) } else { [] }
+  Trial(best, :challenger, rivals, probations(best, rare, recent))
+}
 
-  // Strays stretch the refit, and then even a needless split beats it. So there's a second control,
-  // which is fitted without them.
-  controls: List<Mixture> = if best.size() > fit.size() {
-    [refit, refine(refit, without_strays(recent, rare))]
-  } else {
-    []
-  }
+// What a trial with an extra curve has to beat. Strays stretch the refit, and then even a needless
+// split beats it. So there's a second control, which is fitted without them.
+fn controls(refit: Mixture, rare: [Curve], recent: [F64]) -> List<Mixture> {
+  require recent.size > most_strays
 
-  Trial(best, :challenger, controls, probations(best, rare, recent))
+  claim result.size == 2 and every control in result { control.curves.size == refit.curves.size }
+
+  [refit, refine(refit, without_strays(recent, rare))]
 }
 
 // Leaves out the readings that are likeliest to be strays. Those are the farthest from the median
@@ -199,18 +251,19 @@ fn with_newborn(mixture: Mixture, recent: [F64]) -> Mixture {
   mixture.replacing([], [Curve { center, spread: nearest.spread, weight: 1.0 }])
 }
 
-// Ranks the options by the lead that they'd have over `baseline`, less what their curves could
-// gain just by fitting noise. That charge is the Bayesian information criterion's, for the three
-// numbers in a curve.
+// What a curve could gain just by fitting noise. This is the Bayesian information criterion's
+// charge for its three numbers.
+fn charge(readings: [F64]) -> F64 { 1.5 * F64(readings.size).ln() }
+
+// Ranks the options by the lead that they'd have over `baseline`, less the charge for their curves.
 fn best_of(options: [Mixture], baseline: Mixture, readings: [F64]) -> Mixture {
   require not options.is_empty()
 
   claim any option in options { identical(result, option) }
 
   pars = readings.map(reading => Par(baseline, reading))
-  charge = 1.5 * F64(readings.size).ln()
   merits = options.map(option => {
-    pars.sum(par => par.edge(option, :challenger)) - charge * F64(option.size())
+    pars.sum(par => par.edge(option, :challenger)) - charge(readings) * F64(option.size())
   })
 
   options[merits.find_max_by(merit => merit) else panic("there are options")]

@@ -120,3 +120,31 @@ test "merging two curves keeps their weight, mean and variance" {
   expect curve.center.is_near(both.center, 1e-12) and curve.spread.is_near(both.spread, 1e-12)
   expect curve.weight == 64.0
 }
+
+// A newcomer at 60 has the curve of a small hump at 40, whose readings still come now and then.
+fn swamped() -> Mixture { mixture_of([bell(10.0, 1.0, 500.0), bell(59.0, 4.0, 500.0)]) }
+
+fn shapes(trial: Trial) -> List<(F64, F64)> {
+  trial.mixture.curves.map(curve => (curve.center.round(), curve.spread.round())).sorted()
+}
+
+test "a hump that was left behind is tried in its old shape, however few its recent readings" {
+  home = bell(40.0, 3.0, 20.0)
+  recent = around(10.0, 128) + around(60.0, 112) + around(42.0, each(0, 1, 4))
+  trial = challengers(swamped(), [bell(10.0, 1.0, 980.0), home], recent, 5, [none, home])[0]
+  expect shapes(trial) == [(10.0, 1.0), (40.0, 3.0), (60.0, 1.0)]
+  expect trial.controls.size == 2 and not trial.is_on_probation()
+}
+
+test "a hump that was left behind isn't tried at the limit" {
+  recent = around(10.0, 128) + around(60.0, 112) + around(40.0, 4)
+  trials = challengers(swamped(), swamped().curves, recent, 2, [none, bell(40.0, 3.0, 20.0)])
+  expect trials.all(trial => trial.mixture.size() <= 2)
+}
+
+test "another extra curve is only tried beside it if that explains clearly more" {
+  (extra, count): (List<F64>, Int) = each((around(40.0, 32), 1), (around(20.0, 32), 2))
+  recent = around(10.0, 128) + around(60.0, 96) + extra
+  trials = challengers(swamped(), swamped().curves, recent, 5, [none, bell(40.0, 1.0, 20.0)])
+  expect trials.size == count and trials.all(trial => trial.mixture.size() == 3)
+}

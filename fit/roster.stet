@@ -95,6 +95,14 @@ pub fn Roster.known(self, current: [Curve]) -> List<Curve> {
   })
 }
 
+// For each current curve that has left a small hump behind, how that hump looked.
+pub fn Roster.left_behind(self, current: [Curve]) -> List<Curve?> {
+  List.filled_by(current.size, at => {
+    home = try @home(at, current)
+    if has_left(current[at], home.curve) { home.curve } else { none }
+  })
+}
+
 // Gives each successor the identifier of the current curve that it's most like, or else a new one.
 pub fn Roster.hand_over(edit self, current: [Curve], successors: [Curve]) {
   require current.size == @ids.size

@@ -120,3 +120,8 @@ test "only a hump with at most an eighth of the readings has a home" {
   roster = settled(Curve { ..bell(20.0), weight })
   expect place_after(roster, [common(0.0), bell(90.0)], [20.0]) == place
 }
+
+test "a small hump is left behind as soon as its curve is stretched, and a common one never" {
+  expect settled().left_behind([common(0.0), bell(21.0)]) == [none, none]
+  expect settled().left_behind([common(0.0, 9.0), bell(24.0, 3.0)]) == [none, bell(20.0)]
+}
