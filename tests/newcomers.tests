@@ -71,6 +71,13 @@ test "the rarest hump keeps its identifier from the closest newcomer, whatever i
   expect count_kept(2, _ => (fast_and(0.02), newcomer)) >= 95
 }
 
+test "small humps aren't merged to make a curve for the newcomer, while there's room" {
+  set_time_limit(120s)
+  small = [kind(300.0, 7.0, 0.04), kind(430.0, 16.0, 0.04), kind(550.0, 6.0, 0.03)]
+  newcomer = kind(100.0, 14.0, each(0.45, 0.1))
+  expect count_kept(3, _ => ([kind(200.0, 8.0, 0.89)] + small, newcomer)) >= 95
+}
+
 // From `least` to `most`, evenly on a logarithmic scale.
 fn between(edit rng: Rng, least: F64, most: F64) -> F64 { least * (most / least).pow(rng.float()) }
 
