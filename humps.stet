@@ -182,7 +182,7 @@ fn Fitter.end_round(edit self) {
   known = @roster.known(@fit.curves)
   homes = @roster.left_behind(@fit.curves)
   @trials.append(proposals.challengers(@fit, known, @recent, @limit, homes))
-  if proposals.merger(@fit, @recent.last_items(round_size)) is some(merger) {
+  if proposals.merger(@fit, known, @recent.last_items(round_size)) is some(merger) {
     @trials.push(Trial(merger, :merger))
     @trials.push(Trial(merger, :patient_merger))
   }

@@ -4,6 +4,7 @@
 import ./batch { refine, weight_for_a_spread }
 import ./curve { Curve }
 import ./mixture { Mixture }
+import ./roster { small_share }
 import ./trial { Par, Probation, Trial, is_controlled, most_strays }
 
 // A curve that expects fewer recent readings than this could be missing from them by chance.
@@ -41,10 +42,11 @@ pub fn challengers(
   claim every trial in result { is_controlled(trial, fit.curves.size) }
 
   rare = rare_curves(known)
-  first = challenger(fit, rare, recent, limit)
+  spared = spared_curves(fit, known, recent)
+  first = challenger(fit, rare, spared, recent, limit)
   var trials: List<Trial> = [first]
   if first.mixture.size() > fit.size() and first.is_on_probation() {
-    trials.push(challenger(fit, rare, without_strays(recent, rare), limit))
+    trials.push(challenger(fit, rare, spared, without_strays(recent, rare), limit))
   }
 
   if fit.size() == limit { return trials }
@@ -90,7 +92,7 @@ fn homecoming(fit: Mixture, at: Int, home: Curve, rare: [Curve], recent: [F64]) 
 // A trial of the mixture that best explains the recent readings, with one curve more or fewer than
 // `fit`, or the same number. The refit of the same size matters: without it, a hump that has only
 // moved would be caught up with by adding another.
-fn challenger(fit: Mixture, rare: [Curve], recent: [F64], limit: Int) -> Trial {
+fn challenger(fit: Mixture, rare: [Curve], spared: [Curve], recent: [F64], limit: Int) -> Trial {
   require recent.size > most_strays, fit.size() <= limit
 
   claim result.lead == 0.0
@@ -117,7 +119,7 @@ fn challenger(fit: Mixture, rare: [Curve], recent: [F64], limit: Int) -> Trial {
       curve.weight >= rare_weight or reduced.curves[at].weight < thin_weight
     }
 
-    if keeps_rare { options.push(reduced) }
+    if keeps_rare and keeps_all(reduced, spared) { options.push(reduced) }
   }
 
   best = best_of(options, refit, recent)
@@ -171,14 +173,42 @@ fn rare_curves(curves: [Curve]) -> List<Curve> {
 
 // The fit with one curve dropped or two merged, whichever suits the latest readings best. It keeps
 // all else that the fit knows, so it can win by a small, steady gain that a challenger would lose
-// in its own noise. It's none if there is only one curve.
-pub fn merger(fit: Mixture, latest: [F64]) -> Mixture? {
+// in its own noise. It's none if there is only one curve, or if every option would lose a live
+// hump.
+pub fn merger(fit: Mixture, known: [Curve], latest: [F64]) -> Mixture? {
   claim if result is some(smaller) {
     smaller.curves.size < fit.curves.size and smaller.floor == fit.floor
   }
 
-  options = with_one_fewer(fit, _ => true)
+  spared = spared_curves(fit, known, latest)
+  options = with_one_fewer(fit, _ => true).filter(option => keeps_all(option, spared))
   if options.is_empty() { none } else { best_of(options, fit, latest) }
+}
+
+// The curves of the small humps that are distinct from all others, and still have readings. Merging
+// one costs little, and leaves a wider curve, so that trial would win as soon as a newcomer
+// arrived.
+fn spared_curves(fit: Mixture, known: [Curve], readings: [F64]) -> List<Curve> {
+  var spared = List<Curve>()
+  for at, hump in known {
+    is_distinct = every other, near in known {
+      other == at or min(hump.misfit(near.center), near.misfit(hump.center)) > 4.0
+    }
+
+    is_small = fit.curves[at].weight <= small_share * fit.weight()
+    if is_small and is_distinct and readings.any(reading => hump.misfit(reading) <= 9.0) {
+      spared.push(fit.curves[at])
+    }
+  }
+
+  spared
+}
+
+// Whether the mixture has a curve within two spreads of each of these, and at most twice as wide.
+fn keeps_all(mixture: Mixture, curves: [Curve]) -> Bool {
+  curves.all(was => {
+    mixture.curves.any(now => was.misfit(now.center) <= 4.0 and now.spread <= 2.0 * was.spread)
+  })
 }
 
 // The ways to drop a curve or merge it with the one most like it.

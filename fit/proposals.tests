@@ -108,8 +108,8 @@ test "at the limit, a needless curve is moved to where it's needed, and is on pr
 test "a merger drops the curve that the latest readings don't need, and leaves the others alone" {
   kept = [bell(10.0, 1.0, 600.0), bell(90.0, 1.0, 300.0)]
   fit = mixture_of(kept + [bell(500.0, 1.0, 100.0)])
-  expect merger(fit, around(10.0, 64) + around(90.0, 32)) == mixture_of(kept)
-  expect merger(mixture_of(kept[..1]), around(10.0, 64)) is none
+  expect merger(fit, fit.curves, around(10.0, 64) + around(90.0, 32)) == mixture_of(kept)
+  expect merger(mixture_of(kept[..1]), kept[..1], around(10.0, 64)) is none
 }
 
 test "merging two curves keeps their weight, mean and variance" {
@@ -147,4 +147,18 @@ test "another extra curve is only tried beside it if that explains clearly more"
   recent = around(10.0, 128) + around(60.0, 96) + extra
   trials = challengers(swamped(), swamped().curves, recent, 5, [none, bell(40.0, 1.0, 20.0)])
   expect trials.size == count and trials.all(trial => trial.mixture.size() == 3)
+}
+
+test "a merger spares a small hump that has readings, unless it's much the same as another" {
+  (center, readings, is_spared) = each((60.0, 1, true), (60.0, 0, false), (51.5, 1, false))
+  fit = mixture_of([bell(10.0, 1.0, 900.0), bell(50.0, 1.0, 50.0), bell(center, 1.0, 50.0)])
+  latest = around(10.0, 112) + around(50.0, 1) + around(center, readings)
+  smaller = merger(fit, fit.curves, latest) else panic("the common curve could go")
+  expect fit.curves[1..].all(curve => smaller.curves.has(curve)) == is_spared
+}
+
+test "a challenger doesn't merge two small humps, however little that would cost" {
+  fit = mixture_of([bell(10.0, 1.0, 900.0), bell(50.0, 1.0, 50.0), bell(56.0, 1.0, 50.0)])
+  recent = around(10.0, 240) + around(50.0, 5) + around(56.0, 5)
+  expect shapes(challenger_for(fit, recent)).map(((center, _)) => center) == [10.0, 50.0, 56.0]
 }

@@ -8,7 +8,7 @@ const twin_distance = 0.5
 
 // A hump with a larger share than this has so many readings that a trial soon tells it from a
 // newcomer, so it needs no home.
-const small_share = 1.0 / 8.0
+pub const small_share = 1.0 / 8.0
 
 // A home is given up once it has missed this many readings in a row, going by its share. A newcomer
 // can halve that share, and a gap this long is still very unlikely to be chance.
