@@ -78,6 +78,13 @@ test "small humps aren't merged to make a curve for the newcomer, while there's 
   expect count_kept(3, _ => ([kind(200.0, 8.0, 0.89)] + small, newcomer)) >= 95
 }
 
+test "humps that are four spreads apart don't give up a curve to a far newcomer" {
+  set_time_limit(120s)
+  (share, newcomer) = each((0.05, 0.5), (0.2, 0.5), (0.2, 0.05))
+  kinds = [kind(12.0, 2.0, 1.0 - 2.0 * share), kind(90.0, 15.0, share), kind(150.0, 15.0, share)]
+  expect count_kept(4, _ => (kinds, kind(500.0, 50.0, newcomer))) >= 95
+}
+
 // From `least` to `most`, evenly on a logarithmic scale.
 fn between(edit rng: Rng, least: F64, most: F64) -> F64 { least * (most / least).pow(rng.float()) }
 
