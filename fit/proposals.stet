@@ -20,6 +20,9 @@ const thin_weight = 16.0
 // A hump with a smaller share than this often has five recent readings or fewer, as strays do.
 const rare_share = 1.0 / 32.0
 
+// With fewer readings than this left to them, the known humps have stopped or moved.
+const fewest_to_refit = 32
+
 // The challengers for a round. `known` is how the roster knows the fit's curves. If the first adds
 // a curve and is on probation, it may never win, and would keep a real curve from being tried. So
 // another is built without the readings that may be strays.
@@ -33,7 +36,7 @@ pub fn challengers(
   limit: Int,
   homes: [Curve?] = [],
 ) -> List<Trial> {
-  require recent.size > 2 * most_strays, fit.size() <= limit
+  require recent.size > 2 * most_strays, fit.size() <= limit, known.size == fit.size()
 
   claim every trial in result {
     trial.lead == 0.0 and trial.mixture.curves.size <= limit and trial.mixture.floor == fit.floor
@@ -64,7 +67,45 @@ pub fn challengers(
     })
   })
 
+  // A refit that gave the newcomer a neighbor's curve could win as fast as its arrival. But if it
+  // may only be strays, the fit needs the other trials to recover from them.
+  if arrival(fit, known, rare, recent) is some(trial) {
+    if trial.mixture.curves[0].weight > F64(most_strays) { return [trial] }
+    trials.insert(0, trial)
+  }
+
   homecomings + trials
+}
+
+// A trial of the known humps, with a first curve for a newcomer that is clear of them all. It's
+// only needed if two of them are neighbors. One curve nearly covers those, so a refit would give
+// the other to the newcomer, and be very hard to beat. Here the controls lack the newcomer instead.
+fn arrival(fit: Mixture, known: [Curve], rare: [Curve], recent: [F64]) -> Trial? {
+  require known.size == fit.size()
+
+  claim if result is some(trial) {
+    trial.lead == 0.0
+      and trial.mixture.curves.size == fit.curves.size + 1
+      and trial.mixture.floor == fit.floor
+      and is_controlled(trial, fit.curves.size)
+  }
+
+  if not known.any(hump => known.count(near => hump.reaches(near.center)) > 1) { return none }
+  fresh = recent.filter(reading => known.all(hump => hump.misfit(reading) > 16.0))
+  rest = recent.filter(reading => known.any(hump => hump.misfit(reading) <= 16.0))
+  if F64(fresh.size) < weight_for_a_spread or rest.size < fewest_to_refit { return none }
+
+  newcomer = Curve.around(fresh, fit.floor)
+  if known.any(hump => hump.reaches(newcomer.center) or newcomer.misfit(hump.center) <= 9.0) {
+    return none
+  }
+
+  // If a hump has moved, the fresh readings may be its own.
+  refit = refine(fit.replacing(List.filled_by(fit.size(), at => at), known), rest)
+  if any at, curve in refit.curves { known[at].misfit(curve.center) > 4.0 } { return none }
+
+  mixture = refit.replacing([], [newcomer])
+  Trial(mixture, :challenger, controls(refit, rare, rest), probations(mixture, rare, recent))
 }
 
 // A trial that gives a small hump a curve in its old shape, and refits the rest without its
@@ -185,9 +226,8 @@ pub fn merger(fit: Mixture, known: [Curve], latest: [F64]) -> Mixture? {
   if options.is_empty() { none } else { best_of(options, fit, latest) }
 }
 
-// The curves of the small humps that are distinct from all others, and still have readings. Merging
-// one costs little, and leaves a wider curve, so that trial would win as soon as a newcomer
-// arrived.
+// The curves of the humps that are distinct from all others, and still have readings. Merging one
+// can cost little, and that trial would win as soon as a newcomer put the fit out of date.
 fn spared_curves(fit: Mixture, known: [Curve], readings: [F64]) -> List<Curve> {
   var spared = List<Curve>()
   for at, hump in known {
@@ -195,19 +235,23 @@ fn spared_curves(fit: Mixture, known: [Curve], readings: [F64]) -> List<Curve> {
       other == at or min(hump.misfit(near.center), near.misfit(hump.center)) > 4.0
     }
 
-    is_small = fit.curves[at].weight <= small_share * fit.weight()
-    if is_small and is_distinct and readings.any(reading => hump.misfit(reading) <= 9.0) {
-      spared.push(fit.curves[at])
+    // A common hump is seen to have stopped long before its last reading is out of date.
+    curve = fit.curves[at]
+    share = curve.weight / fit.weight()
+    has_stopped = share > small_share and F64(curve.idle) * share >= fewest_to_judge
+    if is_distinct and not has_stopped and readings.any(reading => hump.misfit(reading) <= 9.0) {
+      spared.push(curve)
     }
   }
 
   spared
 }
 
-// Whether the mixture has a curve within two spreads of each of these, and at most twice as wide.
+// Whether the mixture has a curve within two spreads of each of these, and at most half as wide
+// again. A curve that covers two equal humps, three spreads apart, is wider than that.
 fn keeps_all(mixture: Mixture, curves: [Curve]) -> Bool {
   curves.all(was => {
-    mixture.curves.any(now => was.misfit(now.center) <= 4.0 and now.spread <= 2.0 * was.spread)
+    mixture.curves.any(now => was.misfit(now.center) <= 4.0 and now.spread <= 1.5 * was.spread)
   })
 }
 

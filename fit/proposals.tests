@@ -153,12 +153,49 @@ test "a merger spares a small hump that has readings, unless it's much the same 
   (center, readings, is_spared) = each((60.0, 1, true), (60.0, 0, false), (51.5, 1, false))
   fit = mixture_of([bell(10.0, 1.0, 900.0), bell(50.0, 1.0, 50.0), bell(center, 1.0, 50.0)])
   latest = around(10.0, 112) + around(50.0, 1) + around(center, readings)
-  smaller = merger(fit, fit.curves, latest) else panic("the common curve could go")
-  expect fit.curves[1..].all(curve => smaller.curves.has(curve)) == is_spared
+  expect (merger(fit, fit.curves, latest) is none) == is_spared
 }
 
 test "a challenger doesn't merge two small humps, however little that would cost" {
   fit = mixture_of([bell(10.0, 1.0, 900.0), bell(50.0, 1.0, 50.0), bell(56.0, 1.0, 50.0)])
   recent = around(10.0, 240) + around(50.0, 5) + around(56.0, 5)
   expect shapes(challenger_for(fit, recent)).map(((center, _)) => center) == [10.0, 50.0, 56.0]
+}
+
+test "a common hump is spared until it has missed 8 readings" {
+  (idle, is_spared) = each((15, true), (16, false))
+  fit = mixture_of([bell(10.0, 1.0, 500.0), Curve { ..bell(50.0, 1.0, 500.0), idle }])
+  latest = around(50.0, 56) + around(10.0, 72)
+  expect (merger(fit, fit.curves, latest) is none) == is_spared
+}
+
+fn neighbors() -> Mixture { mixture_of([bell(10.0, 1.0, 500.0), bell(14.0, 1.0, 500.0)]) }
+
+test "a newcomer to two neighbors is tried against controls that keep both of them" {
+  (count, is_alone) = each((5, false), (6, true), (96, true))
+  recent = around(10.0, 80) + around(14.0, 80) + around(60.0, count)
+  trials = challengers(neighbors(), neighbors().curves, recent, 5)
+  expect (trials.size == 1) == is_alone
+  expect shapes(trials[0]) == [(10.0, 1.0), (14.0, 1.0), (60.0, 1.0)]
+  expect trials[0].is_on_probation() == (count < 16)
+  for control in trials[0].controls {
+    expect control.mixture.curves.map(curve => curve.center.round()) == [10.0, 14.0]
+  }
+}
+
+test "nothing has arrived if the readings are too few or too close, or the humps have moved" {
+  recent = each(
+    around(10.0, 80) + around(14.0, 80) + around(60.0, 2),
+    around(10.0, 80) + around(14.0, 80) + List.filled(40, 18.5),
+    around(13.0, 80) + around(17.0, 80) + around(60.0, 40),
+    around(10.0, 15) + around(14.0, 16) + around(60.0, 200),
+  )
+
+  expect arrival(neighbors(), neighbors().curves, [], recent) is none
+}
+
+test "humps that aren't neighbors leave a newcomer to the other trials" {
+  fit = mixture_of([bell(10.0, 1.0, 500.0), bell(16.0, 1.0, 500.0)])
+  recent = around(10.0, 80) + around(16.0, 80) + around(60.0, 40)
+  expect arrival(fit, fit.curves, [], recent) is none
 }
