@@ -20,6 +20,9 @@ const thin_weight = 16.0
 // A hump with a smaller share than this often has five recent readings or fewer, as strays do.
 const rare_share = 1.0 / 32.0
 
+// This is about the distance between equal curves that are five spreads apart.
+const neighbor_distance = 3.2
+
 // With fewer readings than this left to them, the known humps have stopped or moved.
 const fewest_to_refit = 32
 
@@ -90,7 +93,10 @@ fn arrival(fit: Mixture, known: [Curve], rare: [Curve], recent: [F64]) -> Trial?
       and is_controlled(trial, fit.curves.size)
   }
 
-  if not known.any(hump => known.count(near => hump.reaches(near.center)) > 1) { return none }
+  if not known.any(hump => known.count(near => hump.distance(near) < neighbor_distance) > 1) {
+    return none
+  }
+
   fresh = recent.filter(reading => known.all(hump => hump.misfit(reading) > 16.0))
   rest = recent.filter(reading => known.any(hump => hump.misfit(reading) <= 16.0))
   if F64(fresh.size) < weight_for_a_spread or rest.size < fewest_to_refit { return none }

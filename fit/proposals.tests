@@ -195,7 +195,9 @@ test "nothing has arrived if the readings are too few or too close, or the humps
 }
 
 test "humps that aren't neighbors leave a newcomer to the other trials" {
-  fit = mixture_of([bell(10.0, 1.0, 500.0), bell(16.0, 1.0, 500.0)])
-  recent = around(10.0, 80) + around(16.0, 80) + around(60.0, 40)
+  // The wide one reaches the narrow one, but no curve could cover both.
+  (center, spread) = each((16.0, 1.0), (50.0, 8.5))
+  fit = mixture_of([bell(10.0, 1.0, 500.0), bell(center, spread, 500.0)])
+  recent = around(10.0, 80) + around(center, 80) + around(200.0, 40)
   expect arrival(fit, fit.curves, [], recent) is none
 }
