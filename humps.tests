@@ -118,7 +118,7 @@ test "what a fitter keeps doesn't grow with the stream" {
     fitter.add(rng.normal().exp())
 
     // Three sizes of challenger and two styles of merger can survive a round, and four can start.
-    // A small hump that has lost its curve starts one more, and the bound still holds here.
+    // A newcomer can start a few more, but never with all of those in these streams.
     expect fitter.recent.size < 256 and fitter.trials.size <= 9
   }
 }

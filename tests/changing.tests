@@ -125,3 +125,16 @@ test "humps that drift the same way don't take each other's identifiers" {
     expect ids(fitter) == before
   }
 }
+
+test "a small hump that drifts ahead of a common one isn't looked for where it was" {
+  var fitter = Fitter.new(0.1), rng = random.new(each(0..5))
+  kinds = [kind(0.0, 1.0, 0.92), kind(8.0, 1.0, 0.08)]
+  feed(edit fitter, edit rng, kinds, 3000)
+  before = ids(fitter)
+  expect before.size == 2
+  for steps in 1..=200 {
+    moved = kinds.map(one => Kind { ..one, center: one.center + 0.1 * F64(steps) })
+    feed(edit fitter, edit rng, moved, 15)
+    expect ids(fitter) == before
+  }
+}

@@ -208,3 +208,16 @@ test "a cold start doesn't hold up finding many kinds, which takes a round for e
 
   expect recovered >= 34
 }
+
+test "slow readings that stretch a small hump aren't taken for a newcomer" {
+  set_time_limit(120s)
+  kinds = [kind(12.0, 2.0, 0.95), kind(90.0, 15.0, 0.05)]
+  var rng = random.new(6), recovered = 0
+  for _ in 0..100 {
+    slow = draw_slow(edit rng, 5, 3000.0)
+    before = 200 + rng.below(100)
+    if recovers(Fitter.new(0.1), edit rng, kinds, before, slow, 120) { recovered += 1 }
+  }
+
+  expect recovered >= 95
+}
