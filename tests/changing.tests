@@ -138,3 +138,11 @@ test "a small hump that drifts ahead of a common one isn't looked for where it w
     expect ids(fitter) == before
   }
 }
+
+test "a small hump that stops is dropped, even if its neighbor's readings are within its range" {
+  var fitter = Fitter.new(1.0), rng = random.new(each(0..3))
+  feed(edit fitter, edit rng, [kind(12.0, 2.0, 0.9), kind(50.0, 15.0, 0.1)], 4000)
+  [fast, _] = ids(fitter) else panic("there are two humps")
+  feed(edit fitter, edit rng, [kind(12.0, 2.0)], 1000)
+  expect ids(fitter) == [fast]
+}
