@@ -2,7 +2,7 @@
 
 import humps { Fitter }
 import random
-import ./streams { Kind, expect_humps, feed, ids, kind }
+import ./streams { Kind, between, expect_humps, feed, ids, kind }
 
 test "a hump whose readings stop is dropped, and its identifier isn't used again" {
   var fitter = Fitter.new(0.1), rng = random.new(each(0..3))
@@ -145,4 +145,25 @@ test "a small hump that stops is dropped, even if its neighbor's readings are wi
   [fast, _] = ids(fitter) else panic("there are two humps")
   feed(edit fitter, edit rng, [kind(12.0, 2.0)], 1000)
   expect ids(fitter) == [fast]
+}
+
+test "a hump that stops is dropped within 3,000 readings, whatever its share, width and place" {
+  set_time_limit(120s)
+  var rng = random.new(each(0..2)), dropped = 0
+  for _ in 0..100 {
+    // It's at least two of its own spreads from the hump that goes on, and six of that one's.
+    spread = between(edit rng, 1.0, 40.0)
+    gap = max(6.0, between(edit rng, 2.0, 8.0) * spread)
+    share = between(edit rng, 0.02, 0.4)
+    stopping = kind(if rng.chance(0.5) { gap } else { -gap }, spread, share)
+
+    var fitter = Fitter.new(0.1)
+    feed(edit fitter, edit rng, [kind(0.0, 1.0, 1.0 - share), stopping], 3000)
+    expect fitter.humps().size >= 2
+    lasting = fitter.likeliest(0.0)
+    feed(edit fitter, edit rng, [kind(0.0, 1.0)], 3000)
+    if fitter.humps().size == 1 and ids(fitter)[0] == lasting { dropped += 1 }
+  }
+
+  expect dropped >= 95
 }

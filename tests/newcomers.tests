@@ -2,7 +2,7 @@
 
 import humps { Fitter }
 import random { Rng }
-import ./streams { Kind, feed, ids, kind }
+import ./streams { Kind, between, feed, ids, kind }
 
 // The hump that a kind's readings belong to, if it has about that kind's center and width.
 fn id_of(fitter: Fitter, one: Kind) -> Int? {
@@ -84,9 +84,6 @@ test "humps that are four spreads apart don't give up a curve to a far newcomer"
   kinds = [kind(12.0, 2.0, 1.0 - 2.0 * share), kind(90.0, 15.0, share), kind(150.0, 15.0, share)]
   expect count_kept(4, _ => (kinds, kind(500.0, 50.0, newcomer))) >= 95
 }
-
-// From `least` to `most`, evenly on a logarithmic scale.
-fn between(edit rng: Rng, least: F64, most: F64) -> F64 { least * (most / least).pow(rng.float()) }
 
 // Two to four old kinds and a newcomer, in any order. Each lies beyond the one before it by 6 to 9
 // of the widest spread so far, and a few are a single value. All but one of the old kinds are

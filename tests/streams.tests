@@ -15,6 +15,11 @@ pub fn draw(edit rng: Rng, kinds: [Kind]) -> F64 {
   chosen.center + chosen.spread * rng.normal()
 }
 
+// From `least` to `most`, evenly on a logarithmic scale.
+pub fn between(edit rng: Rng, least: F64, most: F64) -> F64 {
+  least * (most / least).pow(rng.float())
+}
+
 pub fn feed(edit fitter: Fitter, edit rng: Rng, kinds: [Kind], count: Int) {
   for _ in 0..count { fitter.add(draw(edit rng, kinds)) }
 }
