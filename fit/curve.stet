@@ -85,3 +85,10 @@ pub fn Curve.reaches(self, reading: F64) -> Bool { (reading - @center).abs() <= 
 pub fn Curve.touches(self, other: Curve) -> Bool {
   @reaches(other.center) or other.reaches(@center)
 }
+
+// Whether a reading that is near the curve at `at` shows that its kind is still coming. Being near
+// isn't enough, since a neighbor's readings can be too. It has to be this curve's 9 times in 10.
+pub fn is_own(curves: [Curve], at: Int, reading: F64) -> Bool {
+  heights = curves.map(curve => curve.weight / curve.spread * (-curve.misfit(reading) / 2.0).exp())
+  heights[at] > 0.9 * heights.sum()
+}

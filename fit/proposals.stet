@@ -2,7 +2,7 @@
 // learned, so it only suggests. A poor suggestion loses its trial.
 
 import ./batch { refine, weight_for_a_spread }
-import ./curve { Curve }
+import ./curve { Curve, is_own }
 import ./mixture { Mixture }
 import ./roster { small_share }
 import ./trial { Par, Probation, Trial, is_controlled, most_strays }
@@ -232,8 +232,9 @@ pub fn merger(fit: Mixture, known: [Curve], latest: [F64]) -> Mixture? {
   if options.is_empty() { none } else { best_of(options, fit, latest) }
 }
 
-// The curves of the humps that are distinct from all others, and still have readings. Merging one
-// can cost little, and that trial would win as soon as a newcomer put the fit out of date.
+// The curves of the humps that are distinct from all others, and still have readings of their own.
+// Merging one can cost little, and that trial would win as soon as a newcomer put the fit out of
+// date.
 fn spared_curves(fit: Mixture, known: [Curve], readings: [F64]) -> List<Curve> {
   var spared = List<Curve>()
   for at, hump in known {
@@ -245,9 +246,8 @@ fn spared_curves(fit: Mixture, known: [Curve], readings: [F64]) -> List<Curve> {
     curve = fit.curves[at]
     share = curve.weight / fit.weight()
     has_stopped = share > small_share and F64(curve.idle) * share >= fewest_to_judge
-    if is_distinct and not has_stopped and readings.any(reading => hump.misfit(reading) <= 9.0) {
-      spared.push(curve)
-    }
+    is_seen = readings.any(reading => hump.misfit(reading) <= 9.0 and is_own(known, at, reading))
+    if is_distinct and is_seen and not has_stopped { spared.push(curve) }
   }
 
   spared

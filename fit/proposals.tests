@@ -156,6 +156,12 @@ test "a merger spares a small hump that has readings, unless it's much the same 
   expect (merger(fit, fit.curves, latest) is none) == is_spared
 }
 
+test "a neighbor's readings don't spare a small hump, even if they're within its range" {
+  fit = mixture_of([bell(10.0, 1.0, 900.0), bell(50.0, 15.0, 100.0)])
+  expect merger(fit, fit.curves, around(10.0, 128)) == mixture_of(fit.curves[..1])
+  expect merger(fit, fit.curves, around(10.0, 127) + [20.0]) is none
+}
+
 test "a challenger doesn't merge two small humps, however little that would cost" {
   fit = mixture_of([bell(10.0, 1.0, 900.0), bell(50.0, 1.0, 50.0), bell(56.0, 1.0, 50.0)])
   recent = around(10.0, 240) + around(50.0, 5) + around(56.0, 5)
