@@ -2,7 +2,7 @@
 
 import humps { Fitter }
 import random { Rng }
-import ./streams { Kind, between, feed, ids, kind }
+import ./streams { Kind, between, expect_humps, feed, ids, kind }
 
 // The hump that a kind's readings belong to, if it has about that kind's center and width.
 fn id_of(fitter: Fitter, one: Kind) -> Int? {
@@ -106,4 +106,18 @@ fn draw_kinds(edit rng: Rng) -> (List<Kind>, Kind) {
 test "every hump keeps its identifier, whatever the kinds and wherever the newcomer is" {
   set_time_limit(120s)
   expect count_kept(each(0..3), draw_kinds) >= 95
+}
+
+test "a slow path that moved long ago keeps its identifier from a newcomer in its old place" {
+  var fitter = Fitter.new(1.0), rng = random.new(each(0..3))
+  moving = List.filled_by(9, step => (90.0 + 40.0 * F64(step), 100))
+  for (center, count) in [(50.0, 4000)] + moving + [(450.0, 8000)] {
+    feed(edit fitter, edit rng, [kind(12.0, 2.0, 0.92), kind(center, 20.0, 0.08)], count)
+  }
+
+  [fast, slow] = ids(fitter) else panic("there are two humps")
+  after = [kind(12.0, 2.0, 0.72), kind(60.0, 5.0, 0.2), kind(450.0, 20.0, 0.08)]
+  feed(edit fitter, edit rng, after, 3000)
+  expect_humps(fitter, after)
+  expect ids(fitter)[0] == fast and ids(fitter)[2] == slow
 }
