@@ -34,8 +34,7 @@ fn settle(edit fitter: Fitter, edit rng: Rng, kinds: [Kind]) -> Int? {
 
 // Whether, 3,000 readings after the newcomer arrives, each old kind has the identifier that it had
 // and the newcomer has a fresh one. It's none if the old kinds never had identifiers to keep.
-fn keeps_identifiers(edit rng: Rng, kinds: [Kind], newcomer: Kind) -> Bool? {
-  var fitter = Fitter.new(1.0)
+fn keeps_identifiers(take fitter: Fitter, edit rng: Rng, kinds: [Kind], newcomer: Kind) -> Bool? {
   highest = try settle(edit fitter, edit rng, kinds)
   before = kinds.map(one => id_of(fitter, one))
   thinned = kinds.map(one => Kind { ..one, share: one.share * (1.0 - newcomer.share) })
@@ -48,7 +47,7 @@ fn count_kept(seed: Int, stream: fn(edit Rng) -> (List<Kind>, Kind)) -> Int {
   var rng = random.new(seed), outcomes = List<Bool>()
   for _ in 0..150 {
     (kinds, newcomer) = stream(edit rng)
-    outcomes.push(keeps_identifiers(edit rng, kinds, newcomer) else continue)
+    outcomes.push(keeps_identifiers(Fitter.new(1.0), edit rng, kinds, newcomer) else continue)
     if outcomes.size == 100 { break }
   }
 
@@ -120,4 +119,29 @@ test "a slow path that moved long ago keeps its identifier from a newcomer in it
   feed(edit fitter, edit rng, after, 3000)
   expect_humps(fitter, after)
   expect ids(fitter)[0] == fast and ids(fitter)[2] == slow
+}
+
+test "a hump keeps its identifier from a newcomer, wherever it used to be and however it left" {
+  set_time_limit(120s)
+  var rng = random.new(1), kept = 0
+  for _ in 0..100 {
+    share = between(edit rng, 0.02, 0.2)
+    spread = between(edit rng, 4.0, 40.0)
+    start = max(12.0, between(edit rng, 1.0, 8.0) * spread)
+    move = between(edit rng, 10.0, 30.0) * spread
+    steps = 1 + rng.below(20)
+
+    var fitter = Fitter.new(1.0), kinds = [kind(0.0, 2.0, 1.0 - share), kind(start, spread, share)]
+    feed(edit fitter, edit rng, kinds, 3000)
+    for _ in 0..steps {
+      kinds[1].center += move / F64(steps)
+      feed(edit fitter, edit rng, kinds, 100)
+    }
+
+    feed(edit fitter, edit rng, kinds, 2000)
+    newcomer = kind(start, 2.0, between(edit rng, 0.02, 0.5))
+    if keeps_identifiers(fitter, edit rng, kinds, newcomer) == true { kept += 1 }
+  }
+
+  expect kept >= 95
 }
