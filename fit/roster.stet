@@ -1,6 +1,6 @@
 // Gives each curve an identifier, and passes the identifiers on when one mixture replaces another.
 
-import ./curve { Curve }
+import ./curve { Curve, is_own }
 
 // This is the distance between equal curves that are two spreads apart. Any closer, and they make a
 // single peak.
@@ -34,7 +34,7 @@ pub type Roster {
   }
 
 // How a small hump looked before its curve left it. `absence` is the number of readings since the
-// last one that was within two spreads of it.
+// last one that was its own, and within two spreads of it.
 type Home { curve: Curve, share: F64, absence: Int = 0 }
 
 // A roster for one curve.
@@ -52,8 +52,12 @@ pub fn Roster.remember(edit self, curves: [Curve], readings: [F64]) {
 fn Roster.home_after(self, at: Int, curves: [Curve], readings: [F64]) -> Home? {
   var home = try @home(at, curves)
   if not has_left(curves[at], home.curve) and not has_left(@later[at], home.curve) { return none }
+
+  var at_home = copy curves
+  at_home[at] = Curve { ..home.curve, weight: home.share * curves.sum(curve => curve.weight) }
   for reading in readings {
-    home.absence = if home.curve.misfit(reading) <= 4.0 { 0 } else { home.absence + 1 }
+    is_seen = home.curve.misfit(reading) <= 4.0 and is_own(at_home, at, reading)
+    home.absence = if is_seen { 0 } else { home.absence + 1 }
   }
 
   if F64(home.absence) * home.share > most_missed { none } else { home }

@@ -102,6 +102,12 @@ test "a home is given up once it has missed 20 readings" {
   expect roster.known(moved)[1].center == place
 }
 
+test "a neighbor's readings don't keep a home, even if they're within two of its spreads" {
+  (reading, place) = each((0.0, 90.0), (6.0, 20.0))
+  moved = [common(0.0), bell(90.0, 15.0)]
+  expect place_after(settled(bell(20.0, 15.0)), moved, List.filled(256, reading)) == place
+}
+
 test "a home is given up when its curve is back, but not for a stretched memory of it" {
   var roster = settled()
   for _ in 0..3 { roster.remember([common(0.0), bell(50.0, 30.0)], [20.0]) }
