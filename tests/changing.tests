@@ -167,3 +167,13 @@ test "a hump that stops is dropped within 3,000 readings, whatever its share, wi
 
   expect dropped >= 95
 }
+
+test "a rare hump that moves away from a close neighbor leaves no hump behind" {
+  var fitter = Fitter.new(1.0), rng = random.new(each(0..6))
+  moving = List.filled_by(10, step => (70.0 + 30.0 * F64(step), 100))
+  for (center, count) in [(40.0, 3000)] + moving + [(340.0, 5000)] {
+    feed(edit fitter, edit rng, [kind(12.0, 2.0, 0.975), kind(center, 15.0, 0.025)], count)
+  }
+
+  expect fitter.humps().size == 2 and fitter.humps()[1].center.is_near(340.0, 15.0)
+}
