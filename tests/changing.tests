@@ -177,3 +177,27 @@ test "a rare hump that moves away from a close neighbor leaves no hump behind" {
 
   expect fitter.humps().size == 2 and fitter.humps()[1].center.is_near(340.0, 15.0)
 }
+
+test "a small hump that moves leaves no hump behind, whatever its width, its place and its speed" {
+  set_time_limit(120s)
+  var rng = random.new(each(0..2)), followed = 0
+  for _ in 0..100 {
+    share = between(edit rng, 0.02, 0.06)
+    spread = between(edit rng, 1.0, 20.0)
+    start = max(6.0, between(edit rng, 1.0, 8.0) * spread)
+    move = between(edit rng, 10.0, 30.0) * spread
+    steps = 1 + rng.below(20)
+
+    var fitter = Fitter.new(0.1), kinds = [kind(0.0, 1.0, 1.0 - share), kind(start, spread, share)]
+    feed(edit fitter, edit rng, kinds, 3000)
+    for _ in 0..steps {
+      kinds[1].center += move / F64(steps)
+      feed(edit fitter, edit rng, kinds, 100)
+    }
+
+    feed(edit fitter, edit rng, kinds, 3000)
+    if fitter.humps().size == 2 { followed += 1 }
+  }
+
+  expect followed >= 95
+}
