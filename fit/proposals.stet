@@ -106,7 +106,9 @@ fn arrival(fit: Mixture, known: [Curve], rare: [Curve], recent: [F64]) -> Trial?
     return none
   }
 
-  // If a hump has moved, the fresh readings may be its own.
+  // If a hump has moved, the fresh readings may be its own. A refit only follows one that is still
+  // near, so each has to have been seen too.
+  if not every at in 0..known.size { is_seen(known, at, recent) } { return none }
   refit = refine(fit.replacing(List.filled_by(fit.size(), at => at), known), rest)
   if any at, curve in refit.curves { known[at].misfit(curve.center) > 4.0 } { return none }
 
@@ -246,11 +248,15 @@ fn spared_curves(fit: Mixture, known: [Curve], readings: [F64]) -> List<Curve> {
     curve = fit.curves[at]
     share = curve.weight / fit.weight()
     has_stopped = share > small_share and F64(curve.idle) * share >= fewest_to_judge
-    is_seen = readings.any(reading => hump.misfit(reading) <= 9.0 and is_own(known, at, reading))
-    if is_distinct and is_seen and not has_stopped { spared.push(curve) }
+    if is_distinct and not has_stopped and is_seen(known, at, readings) { spared.push(curve) }
   }
 
   spared
+}
+
+// Whether the hump at `at` has a reading of its own, within three spreads.
+fn is_seen(known: [Curve], at: Int, readings: [F64]) -> Bool {
+  readings.any(reading => known[at].misfit(reading) <= 9.0 and is_own(known, at, reading))
 }
 
 // Whether the mixture has a curve within two spreads of each of these, and at most half as wide

@@ -194,6 +194,7 @@ test "nothing has arrived if the readings are too few or too close, or the humps
     around(10.0, 80) + around(14.0, 80) + around(60.0, 2),
     around(10.0, 80) + around(14.0, 80) + List.filled(40, 18.5),
     around(13.0, 80) + around(17.0, 80) + around(60.0, 40),
+    around(9.0, 200) + around(60.0, 40),
     around(10.0, 15) + around(14.0, 16) + around(60.0, 200),
   )
 

@@ -169,13 +169,19 @@ test "a hump that stops is dropped within 3,000 readings, whatever its share, wi
 }
 
 test "a rare hump that moves away from a close neighbor leaves no hump behind" {
-  var fitter = Fitter.new(1.0), rng = random.new(each(0..6))
+  set_time_limit(120s)
   moving = List.filled_by(10, step => (70.0 + 30.0 * F64(step), 100))
-  for (center, count) in [(40.0, 3000)] + moving + [(340.0, 5000)] {
-    feed(edit fitter, edit rng, [kind(12.0, 2.0, 0.975), kind(center, 15.0, 0.025)], count)
+  var followed = 0
+  for seed in 0..100 {
+    var fitter = Fitter.new(1.0), rng = random.new(seed)
+    for (center, count) in [(40.0, 3000)] + moving + [(340.0, 5000)] {
+      feed(edit fitter, edit rng, [kind(12.0, 2.0, 0.975), kind(center, 15.0, 0.025)], count)
+    }
+
+    if fitter.humps().size == 2 and fitter.humps()[1].center.is_near(340.0, 15.0) { followed += 1 }
   }
 
-  expect fitter.humps().size == 2 and fitter.humps()[1].center.is_near(340.0, 15.0)
+  expect followed >= 95
 }
 
 test "a small hump that moves leaves no hump behind, whatever its width, its place and its speed" {
