@@ -108,3 +108,10 @@ test "a limit above the default can be reached" {
   feed(edit fitter, edit rng, kinds, 5000)
   expect_humps(fitter, kinds)
 }
+
+test "a rare kind close to a common one gets a hump of its own shape" {
+  kinds = [kind(12.0, 2.0, 0.98), kind(24.0, 2.0, 0.02)]
+  var fitter = Fitter.new(1.0), rng = random.new(each(0..4))
+  feed(edit fitter, edit rng, kinds, 5000)
+  expect_humps(fitter, kinds)
+}
