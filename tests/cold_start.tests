@@ -2,7 +2,7 @@
 
 import humps { Fitter }
 import random { Rng }
-import ./streams { Kind, fast_and_slow, feed, kind }
+import ./streams { Kind, fast_and_slow, feed, kind, lists_only }
 
 // Four fast readings and then a slow one, over and over.
 fn steady(at: Int) -> F64 {
@@ -103,15 +103,6 @@ fn recovers(
   }
 
   true
-}
-
-// There is one hump for each kind, with its center and not much more than its width.
-fn lists_only(fitter: Fitter, kinds: [Kind]) -> Bool {
-  humps = fitter.humps()
-  humps.size == kinds.size and every at in 0..kinds.size {
-    humps[at].center.is_near(kinds[at].center, kinds[at].spread)
-      and humps[at].spread < 2.5 * kinds[at].spread
-  }
 }
 
 // From `least` to five readings, between 150 and `most`, evenly on a logarithmic scale.

@@ -2,7 +2,7 @@
 
 import humps { Fitter }
 import random
-import ./streams { Kind, draw, expect_humps, fast_and_slow, feed, ids, kind }
+import ./streams { Kind, between, draw, expect_humps, fast_and_slow, feed, ids, kind, lists_only }
 
 test "a fast path and a slow path are told apart" {
   var fitter = Fitter.new(0.1), rng = random.new(each(0..5))
@@ -114,4 +114,26 @@ test "a rare kind close to a common one gets a hump of its own shape" {
   var fitter = Fitter.new(1.0), rng = random.new(each(0..4))
   feed(edit fitter, edit rng, kinds, 5000)
   expect_humps(fitter, kinds)
+}
+
+test "a close, rare kind is in focus after 3,000 readings, whatever its width, side and start" {
+  set_time_limit(120s)
+  var rng = random.new(each(0..2)), found = 0
+  for _ in 0..100 {
+    share = between(edit rng, 0.02, 0.04)
+    spread = between(edit rng, 0.3, 1.2)
+    gap = between(edit rng, 5.0, 7.0)
+    rare = kind(if rng.chance(0.5) { gap } else { -gap }, spread, share)
+    kinds = [kind(0.0, 1.0, 1.0 - share), rare].sorted_by(one => one.center)
+
+    var fitter = Fitter.new(0.1)
+    if rng.chance(0.5) {
+      feed(edit fitter, edit rng, [kind(0.0, 1.0)], 1000 + rng.below(128))
+    }
+
+    feed(edit fitter, edit rng, kinds, 3000)
+    if lists_only(fitter, kinds) { found += 1 }
+  }
+
+  expect found >= 95
 }

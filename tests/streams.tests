@@ -26,6 +26,16 @@ pub fn feed(edit fitter: Fitter, edit rng: Rng, kinds: [Kind], count: Int) {
 
 pub fn ids(fitter: Fitter) -> List<Int> { fitter.humps().map(hump => hump.id) }
 
+// There is one hump for each kind, with its center and not much more than its width. The kinds are
+// listed by center.
+pub fn lists_only(fitter: Fitter, kinds: [Kind]) -> Bool {
+  humps = fitter.humps()
+  humps.size == kinds.size and every at in 0..kinds.size {
+    humps[at].center.is_near(kinds[at].center, kinds[at].spread)
+      and humps[at].spread < 2.5 * kinds[at].spread
+  }
+}
+
 // Each hump has to be within four standard errors of its kind, for a sample of 1,000 readings. The
 // kinds are listed by center.
 pub fn expect_humps(fitter: Fitter, kinds: [Kind]) {
