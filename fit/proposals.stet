@@ -5,7 +5,7 @@ import ./batch { refine, weight_for_a_spread }
 import ./curve { Curve, is_own }
 import ./mixture { Mixture }
 import ./roster { small_share }
-import ./trial { Par, Probation, Trial, is_controlled, most_strays }
+import ./trial { Par, Probation, Trial, covers_another, is_controlled, lead_over, most_strays }
 
 // A curve that expects fewer recent readings than this could be missing from them by chance.
 const fewest_to_judge = 8.0
@@ -64,10 +64,8 @@ pub fn challengers(
   // An extra curve that is fitted to so few readings is often wide enough to live on the newcomer's
   // tails, and could win first. So it has to be worth its charge over the hump as it was.
   trials.retain(trial => {
-    trial.mixture.size() <= fit.size() or homecomings.all(rival => {
-      recent.sum(reading => Par(rival.mixture, reading).edge(trial.mixture, :challenger))
-        >= charge(recent)
-    })
+    trial.mixture.size() <= fit.size()
+      or homecomings.all(rival => lead_over(rival.mixture, trial.mixture, recent) >= charge(recent))
   })
 
   // A refit that gave the newcomer a neighbor's curve could win as fast as its arrival. But if it
@@ -303,18 +301,31 @@ fn with_extra_curve(mixture: Mixture, recent: [F64]) -> List<Mixture> {
     option.curves.size <= mixture.curves.size + 1 and option.floor == mixture.floor
   }
 
-  var starts: List<Mixture> = [with_newborn(mixture, recent)]
+  var splits = List<Mixture>()
   for at, curve in mixture.curves {
     // A pair side by side, and a narrow curve inside a wide one. Both keep the mean and variance.
-    starts.push(mixture.replacing([at], [half(curve, -0.8, 0.6), half(curve, 0.8, 0.6)]))
-    starts.push(mixture.replacing([at], [half(curve, 0.0, 0.2), half(curve, 0.0, 1.4)]))
+    splits.push(mixture.replacing([at], [half(curve, -0.8, 0.6), half(curve, 0.8, 0.6)]))
+    splits.push(mixture.replacing([at], [half(curve, 0.0, 0.2), half(curve, 0.0, 1.4)]))
   }
+
+  newborn = refine(with_newborn(mixture, recent), recent)
+  var options = [newborn] + splits.map(split => refine(split, recent))
 
   // A curve that only tucks away a wild reading or two isn't worth a trial. The refit narrows the
   // others without it.
-  starts
-    .map(start => refine(start, recent))
-    .filter(option => supported(option) > supported(mixture))
+  options.retain(option => supported(option) > supported(mixture))
+
+  // Nor is a wide curve that does no better, and only seems well supported because it takes in the
+  // tails of a curve that it covers. It could win for a rare kind, and would hardly ever narrow.
+  options.retain(option => {
+    covering(option) <= covering(mixture) or lead_over(newborn, option, recent) >= 0.0
+  })
+
+  options
+}
+
+fn covering(mixture: Mixture) -> Int {
+  List.filled_by(mixture.size(), at => at).count(at => covers_another(mixture, at))
 }
 
 fn supported(mixture: Mixture) -> Int {

@@ -43,6 +43,12 @@ test "it takes three similar readings to suggest a curve" {
   expect challenger_for(mixture_of([bell(10.0, 1.0, 1000.0)]), recent).mixture.size() == size
 }
 
+test "two outlying readings don't suggest a wide curve, but they do if they're on either side" {
+  (other, size) = each((17.5, 1), (3.0, 2))
+  recent = around(10.0, 64) + [17.0, other]
+  expect challenger_for(mixture_of([bell(10.0, 1.0, 1000.0)]), recent).mixture.size() == size
+}
+
 test "a new curve is on probation if it rests on fewer than 16 readings" {
   (count, owed): (Int, List<F64>) = each((5, [12.0]), (15, [12.0]), (16, []))
   recent = around(10.0, 240) + around(300.0, count)

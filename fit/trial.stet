@@ -53,12 +53,16 @@ pub fn Probation.new(mixture: Mixture, at: Int, built_from: [F64]) -> Probation 
 
 // The lead that the readings give a mixture over itself without the curve at `at`.
 fn worth(mixture: Mixture, at: Int, readings: [F64]) -> F64 {
-  without = mixture.replacing([at], [])
-  readings.sum(reading => Par(without, reading).edge(mixture, :challenger))
+  lead_over(mixture.replacing([at], []), mixture, readings)
+}
+
+// The lead that the readings give a challenger over `baseline`, if neither of them learns.
+pub fn lead_over(baseline: Mixture, challenger: Mixture, readings: [F64]) -> F64 {
+  readings.sum(reading => Par(baseline, reading).edge(challenger, :challenger))
 }
 
 // Whether the curve at `at` has a narrower one within two spreads of its center.
-fn covers_another(mixture: Mixture, at: Int) -> Bool {
+pub fn covers_another(mixture: Mixture, at: Int) -> Bool {
   wide = mixture.curves[at]
   mixture.curves.any(other => other.spread < wide.spread and wide.misfit(other.center) <= 4.0)
 }
