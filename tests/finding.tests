@@ -137,3 +137,10 @@ test "a close, rare kind is in focus after 3,000 readings, whatever its width, s
 
   expect found >= 95
 }
+
+test "small kinds that begin as one wide hump are told apart" {
+  kinds = [kind(12.0, 2.0, 0.94)] + [100.0, 200.0, 300.0].map(center => kind(center, 5.0, 0.02))
+  var fitter = Fitter.new(1.0), rng = random.new(each(0, 6, 18))
+  feed(edit fitter, edit rng, kinds, 10_000)
+  expect_humps(fitter, kinds)
+}
