@@ -144,3 +144,27 @@ test "small kinds that begin as one wide hump are told apart" {
   feed(edit fitter, edit rng, kinds, 10_000)
   expect_humps(fitter, kinds)
 }
+
+test "every kind is listed in the end, however many small ones there are and wherever they lie" {
+  set_time_limit(120s)
+  var rng = random.new(each(0..2)), listed = 0
+  for _ in 0..100 {
+    var kinds = List<Kind>(), center = 0.0
+    for _ in 0..4 + rng.below(2) {
+      center += between(edit rng, 6.0, 15.0) * 20.0
+      kinds.push(kind(center, between(edit rng, 5.0, 20.0), between(edit rng, 0.02, 0.03)))
+    }
+
+    common = rng.below(kinds.size)
+    kinds[common].share += 1.0 - kinds.sum(one => one.share)
+
+    var fitter = Fitter.new(1.0)
+    while fitter.count < 10_000 and not lists_only(fitter, kinds) {
+      feed(edit fitter, edit rng, kinds, 500)
+    }
+
+    if lists_only(fitter, kinds) { listed += 1 }
+  }
+
+  expect listed >= 99
+}
