@@ -177,15 +177,24 @@ pub fn Trial.is_on_probation(self) -> Bool {
   not @probations.all(probation => probation.owed <= 0.0)
 }
 
-// The trials that go on to the next round: of those that are ahead, the best of each style and
-// size.
+// How far the trial has come on the term that it's furthest from meeting. Its lead alone would
+// mislead, since that can keep growing while a control or a probation holds it back for good.
+fn Trial.standing(self) -> F64 {
+  var least = @lead
+  for control in @controls { least = min(least, control.deficit) }
+  for probation in @probations { least = min(least, winning_lead - probation.owed) }
+  least
+}
+
+// The trials that go on to the next round: of those that are ahead, the nearest to winning of each
+// style and size.
 pub fn survivors(take trials: List<Trial>) -> List<Trial> {
   claim every kept in result {
     any trial in old trials { identical(kept, trial) }
   }
 
   trials.retain(trial => trial.lead > 0.0)
-  trials.sort_by(trial => (Int(trial.style), trial.mixture.size(), -trial.lead))
+  trials.sort_by(trial => (Int(trial.style), trial.mixture.size(), -trial.standing()))
   trials.dedup_by(trial => (trial.style, trial.mixture.size()))
   trials
 }
