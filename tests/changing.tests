@@ -207,3 +207,10 @@ test "a small hump that moves leaves no hump behind, whatever its width, its pla
 
   expect followed >= 95
 }
+
+test "with a limit of one, a repeated value that changes is followed, however low the floor" {
+  var fitter = Fitter.new(1e-50, limit: 1), rng = random.new(1)
+  feed(edit fitter, edit rng, [kind(5.0, 0.0)], 2000)
+  feed(edit fitter, edit rng, [kind(6.0, 0.0)], 1000)
+  expect_humps(fitter, [kind(6.0, 0.0)])
+}
