@@ -214,3 +214,17 @@ test "with a limit of one, a repeated value that changes is followed, however lo
   feed(edit fitter, edit rng, [kind(6.0, 0.0)], 1000)
   expect_humps(fitter, [kind(6.0, 0.0)])
 }
+
+test "readings that leave a repeated value are followed, however far they go and however many" {
+  set_time_limit(120s)
+  floor = each(1e-50, 1e-9, 1.0)
+  (from, to) = each((0.0, 1e99), (5.0, 600.0), (1e100, -1e99), (-1e17, 0.0))
+  (limit, share) = each((1, 1.0), (2, 1.0), (5, 1.0), (5, 0.5), (5, 0.05))
+  moved = kind(to, each(0.0, 0.01) * to.abs(), share)
+  after = [kind(from, 0.0, 1.0 - share), moved].filter(one => one.share > 0.0)
+
+  var fitter = Fitter.new(floor, limit), rng = random.new(1)
+  feed(edit fitter, edit rng, [kind(from, 0.0)], each(1024, 1100))
+  feed(edit fitter, edit rng, after, 2000)
+  expect_humps(fitter, after.sorted_by(one => one.center))
+}
