@@ -7,7 +7,7 @@ import ./mixture { Mixture }
 const settled_gain = 0.15
 
 // A pass widens a curve at most fivefold, so it can take this many to rise from a tiny floor.
-const most_passes = 100
+const most_passes = 250
 
 // A curve with less weight than this in the batch keeps its spread. Otherwise it would shrink onto
 // a single reading, and seem to explain it perfectly.
@@ -15,6 +15,10 @@ pub const weight_for_a_spread = 2.5
 
 // A curve with less weight than this keeps its center too, since it may just be rare.
 const weight_for_a_center = 0.5
+
+// A curve that shifts by more than this many spreads may be short of its readings. Those that are
+// out of reach all pull alike, as if they had no spread. So it widens to cover the shift instead.
+const long_shift = 3.0
 
 // After an enormous shift, a variance below this fraction of its square is lost in rounding. A
 // curve stays that wide until the next pass, or it would collapse far from all of its readings.
@@ -71,6 +75,8 @@ fn Tally.move(self, curve: Curve, floor: Floor) -> Curve {
   shift = if @weight < weight_for_a_center { 0.0 } else { @pulls / @weight }
   variance = if @weight < weight_for_a_spread {
     curve.variance()
+  } else if shift.abs() > long_shift * curve.spread {
+    @squares / @weight
   } else {
     max(@squares / @weight - shift * shift, rounding * shift * shift)
   }

@@ -41,3 +41,9 @@ test "a wild reading pulls on a refit no harder than on the fit" {
   start = starting_at([10.0], 1.0)
   expect pass(start, near_ten() + [1e100]) == pass(start, near_ten() + [15.0])
 }
+
+test "a curve comes to readings that are all out of its reach, however far away it starts" {
+  start = Mixture([Curve { center: each(0.0, -1e100, 1e100), spread: 1e-50, weight: 1.0 }], 1e-50)
+  fitted = refine(start, near_ten()).curves[0]
+  expect fitted.center.is_near(10.0, 1e-6) and fitted.spread.is_near(1.0, 1e-6)
+}
