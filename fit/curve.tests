@@ -32,7 +32,7 @@ test "a curve reaches five spreads, and touches one whose center either of them 
   expect wide.touches(narrow) == is_reached and narrow.touches(wide) == is_reached
 }
 
-test "a reading is a curve's own if it's over nine times as likely to be that one's as the others'" {
+test "a reading is a curve's own if it's over nine times as likely to be that one's" {
   // At their shared center, the wide curve is as high as each of the others if it weighs 4.
   (weight, is_expected) = each((71.0, false), (73.0, true))
   narrow = Curve { center: 0.0, spread: 1.0, weight: 1.0 }

@@ -141,7 +141,7 @@ test "only the best trial of each style and size survives a round, and only if i
   expect survivors(trials).map(trial => trial.lead) == [1.0, 5.0, 0.5]
 }
 
-test "a trial that a control or a probation holds back doesn't outlast one that is nearer to winning" {
+test "a trial that a control or a probation holds back gives way to one nearer to winning" {
   (controls, probations): (List<Control>, List<Probation>) = each(
     ([Control { mixture: bells([0.0]), deficit: 1.0 }], []),
     ([], [Probation { at: 1, owed: 11.0 }]),
