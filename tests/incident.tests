@@ -1,47 +1,7 @@
 // Streams in which an incident adds a new kind of reading, while the old kinds keep coming.
 
-import humps { Fitter }
+import ./service { Incident, Service }
 import ./streams { ids }
-
-// A service with a fast path and a slow path, whose readings are rolled from a seed.
-type Service {
-  fitter: Fitter = Fitter.new(1.0),
-  seed: Int,
-  slow_percent: Int,
-  // How much the slow path has drifted up.
-  drift: F64 = 0.0,
-  ever_listed: Set<Int> = Set(),
-}
-
-// The incident's readings are `base` plus `scale` times the roll.
-data Incident { base: F64, scale: F64 }
-
-fn Service.roll(edit self, sides: Int) -> Int {
-  @seed = 16807 * @seed % 2147483647
-  @seed % sides
-}
-
-fn Service.reading(edit self, incident: Incident?) -> F64 {
-  kind = @roll(200)
-  var roll = 0.0
-  for _ in 0..4 { roll += F64(@roll(26)) }
-  if incident is some(newcomer) and kind >= 100 { return newcomer.base + newcomer.scale * roll }
-  if kind % 100 < @slow_percent { 40.0 + roll + @drift } else { 7.0 + roll / 10.0 }
-}
-
-fn Service.run_until(edit self, count: Int, incident: Incident? = none) {
-  while @fitter.count < count {
-    reading = @reading(incident)
-    @fitter.add(reading)
-    @ever_listed.extend(ids(@fitter))
-  }
-}
-
-// Each pair is a center, and how far from it the hump may be.
-fn Service.expect_centers(self, centers: [(F64, F64)]) {
-  expect @fitter.humps().size == centers.size
-  for at, hump in @fitter.humps() { expect hump.center.is_near(centers[at].0, centers[at].1) }
-}
 
 test "the rolled readings are the ones that were reported" {
   var service = Service { seed: 3, slow_percent: 5 }

@@ -2,35 +2,7 @@
 
 import humps { Fitter }
 import random { Rng }
-import ./streams { Kind, between, expect_humps, feed, ids, kind }
-
-// The hump that a kind's readings belong to, if it has about that kind's center and width.
-fn id_of(fitter: Fitter, one: Kind) -> Int? {
-  id = fitter.likeliest(one.center)
-  hump = try fitter.humps().first_where(listed => listed.id == id)
-  spread = max(one.spread, fitter.floor)
-  if hump.center.is_near(one.center, 2.0 * spread) and hump.spread < 3.0 * spread {
-    id
-  } else {
-    none
-  }
-}
-
-// Feeds the kinds until each has been listed for 2,000 readings, and for part of a round or two.
-// Returns the highest identifier that was listed, or none if they haven't all been found in time.
-fn settle(edit fitter: Fitter, edit rng: Rng, kinds: [Kind]) -> Int? {
-  var highest = 0, steady = 0
-  needed = 2000 + rng.below(256)
-  while steady < needed or kinds.any(one => id_of(fitter, one) is none) {
-    if fitter.count >= 10_000 { return none }
-    before = ids(fitter)
-    feed(edit fitter, edit rng, kinds, 10)
-    steady = if ids(fitter) == before and before.size == kinds.size { steady + 10 } else { 0 }
-    highest = max(highest, ids(fitter).max() else 0)
-  }
-
-  highest
-}
+import ./streams { Kind, between, expect_humps, feed, id_of, ids, kind, settle }
 
 // Whether, 3,000 readings after the newcomer arrives, each old kind has the identifier that it had
 // and the newcomer has a fresh one. It's none if the old kinds never had identifiers to keep.

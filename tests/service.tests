@@ -1,0 +1,44 @@
+// A helper that rolls the streams that users have reported.
+
+import humps { Fitter }
+import ./streams { ids }
+
+// A service with a fast path and a slow path, whose readings are rolled from a seed.
+pub data Service {
+  fitter: Fitter = Fitter.new(1.0),
+  seed: Int,
+  slow_percent: Int,
+  // How much the slow path has drifted up.
+  drift: F64 = 0.0,
+  ever_listed: Set<Int> = Set(),
+}
+
+// The incident's readings are `base` plus `scale` times the roll.
+pub data Incident { base: F64, scale: F64 }
+
+fn Service.roll(edit self, sides: Int) -> Int {
+  @seed = 16807 * @seed % 2147483647
+  @seed % sides
+}
+
+pub fn Service.reading(edit self, incident: Incident?) -> F64 {
+  kind = @roll(200)
+  var roll = 0.0
+  for _ in 0..4 { roll += F64(@roll(26)) }
+  if incident is some(newcomer) and kind >= 100 { return newcomer.base + newcomer.scale * roll }
+  if kind % 100 < @slow_percent { 40.0 + roll + @drift } else { 7.0 + roll / 10.0 }
+}
+
+pub fn Service.run_until(edit self, count: Int, incident: Incident? = none) {
+  while @fitter.count < count {
+    reading = @reading(incident)
+    @fitter.add(reading)
+    @ever_listed.extend(ids(@fitter))
+  }
+}
+
+// Each pair is a center, and how far from it the hump may be.
+pub fn Service.expect_centers(self, centers: [(F64, F64)]) {
+  expect @fitter.humps().size == centers.size
+  for at, hump in @fitter.humps() { expect hump.center.is_near(centers[at].0, centers[at].1) }
+}
