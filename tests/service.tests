@@ -37,6 +37,13 @@ pub fn Service.run_until(edit self, count: Int, incident: Incident? = none) {
   }
 }
 
+// Adds `value` in place of the next reading, which still makes its rolls.
+pub fn Service.replace_next(edit self, value: F64) {
+  _ = @reading(none)
+  @fitter.add(value)
+  @ever_listed.extend(ids(@fitter))
+}
+
 // Each pair is a center, and how far from it the hump may be.
 pub fn Service.expect_centers(self, centers: [(F64, F64)]) {
   expect @fitter.humps().size == centers.size

@@ -1,0 +1,74 @@
+// Streams in which a few wild readings come among kinds that don't change.
+
+import ./service { Service }
+import ./streams { ids }
+
+fn settled(seed: Int, slow_percent: Int) -> Service {
+  var service = Service { seed, slow_percent }
+  service.run_until(6000)
+  expect service.fitter.humps().size == 2
+  service
+}
+
+fn expect_sharp(service: Service, before: [Int]) {
+  [fast, slow, ..] = service.fitter.humps() else panic("there are two humps")
+  expect [fast.id, slow.id] == before
+  expect fast.center.is_near(12.0, 0.5) and slow.center.is_near(90.0, 15.0) and slow.spread <= 22.5
+}
+
+// Runs until reading `last`, and expects the two paths to be sharp after each reading on the way.
+// `timeout` is given a reading's number, and says what replaces that reading.
+fn stay_sharp(edit service: Service, last: Int, timeout: fn(Int) -> F64?) {
+  before = ids(service.fitter)
+  for count in service.fitter.count + 1..=last {
+    if timeout(count) is some(value) {
+      service.replace_next(value)
+    } else {
+      service.run_until(count)
+    }
+
+    expect_sharp(service, before)
+  }
+
+  expect service.fitter.count == last
+}
+
+test "the rolled readings with a 2% slow path are the ones that were reported" {
+  var service = Service { seed: 1, slow_percent: 2 }
+  for reading in [11.8, 12.0, 15.4, 14.8] { expect service.reading(none).is_near(reading, 1e-9) }
+}
+
+test "five timeouts in a row leave the slow path sharp" {
+  var service = settled(1, 2)
+  stay_sharp(edit service, 8000, count => if count <= 6005 { 3000.0 } else { none })
+  expect service.fitter.humps().size == 2
+}
+
+test "five scattered timeouts of different sizes leave the slow path sharp" {
+  timeouts =
+    Map.of_pairs([(6001, 3000.0), (6151, 800.0), (6301, 30000.0), (6451, 500.0), (6601, 1500.0)])
+  var service = settled(1, 5)
+  stay_sharp(edit service, 8000, count => try timeouts.get(count))
+  expect service.fitter.humps().size == 2
+}
+
+test "a timeout in every 1,000 readings leaves the slow path sharp" {
+  var service = settled(2, 2)
+  stay_sharp(edit service, 20_000, count => if count % 1000 == 1 { 30000.0 } else { none })
+  expect service.fitter.humps()[2..].all(hump => hump.center.is_near(30000.0, 1.0))
+}
+
+test "timeouts that keep coming get a hump of their own" {
+  var service = settled(1, 2)
+  before = ids(service.fitter)
+  used = service.ever_listed
+  for count in 6001..9000 by 20 {
+    service.replace_next(3000.0)
+    service.run_until(count + 19)
+  }
+
+  expect_sharp(service, before)
+  [_, _, timeouts] = service.fitter.humps() else panic("there are three humps")
+  expect timeouts.center.is_near(3000.0, 1.0) and 0.04 <= timeouts.share <= 0.06
+  expect not used.has(timeouts.id)
+}
