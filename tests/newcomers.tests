@@ -2,7 +2,7 @@
 
 import humps { Fitter }
 import random { Rng }
-import ./streams { Kind, between, expect_humps, feed, id_of, ids, kind, settle }
+import ./streams { Kind, between, count_passes, expect_humps, feed, id_of, ids, kind, settle }
 
 // Whether, 3,000 readings after the newcomer arrives, each old kind has the identifier that it had
 // and the newcomer has a fresh one. It's none if the old kinds never had identifiers to keep.
@@ -16,15 +16,10 @@ fn keeps_identifiers(take fitter: Fitter, edit rng: Rng, kinds: [Kind], newcomer
 
 // Of 100 streams whose old kinds were listed, how many keep their identifiers.
 fn count_kept(seed: Int, stream: fn(edit Rng) -> (List<Kind>, Kind)) -> Int {
-  var rng = random.new(seed), outcomes = List<Bool>()
-  for _ in 0..150 {
+  count_passes(seed, (edit rng) => {
     (kinds, newcomer) = stream(edit rng)
-    outcomes.push(keeps_identifiers(Fitter.new(1.0), edit rng, kinds, newcomer) else continue)
-    if outcomes.size == 100 { break }
-  }
-
-  expect outcomes.size == 100
-  outcomes.count(is_kept => is_kept)
+    keeps_identifiers(Fitter.new(1.0), edit rng, kinds, newcomer)
+  })
 }
 
 fn fast_and(share: F64) -> List<Kind> { [kind(12.0, 2.0, 1.0 - share), kind(90.0, 15.0, share)] }

@@ -76,3 +76,32 @@ pub fn settle(edit fitter: Fitter, edit rng: Rng, kinds: [Kind]) -> Int? {
 
   highest
 }
+
+// Kinds in any order, each 5 to 9 of the widest spread so far beyond the one below it. All but the
+// first have 2 to 6% of the readings.
+pub fn draw_apart(edit rng: Rng, count: Int) -> List<Kind> {
+  var kinds = List<Kind>(), center = 0.0, widest = 0.0
+  for _ in 0..count {
+    spread = between(edit rng, 2.0, 20.0)
+    widest = max(widest, spread)
+    center += between(edit rng, 5.0, 9.0) * widest
+    kinds.push(kind(center, spread, between(edit rng, 0.02, 0.06)))
+  }
+
+  rng.shuffle(edit kinds)
+  kinds[0].share = 1.0 - kinds[1..].sum(one => one.share)
+  kinds
+}
+
+// Of the first 100 streams that have an outcome, how many pass. A stream has none if its kinds
+// were never listed, so that there was nothing to keep.
+pub fn count_passes(seed: Int, outcome: fn(edit Rng) -> Bool?) -> Int {
+  var rng = random.new(seed), outcomes = List<Bool>()
+  for _ in 0..150 {
+    outcomes.push(outcome(edit rng) else continue)
+    if outcomes.size == 100 { break }
+  }
+
+  expect outcomes.size == 100
+  outcomes.count(is_passed => is_passed)
+}

@@ -1,7 +1,9 @@
 // Streams in which a few wild readings come among kinds that don't change.
 
+import humps { Fitter }
+import random { Rng }
 import ./service { Service }
-import ./streams { ids }
+import ./streams { Kind, between, count_passes, draw, draw_apart, id_of, ids, kind, settle }
 
 fn settled(seed: Int, slow_percent: Int) -> Service {
   var service = Service { seed, slow_percent }
@@ -71,4 +73,66 @@ test "timeouts that keep coming get a hump of their own" {
   [_, _, timeouts] = service.fitter.humps() else panic("there are three humps")
   expect timeouts.center.is_near(3000.0, 1.0) and 0.04 <= timeouts.share <= 0.06
   expect not used.has(timeouts.id)
+}
+
+// Whether each kind is listed under its identifier, within one spread of its center, and at most
+// half as wide again.
+fn are_sharp(fitter: Fitter, kinds: [Kind], listed_as: [Int?]) -> Bool {
+  humps = fitter.humps()
+  every at, one in kinds {
+    humps.any(hump => {
+      hump.id == listed_as[at]
+        and hump.center.is_near(one.center, one.spread)
+        and hump.spread <= 1.5 * one.spread
+    })
+  }
+}
+
+// A reading that is from 10 to `most` spreads from one of the kinds, and at least 10 from all.
+fn draw_wild(edit rng: Rng, kinds: [Kind], most: F64) -> F64 {
+  loop {
+    from = kinds[rng.below(kinds.size)]
+    gap = between(edit rng, 10.0, most) * from.spread
+    wild = if rng.chance(0.5) { from.center + gap } else { from.center - gap }
+    if kinds.all(one => (wild - one.center).abs() >= 10.0 * one.spread) { return wild }
+  }
+}
+
+// Whether settled kinds are sharp just after each wild reading, and at every hundredth other one.
+// Five come in every 1,000, `step` apart, and they're either all alike or each drawn afresh.
+fn withstands(edit rng: Rng, kinds: [Kind], limit: Int, most: F64, step: Int, count: Int) -> Bool? {
+  var fitter = Fitter.new(1.0, limit)
+  _ = try settle(edit fitter, edit rng, kinds)
+  listed_as = kinds.map(one => id_of(fitter, one))
+  is_repeated = rng.chance(0.3)
+  var wild = draw_wild(edit rng, kinds, most)
+  for at in 0..count {
+    is_wild = at % 1000 % step == 0 and at % 1000 < 5 * step
+    if is_wild and not is_repeated { wild = draw_wild(edit rng, kinds, most) }
+    fitter.add(if is_wild { wild } else { draw(edit rng, kinds) })
+    if (is_wild or at % 100 == 0) and not are_sharp(fitter, kinds, listed_as) { return false }
+  }
+
+  true
+}
+
+test "wild readings blur no hump, whatever the kinds, the limit, and their size and timing" {
+  set_time_limit(120s)
+  sharp = count_passes(each(0..3), (edit rng) => {
+    size = 1 + rng.below(4)
+    kinds = draw_apart(edit rng, size)
+    limit = if rng.chance(0.3) { size } else { 5 }
+    most = [12.0, 100.0, 1e4, 1e90][rng.below(4)]
+    step = [1, 40, 200][rng.below(3)]
+    withstands(edit rng, kinds, limit, most, step, 4000)
+  })
+
+  expect sharp >= 95
+}
+
+test "no wider hump wins a trial on readings that are only just wild, however long they come" {
+  set_time_limit(120s)
+  (slow, limit) = each((kind(90.0, 15.0, 0.02), 5), (kind(24.0, 2.0, 0.02), 2))
+  kinds = [kind(12.0, 2.0, 0.98), slow]
+  expect count_passes(1, (edit rng) => withstands(edit rng, kinds, limit, 14.0, 200, 10_000)) >= 95
 }
