@@ -5,7 +5,7 @@ pub module
 
 import ./fit/boundaries { crossings }
 import ./fit/curve { Curve, Reading }
-import ./fit/mixture { Mixture }
+import ./fit/mixture { Mixture, is_overlooked }
 import ./fit/proposals
 import ./fit/roster { Roster }
 import ./fit/trial { Par, Trial, is_clear_win, is_controlled, survivors }
@@ -80,7 +80,7 @@ pub fn Fitter.new(floor: Floor, limit: Limit = 5, memory: Memory = 1000) -> Fitt
   Fitter { floor, limit, memory, count: 0, fit, roster: Roster.new(), trials: [], recent: [] }
 }
 
-// Learns a reading.
+// Learns a reading. A few wild ones are counted and kept for trials, but move no hump.
 pub fn Fitter.add(edit self, value: F64) fails BadReading {
   claim fails == not (-1e100 <= value <= 1e100)
   claim if fails { identical(self, old self) } else { @count == old @count + 1 }
@@ -95,13 +95,19 @@ pub fn Fitter.add(edit self, value: F64) fails BadReading {
   }
 
   // If a trial wins, it becomes the fit, and no other lead outlives the fit that it was earned on.
-  // Otherwise the fit learns with the whole memory, and each curve keeps its identifier.
+  // Otherwise the fit learns or overlooks it with the whole memory, and each curve keeps its
+  // identifier.
   claim if succeeds and @count > opening_size {
     if has_winner(old self, value) {
       is_winner(@fit, old self, value) and every trial in @trials { trial.lead == 0.0 }
     } else {
       identical(@fit, (old @fit).after(value, @memory)) and @roster.ids == old @roster.ids
     }
+  }
+
+  // A few wild readings move no hump, unless a trial wins.
+  claim if succeeds and @count > opening_size and not has_winner(old self, value) {
+    if is_overlooked(old @fit, value) { identical(@fit.curves, old @fit.curves) }
   }
 
   // What is kept for building trials is the latest readings, in order, and no more than 256.

@@ -135,12 +135,12 @@ test "the roster knows a hump as it was 256 to 512 readings before" {
   }
 }
 
-test "a wild reading counts in full among the first 32, and as five spreads away after them" {
-  (before, center) = each((31, 1e6 / 32.0), (32, 5.0 / 33.0))
+test "a wild reading counts in full among the first 32, and after them only a sixth one pulls" {
+  (before, wild, center) = each((31, 1, 1e6 / 32.0), (32, 5, 0.0), (32, 6, 5.0 / 33.0))
   var fitter = Fitter.new(1.0)
   for _ in 0..before { fitter.add(0.0) }
-  fitter.add(1e6)
-  expect fitter.humps()[0].center.is_near(center, 1e-9)
+  for _ in 0..wild { fitter.add(1e6) }
+  expect fitter.humps()[0].center.is_near(center, 1e-9) and fitter.count == before + wild
 }
 
 test "a refusal names the range and the reading" {

@@ -3,8 +3,18 @@
 import math { tau }
 import ./curve { Curve, Floor }
 
+// Even at five spreads, one wild reading makes a small curve half as wide again. So a mixture
+// overlooks a few. Each takes this much of its patience, and each reading that it learns gives one
+// back. Those that keep coming are learned, since there may be no room to give them a curve.
+const patience_for_one = 100
+const full_patience = 5 * patience_for_one
+
 // Learning never reorders the curves, so a position goes on meaning the same curve.
-pub type Mixture { pub readonly floor: Floor, pub readonly curves: List<Curve> }
+pub type Mixture {
+  pub readonly floor: Floor,
+  pub readonly curves: List<Curve>,
+  pub readonly patience: Int = full_patience,
+}
   claim @curves.size >= 1
   claim every curve in @curves { curve.spread >= @floor }
 
@@ -71,11 +81,22 @@ pub fn Mixture.score(self, reading: F64) -> F64 {
   (total / (@weight() * tau.sqrt())).ln() - least / 2.0
 }
 
-// Takes one step of online expectation maximization. Older readings fade, so that the total weight
-// settles at about `memory`.
+// Takes one step of online expectation maximization, unless the reading is overlooked. Older
+// readings fade, so that the total weight settles at about `memory`.
 pub fn Mixture.learn(edit self, reading: F64, memory: Int) {
   claim @curves.size == old @curves.size and identical(@floor, old @floor)
+  claim if is_overlooked(old self, reading) {
+    identical(@curves, old @curves) and @patience == old @patience - 100
+  } else {
+    @patience == if old @patience < 500 { old @patience + 1 } else { old @patience }
+  }
 
+  if @patience >= patience_for_one and not @reaches(reading) {
+    @patience -= patience_for_one
+    return
+  }
+
+  if @patience < full_patience { @patience += 1 }
   kept = min(1.0, F64(memory - 1) / @weight())
   portions = @portions(reading)
   for at, portion in portions {
@@ -106,4 +127,11 @@ fn height(curve: Curve, reading: F64, least_misfit: F64) -> F64 {
   if excess == 0.0 { return peak }
   if excess > 1500.0 { return 0.0 }
   peak * (-excess / 2.0).exp()
+}
+
+// The claims are written in terms of this definition. Its numbers are the ones in README.md, and
+// not the code's constants, so that a slip in those is caught.
+pub spec fn is_overlooked(mixture: Mixture, reading: F64) -> Bool {
+  mixture.patience >= 100
+    and every curve in mixture.curves { not (reading - curve.center).abs() <= 5.0 * curve.spread }
 }

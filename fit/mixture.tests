@@ -64,3 +64,16 @@ test "a step of learning agrees with the textbook's running sums, for any memory
     expect curve.spread.is_near((square - mean * mean).sqrt(), 1e-12)
   }
 }
+
+test "five wild readings are overlooked, and then one for every 100 that are learned" {
+  (learned, overlooked) = each((0, 0), (99, 0), (100, 1), (499, 4), (500, 5), (2000, 5))
+  var mixture = pair()
+  for _ in 0..5 { mixture.learn(each(-1e3, 15.1), 1000) }
+  expect mixture.curves == pair().curves
+
+  for at in 0..learned { mixture.learn(F64(at % 7), 1000) }
+  before = mixture.curves
+  for _ in 0..overlooked { mixture.learn(1e3, 1000) }
+  expect mixture.curves == before
+  expect mixture.after(1e3, 1000).curves != before
+}

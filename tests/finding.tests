@@ -168,3 +168,10 @@ test "every kind is listed in the end, however many small ones there are and whe
 
   expect listed >= 99
 }
+
+test "a kind that has no room under the limit isn't overlooked for long" {
+  var fitter = Fitter.new(0.1, limit: 1), rng = random.new(each(0..3))
+  feed(edit fitter, edit rng, [kind(12.0, 2.0)], 2000)
+  feed(edit fitter, edit rng, fast_and_slow(), 5000)
+  expect fitter.humps()[0].center.is_near(0.8 * 12.0 + 0.2 * 90.0, 4.0)
+}
