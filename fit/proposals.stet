@@ -49,7 +49,17 @@ pub fn challengers(
 
   rare = rare_curves(known)
   spared = spared_curves(fit, known, recent)
-  first = challenger(fit, rare, spared, recent, limit)
+  var first = challenger(fit, rare, spared, recent, limit)
+
+  // A refit that stretches a hump over a few wild readings could win on the next few. They may have
+  // a curve of their own, but otherwise they're left out.
+  if first.mixture.size() <= fit.size() and not keeps_all(first.mixture, spared) {
+    tame = recent.filter(reading => fit.reaches(reading))
+    if 0 < recent.size - tame.size <= most_strays {
+      first = challenger(fit, rare, spared, tame, limit)
+    }
+  }
+
   var trials: List<Trial> = [first]
   if first.mixture.size() > fit.size() and first.is_on_probation() {
     trials.push(challenger(fit, rare, spared, without_strays(recent, rare), limit))

@@ -214,3 +214,10 @@ test "humps that aren't neighbors leave a newcomer to the other trials" {
   recent = around(10.0, 80) + around(center, 80) + around(200.0, 40)
   expect arrival(fit, fit.curves, [], recent) is none
 }
+
+test "a refit doesn't stretch a hump over five wild readings, but it does over six" {
+  (count, is_sharp) = each((1, true), (5, true), (6, false))
+  fit = mixture_of([bell(10.0, 1.0, 980.0), bell(50.0, 2.0, 20.0)])
+  trial = challenger_for(fit, around(10.0, 240) + around(50.0, 5) + around(70.0, count), 2)
+  expect (shapes(trial) == [(10.0, 1.0), (50.0, 1.0)]) == is_sharp
+}
