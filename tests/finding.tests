@@ -175,3 +175,10 @@ test "a kind that has no room under the limit isn't overlooked for long" {
   feed(edit fitter, edit rng, fast_and_slow(), 5000)
   expect fitter.humps()[0].center.is_near(0.8 * 12.0 + 0.2 * 90.0, 4.0)
 }
+
+test "a rare kind beside a larger one doesn't stay listed wide enough to cover it" {
+  kinds = [kind(12.0, 2.0, 0.78), kind(90.0, 15.0, 0.2), kind(165.0, 15.0, 0.02)]
+  var fitter = Fitter.new(1.0), rng = random.new(each(3, 24, 37))
+  feed(edit fitter, edit rng, kinds, 10_000)
+  expect_humps(fitter, kinds)
+}
