@@ -182,3 +182,24 @@ test "a rare kind beside a larger one doesn't stay listed wide enough to cover i
   feed(edit fitter, edit rng, kinds, 10_000)
   expect_humps(fitter, kinds)
 }
+
+test "a rare kind comes into focus in the end, whatever the share and side of its neighbor" {
+  set_time_limit(120s)
+  var rng = random.new(1), focused = 0
+  for _ in 0..200 {
+    share = between(edit rng, 0.1, 0.4)
+    gap = between(edit rng, 5.0, 5.5)
+    rare = kind(if rng.chance(0.5) { gap } else { -gap }, 1.0, 0.02)
+    kinds =
+      [kind(0.0, 1.0, share), kind(50.0, 1.0, 0.98 - share), rare].sorted_by(one => one.center)
+
+    var fitter = Fitter.new(0.1)
+    while fitter.count < 10_000 and not lists_only(fitter, kinds) {
+      feed(edit fitter, edit rng, kinds, 2500)
+    }
+
+    if lists_only(fitter, kinds) { focused += 1 }
+  }
+
+  expect focused >= 198
+}
