@@ -160,6 +160,14 @@ fn challenger(fit: Mixture, rare: [Curve], spared: [Curve], recent: [F64], limit
   var options: List<Mixture> = [refit]
   if fit.size() < limit { options.append(with_extra_curve(refit, recent)) }
 
+  // A small curve that has taken in a neighbor's tail hardly narrows again, so it's also tried
+  // afresh.
+  for at, curve in refit.curves {
+    if curve.weight <= small_share * refit.weight() and covers_another(refit, at) {
+      options.push(with_reborn(refit, at, recent))
+    }
+  }
+
   // A challenger may win for some other reason, so it mustn't take a rare curve away with it.
   rare_weight = fewest_to_judge / F64(recent.size) * fit.weight()
   smaller =
@@ -356,6 +364,15 @@ fn with_newborn(mixture: Mixture, recent: [F64]) -> Mixture {
   center = recent.min_by(reading => mixture.score(reading)) else panic("there are readings")
   nearest = mixture.curves.min_by(curve => curve.misfit(center)) else panic("there are curves")
   mixture.replacing([], [Curve { center, spread: nearest.spread, weight: 1.0 }])
+}
+
+// The mixture with a newborn in place of the curve at `at`, refined.
+fn with_reborn(mixture: Mixture, at: Int, recent: [F64]) -> Mixture {
+  require 0 <= at < mixture.size(), mixture.size() > 1
+
+  claim result.curves.size == mixture.curves.size and result.floor == mixture.floor
+
+  refine(with_newborn(mixture.replacing([at], []), recent), recent)
 }
 
 // What a curve could gain just by fitting noise. This is the Bayesian information criterion's
