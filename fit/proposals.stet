@@ -20,6 +20,9 @@ const thin_weight = 16.0
 // A hump with a smaller share than this often has five recent readings or fewer, as strays do.
 const rare_share = 1.0 / 32.0
 
+// A curve earns this on one clear reading of its own, but seldom on the tail of a neighbor.
+const one_sighting = 3.0
+
 // This is about the distance between equal curves that are five spreads apart.
 const neighbor_distance = 3.2
 
@@ -121,7 +124,8 @@ fn arrival(fit: Mixture, known: [Curve], rare: [Curve], recent: [F64]) -> Trial?
   if any at, curve in refit.curves { known[at].misfit(curve.center) > 4.0 } { return none }
 
   mixture = refit.replacing([], [newcomer])
-  Trial(mixture, :challenger, controls(refit, rare, rest), probations(mixture, rare, recent))
+  terms = with_roll_call(probations(mixture, rare, recent), mixture, rare)
+  Trial(mixture, :challenger, controls(refit, rare, rest), terms)
 }
 
 // A trial that gives a small hump a curve in its old shape, and refits the rest without its
@@ -143,7 +147,8 @@ fn homecoming(fit: Mixture, at: Int, home: Curve, rare: [Curve], recent: [F64]) 
   weight = max(F64(recent.size - rest.size), weight_for_a_spread)
   mixture = refine(fit, rest).replacing([], [Curve { ..home, weight }])
   rivals = controls(refine(fit, recent), rare, recent)
-  Trial(mixture, :challenger, rivals, probations(mixture, rare, recent))
+  terms = with_roll_call(probations(mixture, rare, recent), mixture, rare)
+  Trial(mixture, :challenger, rivals, terms)
 }
 
 // A trial of the mixture that best explains the recent readings, with one curve more or fewer than
@@ -187,9 +192,30 @@ fn challenger(fit: Mixture, rare: [Curve], spared: [Curve], recent: [F64], limit
     if keeps_rare and keeps_all(reduced, spared) { options.push(reduced) }
   }
 
-  best = best_of(options, refit, recent)
-  rivals: List<Mixture> = if best.size() > fit.size() { controls(refit, rare, recent) } else { [] }
-  Trial(best, :challenger, rivals, probations(best, rare, recent))
+  var best = best_of(options, refit, recent)
+  if best.size() > fit.size() { best = best_of([best] + moves(fit, recent), refit, recent) }
+
+  terms = probations(best, rare, recent)
+  if best.size() <= fit.size() { return Trial(best, :challenger, probations: terms) }
+  Trial(best, :challenger, controls(refit, rare, recent), with_roll_call(terms, best, rare))
+}
+
+// The ways to move a curve that has had none of the recent readings to where a thin one is needed.
+// A refit only does that if it's the nearest curve to them.
+fn moves(fit: Mixture, recent: [F64]) -> List<Mixture> {
+  claim every option in result {
+    option.curves.size <= fit.curves.size and option.floor == fit.floor
+  }
+
+  var options = List<Mixture>()
+  if fit.size() == 1 { return options }
+  for at, curve in fit.curves {
+    if curve.idle < recent.size { continue }
+    options.push(with_reborn(fit, at, recent))
+    options.append(with_extra_curve(refine(fit.replacing([at], []), recent), recent))
+  }
+
+  options.filter(option => option.curves[0].weight < thin_weight)
 }
 
 // What a trial with an extra curve has to beat. Strays stretch the refit, and then even a needless
@@ -220,7 +246,7 @@ fn without_strays(readings: [F64], rare: [Curve]) -> List<F64> {
 // place, and waiting for its readings would hold up whatever else the trial has found.
 fn probations(mixture: Mixture, rare: [Curve], recent: [F64]) -> List<Probation> {
   if mixture.size() == 1 { return [] }
-  carried = rare.filter_map(hump => mixture.curves.find_min_by(curve => curve.distance(hump)))
+  carried = carriers(mixture, rare)
   var found = List<Probation>()
   for at, curve in mixture.curves {
     if curve.weight < thin_weight and not carried.has(at) {
@@ -229,6 +255,19 @@ fn probations(mixture: Mixture, rare: [Curve], recent: [F64]) -> List<Probation>
   }
 
   found
+}
+
+// Adds to the probations of a trial that adds a curve. If that curve is thin, it may be a rare hump
+// that has moved, and the hump's old curve would then cost too little for any trial to drop it. So
+// the trial waits for a reading from each rare hump. A common newcomer isn't held up.
+fn with_roll_call(take terms: List<Probation>, mixture: Mixture, rare: [Curve]) -> List<Probation> {
+  if terms.is_empty() { return terms }
+  terms + carriers(mixture, rare).map(at => Probation.light(at, one_sighting))
+}
+
+// The position of the curve that carries on each of the humps.
+fn carriers(mixture: Mixture, humps: [Curve]) -> List<Int> {
+  humps.filter_map(hump => mixture.curves.find_min_by(curve => curve.distance(hump)))
 }
 
 fn rare_curves(curves: [Curve]) -> List<Curve> {

@@ -57,12 +57,23 @@ test "a new curve is on probation if it rests on fewer than 16 readings" {
   expect trial.probations.all(probation => trial.mixture.curves[probation.at].center > 290.0)
 }
 
-test "a rare hump that's already listed isn't on probation, but a thin newcomer beside it is" {
+// The center of each curve that is on probation, and what it owes.
+fn debts(trial: Trial) -> List<(F64, F64)> {
+  trial.probations.map(term => (trial.mixture.curves[term.at].center.round(), term.owed)).sorted()
+}
+
+test "a rare hump owes one reading beside a thin newcomer, and nothing beside a common one" {
+  (count, owed): (Int, List<(F64, F64)>) = each((5, [(-500.0, 3.0), (300.0, 12.0)]), (16, []))
   fit = mixture_of([bell(10.0, 1.0, 980.0), bell(-500.0, 1.0, 20.0)])
-  trial = challenger_for(fit, around(10.0, 240) + around(-500.0, 4) + around(300.0, 5))
-  expect trial.mixture.size() == 3
-  expect trial.probations.map(probation => trial.mixture.curves[probation.at].center.round())
-    == [300.0]
+  trial = challenger_for(fit, around(10.0, 224) + around(-500.0, 4) + around(300.0, count))
+  expect trial.mixture.size() == 3 and debts(trial) == owed
+}
+
+test "a curve that has had none of the recent readings is moved to a thin newcomer" {
+  (idle, count, size) = each((256, 15, 2), (255, 15, 3), (256, 16, 3))
+  fit = mixture_of([bell(10.0, 1.0, 980.0), Curve { ..bell(-500.0, 1.0, 20.0), idle }])
+  trial = challenger_for(fit, around(10.0, 256 - count) + around(300.0, count))
+  expect trial.mixture.size() == size and shapes(trial)[size - 2..] == [(10.0, 1.0), (300.0, 1.0)]
 }
 
 test "while the first challenger is on probation for strays, a second tries a real curve" {

@@ -51,6 +51,9 @@ pub fn Probation.new(mixture: Mixture, at: Int, built_from: [F64]) -> Probation 
   Probation { at, owed: max(winning_lead, beyond_strays - worth(mixture, at, built_from)) }
 }
 
+// A curve that has already won its place only has to show that it isn't empty, so it owes less.
+pub fn Probation.light(at: Int, owed: F64) -> Probation { Probation { at, owed } }
+
 // The lead that the readings give a mixture over itself without the curve at `at`.
 fn worth(mixture: Mixture, at: Int, readings: [F64]) -> F64 {
   lead_over(mixture.replacing([at], []), mixture, readings)
