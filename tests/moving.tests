@@ -75,3 +75,8 @@ test "no kind leaves a hump behind, whatever the kinds, which of them moves and 
 
   expect followed >= 95
 }
+
+test "a common kind that moves by three spreads is still one hump" {
+  var rng = random.new(each(0..30))
+  expect follows(edit rng, [kind(90.0, 15.0, 0.02), kind(12.0, 2.0, 0.98)], 6.0)
+}
