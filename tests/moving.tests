@@ -3,7 +3,9 @@
 import humps { Fitter }
 import random { Rng }
 import ./service { Service }
-import ./streams { Kind, between, count_passes, draw_apart, feed, ids, kind, lists_only }
+import ./streams {
+  Kind, between, count_passes, draw_apart, feed, id_of, ids, kind, lists_only, settle,
+}
 
 test "a small slow path that moves leaves no hump where it was" {
   (slow_percent, rise) = each((2, 310.0), (3, 105.0))
@@ -79,4 +81,20 @@ test "no kind leaves a hump behind, whatever the kinds, which of them moves and 
 test "a common kind that moves by three spreads is still one hump" {
   var rng = random.new(each(0..30))
   expect follows(edit rng, [kind(90.0, 15.0, 0.02), kind(12.0, 2.0, 0.98)], 6.0)
+}
+
+test "a common kind that moves a few spreads is one hump, and a rare one keeps its identifier" {
+  set_time_limit(120s)
+  rare = kind(each(5.0, 40.0), 1.0, 0.02)
+  (least, most) = each((2.5, 3.5), (3.5, 5.0))
+  followed = count_passes(3, (edit rng) => {
+    var fitter = Fitter.new(0.1), kinds = [kind(0.0, 1.0, 0.98), rare]
+    _ = try settle(edit fitter, edit rng, kinds)
+    before = id_of(fitter, rare)
+    kinds[0].center = -between(edit rng, least, most)
+    feed(edit fitter, edit rng, kinds, 5000)
+    lists_only(fitter, kinds) and id_of(fitter, rare) == before
+  })
+
+  expect followed >= 95
 }
