@@ -69,6 +69,13 @@ pub fn challengers(
   }
 
   if fit.size() == limit { return trials }
+
+  // While there's room, a small hump needn't give up its curve to another kind's readings.
+  small = spared.filter(curve => curve.weight <= small_share * fit.weight())
+  trials.retain(trial => {
+    small.all(was => trial.mixture.curves.any(now => was.misfit(now.center) <= 4.0))
+  })
+
   var homecomings = List<Trial>()
   for at, left in homes {
     if left is some(home) { homecomings.push(homecoming(fit, at, home, rare, recent)) }
@@ -257,12 +264,32 @@ fn probations(mixture: Mixture, rare: [Curve], recent: [F64]) -> List<Probation>
   found
 }
 
-// Adds to the probations of a trial that adds a curve. If that curve is thin, it may be a rare hump
-// that has moved, and the hump's old curve would then cost too little for any trial to drop it. So
-// the trial waits for a reading from each rare hump. A common newcomer isn't held up.
-fn with_roll_call(take terms: List<Probation>, mixture: Mixture, rare: [Curve]) -> List<Probation> {
-  if terms.is_empty() { return terms }
-  terms + carriers(mixture, rare).map(at => Probation.light(at, one_sighting))
+// Adds to the probations of a trial that adds a curve. That curve may be a hump that has moved, and
+// then the trial mustn't win with the old curve empty, if no later trial could drop it.
+fn with_roll_call(terms: [Probation], mixture: Mixture, rare: [Curve]) -> List<Probation> {
+  carried = carriers(mixture, rare)
+  var all = copy terms
+  for at in 0..mixture.size() {
+    if terms.any(term => term.at == at) { continue }
+    if carried.has(at) {
+      // A rare hump can only have moved to a thin curve, so a common newcomer isn't held up.
+      if not terms.is_empty() { all.push(Probation.light(at, one_sighting)) }
+    } else if is_beside_common(mixture, at) {
+      // An empty curve would slide into its neighbor's tail, and cost nothing there.
+      all.push(Probation.light(at, 0.0))
+    }
+  }
+
+  all
+}
+
+// Whether the curve at `at` has a neighbor that isn't thin, and doesn't cover it.
+fn is_beside_common(mixture: Mixture, at: Int) -> Bool {
+  not covers_another(mixture, at) and any other, near in mixture.curves {
+    other != at
+      and near.weight >= thin_weight
+      and near.distance(mixture.curves[at]) < neighbor_distance
+  }
 }
 
 // The position of the curve that carries on each of the humps.

@@ -232,3 +232,10 @@ test "a refit doesn't stretch a hump over five wild readings, but it does over s
   trial = challenger_for(fit, around(10.0, 240) + around(50.0, 5) + around(70.0, count), 2)
   expect (shapes(trial) == [(10.0, 1.0), (50.0, 1.0)]) == is_sharp
 }
+
+test "each of two common neighbors has to pay its way, but not if they're far apart" {
+  (center, owed): (F64, List<(F64, F64)>) = each((14.0, [(10.0, 0.0), (14.0, 0.0)]), (16.0, []))
+  recent = around(10.0, 128) + around(center, 128)
+  trial = challenger_for(mixture_of([Curve.around(recent, 1.0)]), recent)
+  expect trial.mixture.size() == 2 and debts(trial) == owed
+}
