@@ -112,3 +112,9 @@ test "a hump keeps its identifier from a newcomer, wherever it used to be and ho
 
   expect kept >= 95
 }
+
+test "two rare humps both keep their identifiers when a newcomer takes half of the readings" {
+  kinds = [kind(12.0, 2.0, 0.96), kind(90.0, 15.0, 0.02), kind(200.0, 15.0, 0.02)]
+  var rng = random.new(each(16, 19, 31, 35))
+  expect keeps_identifiers(Fitter.new(1.0), edit rng, kinds, kind(500.0, 50.0, 0.5)) == true
+}
