@@ -118,3 +118,16 @@ test "two rare humps both keep their identifiers when a newcomer takes half of t
   var rng = random.new(each(16, 19, 31, 35))
   expect keeps_identifiers(Fitter.new(1.0), edit rng, kinds, kind(500.0, 50.0, 0.5)) == true
 }
+
+test "the rarest humps keep their identifiers from the commonest newcomer, wherever they lie" {
+  set_time_limit(120s)
+  kept = count_kept(each(0..3), (edit rng) => {
+    first = between(edit rng, 5.0, 7.0) * 15.0
+    second = first + between(edit rng, 6.0, 8.0) * 15.0
+    spread = between(edit rng, 30.0, 100.0)
+    kinds = [kind(0.0, 2.0, 0.96), kind(first, 15.0, 0.02), kind(second, 15.0, 0.02)]
+    (kinds, kind(second + between(edit rng, 6.0, 9.0) * spread, spread, 0.5))
+  })
+
+  expect kept >= 95
+}
