@@ -99,8 +99,9 @@ pub fn challengers(
 }
 
 // A trial of the known humps, with a first curve for a newcomer that is clear of them all. It's
-// only needed if two of them are neighbors. One curve nearly covers those, so a refit would give
-// the other to the newcomer, and be very hard to beat. Here the controls lack the newcomer instead.
+// only needed if one of them is small, or two are neighbors. A refit loses little by giving such a
+// curve to the newcomer, and is then very hard to beat. Here the controls lack the newcomer
+// instead.
 fn arrival(fit: Mixture, known: [Curve], rare: [Curve], recent: [F64]) -> Trial? {
   require known.size == fit.size()
 
@@ -111,9 +112,13 @@ fn arrival(fit: Mixture, known: [Curve], rare: [Curve], recent: [F64]) -> Trial?
       and is_controlled(trial, fit.curves.size)
   }
 
-  if not known.any(hump => known.count(near => hump.distance(near) < neighbor_distance) > 1) {
-    return none
-  }
+  total = known.sum(hump => hump.weight)
+  is_needed = known.any(hump => {
+    hump.weight <= small_share * total
+      or known.count(near => hump.distance(near) < neighbor_distance) > 1
+  })
+
+  if not is_needed { return none }
 
   fresh = recent.filter(reading => known.all(hump => hump.misfit(reading) > 16.0))
   rest = recent.filter(reading => known.any(hump => hump.misfit(reading) <= 16.0))
@@ -127,11 +132,19 @@ fn arrival(fit: Mixture, known: [Curve], rare: [Curve], recent: [F64]) -> Trial?
   // If a hump has moved, the fresh readings may be its own. A refit only follows one that is still
   // near, so each has to have been seen too.
   if not every at in 0..known.size { is_seen(known, at, recent) } { return none }
-  refit = refine(fit.replacing(List.filled_by(fit.size(), at => at), known), rest)
+  positions = List.filled_by(fit.size(), at => at)
+  refit = refine(fit.replacing(positions, known), rest)
   if any at, curve in refit.curves { known[at].misfit(curve.center) > 4.0 } { return none }
 
-  mixture = refit.replacing([], [newcomer])
-  terms = with_roll_call(probations(mixture, rare, recent), mixture, rare)
+  // A thin curve has too few readings to find its shape, and some may be the newcomer's tail.
+  kept = positions.map(at => {
+    curve = refit.curves[at]
+    weight = max(curve.weight, weight_for_a_spread)
+    if curve.weight < thin_weight { Curve { ..known[at], weight } } else { curve }
+  })
+
+  mixture = fit.replacing(positions, [newcomer] + kept)
+  terms = with_roll_call(probations(mixture, known, recent), mixture, rare)
   Trial(mixture, :challenger, controls(refit, rare, rest), terms)
 }
 
@@ -249,11 +262,12 @@ fn without_strays(readings: [F64], rare: [Curve]) -> List<F64> {
   ranked
 }
 
-// Each thin curve is put on probation, unless it carries on a rare hump. That has already won its
-// place, and waiting for its readings would hold up whatever else the trial has found.
-fn probations(mixture: Mixture, rare: [Curve], recent: [F64]) -> List<Probation> {
+// Each thin curve is put on probation, unless it carries on one of the `excused` humps. That has
+// already won its place, and waiting for its readings would hold up whatever else the trial has
+// found.
+fn probations(mixture: Mixture, excused: [Curve], recent: [F64]) -> List<Probation> {
   if mixture.size() == 1 { return [] }
-  carried = carriers(mixture, rare)
+  carried = carriers(mixture, excused)
   var found = List<Probation>()
   for at, curve in mixture.curves {
     if curve.weight < thin_weight and not carried.has(at) {
@@ -269,11 +283,13 @@ fn probations(mixture: Mixture, rare: [Curve], recent: [F64]) -> List<Probation>
 fn with_roll_call(terms: [Probation], mixture: Mixture, rare: [Curve]) -> List<Probation> {
   carried = carriers(mixture, rare)
   var all = copy terms
-  for at in 0..mixture.size() {
+  for at, curve in mixture.curves {
     if terms.any(term => term.at == at) { continue }
     if carried.has(at) {
       // A rare hump can only have moved to a thin curve, so a common newcomer isn't held up.
       if not terms.is_empty() { all.push(Probation.light(at, one_sighting)) }
+    } else if curve.weight < thin_weight {
+      all.push(Probation.light(at, one_sighting))
     } else if is_beside_common(mixture, at) {
       // An empty curve would slide into its neighbor's tail, and cost nothing there.
       all.push(Probation.light(at, 0.0))

@@ -107,8 +107,8 @@ test "a hump is only spared probation if its share is under 1 in 32" {
 test "what is fitted without the strays still has a rare hump's readings" {
   fit = mixture_of([bell(12.0, 2.0, 980.0), bell(-500.0, 1.0, 20.0)])
   recent = around(10.0, 120) + around(14.0, 120) + around(-500.0, 4) + around(60.0, 5)
-  [first, second] = challengers(fit, fit.curves, recent, 5) else panic("there are two")
-  for mixture in [first.controls[1].mixture, second.mixture] {
+  [newcomer, first, second] = challengers(fit, fit.curves, recent, 5) else panic("there are three")
+  for mixture in [newcomer.controls[1].mixture, first.controls[1].mixture, second.mixture] {
     expect mixture.curves.filter(curve => curve.center < 0.0).map(curve => curve.weight) == [4.0]
   }
 }
@@ -238,4 +238,12 @@ test "each of two common neighbors has to pay its way, but not if they're far ap
   recent = around(10.0, 128) + around(center, 128)
   trial = challenger_for(mixture_of([Curve.around(recent, 1.0)]), recent)
   expect trial.mixture.size() == 2 and debts(trial) == owed
+}
+
+test "a newcomer is tried beside small humps in their known shapes, which owe a reading at most" {
+  fit = mixture_of([bell(10.0, 1.0, 940.0), bell(50.0, 3.0, 40.0), bell(90.0, 4.0, 20.0)])
+  recent = around(10.0, 128) + around(52.0, 5) + around(93.0, 3) + around(300.0, 112)
+  [trial] = challengers(fit, fit.curves, recent, 5) else panic("there is one")
+  expect shapes(trial) == [(10.0, 1.0), (50.0, 3.0), (90.0, 4.0), (300.0, 1.0)]
+  expect debts(trial) == [(50.0, 3.0)]
 }
