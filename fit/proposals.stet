@@ -182,6 +182,27 @@ fn challenger(fit: Mixture, rare: [Curve], spared: [Curve], recent: [F64], limit
   claim is_controlled(result, fit.curves.size)
 
   refit = refine(fit, recent)
+  var best = best_of(candidates(fit, refit, spared, recent, limit), refit, recent)
+  if best.size() > fit.size() { best = best_of([best] + moves(fit, recent), refit, recent) }
+
+  terms = probations(best, rare, recent)
+  if best.size() <= fit.size() { return Trial(best, :challenger, probations: terms) }
+  Trial(best, :challenger, controls(refit, rare, recent), with_roll_call(terms, best, rare))
+}
+
+// What a challenger is chosen from.
+fn candidates(
+  fit: Mixture,
+  refit: Mixture,
+  spared: [Curve],
+  recent: [F64],
+  limit: Int,
+) -> List<Mixture> {
+  require fit.size() <= limit, refit.size() == fit.size(), refit.floor == fit.floor
+
+  claim not result.is_empty()
+  claim every option in result { option.curves.size <= limit and option.floor == fit.floor }
+
   var options: List<Mixture> = [refit]
   if fit.size() < limit { options.append(with_extra_curve(refit, recent)) }
 
@@ -212,12 +233,7 @@ fn challenger(fit: Mixture, rare: [Curve], spared: [Curve], recent: [F64], limit
     if keeps_rare and keeps_all(reduced, spared) { options.push(reduced) }
   }
 
-  var best = best_of(options, refit, recent)
-  if best.size() > fit.size() { best = best_of([best] + moves(fit, recent), refit, recent) }
-
-  terms = probations(best, rare, recent)
-  if best.size() <= fit.size() { return Trial(best, :challenger, probations: terms) }
-  Trial(best, :challenger, controls(refit, rare, recent), with_roll_call(terms, best, rare))
+  options
 }
 
 // The ways to move a curve that has had none of the recent readings to where a thin one is needed.
