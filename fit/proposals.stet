@@ -13,6 +13,10 @@ const fewest_to_judge = 8.0
 // But a curve that has had none of this many readings is gone, or too rare to have been found.
 const longest_absence = 2000
 
+// A curve may be moved once it has missed this many readings, going by its share. That asks less
+// than dropping it does, since it's only tried if a new place is also waiting.
+const fewest_to_move = 3.0
+
 // A curve with less weight than this in a batch may be no more than strays, and the tails of its
 // neighbors.
 const thin_weight = 16.0
@@ -246,7 +250,11 @@ fn moves(fit: Mixture, recent: [F64]) -> List<Mixture> {
   var options = List<Mixture>()
   if fit.size() == 1 { return options }
   for at, curve in fit.curves {
-    if curve.idle < recent.size { continue }
+    missed = F64(curve.idle) * curve.weight / fit.weight()
+    if curve.idle < recent.size or (missed < fewest_to_move and curve.idle <= longest_absence) {
+      continue
+    }
+
     options.push(with_reborn(fit, at, recent))
     options.append(with_extra_curve(refine(fit.replacing([at], []), recent), recent))
   }

@@ -247,3 +247,9 @@ test "a newcomer is tried beside small humps in their known shapes, which owe a 
   expect shapes(trial) == [(10.0, 1.0), (50.0, 3.0), (90.0, 4.0), (300.0, 1.0)]
   expect debts(trial) == [(50.0, 3.0)]
 }
+
+test "a curve isn't moved until it has missed three of its own readings, or 2,000 in all" {
+  (weight, idle, size) = each((5.0, 599, 3), (5.0, 600, 2), (1.0, 2000, 3), (1.0, 2001, 2))
+  fit = mixture_of([bell(10.0, 1.0, 1000.0 - weight), Curve { ..bell(-500.0, 1.0, weight), idle }])
+  expect challenger_for(fit, around(10.0, 248) + around(300.0, 8)).mixture.size() == size
+}

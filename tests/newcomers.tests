@@ -131,3 +131,9 @@ test "the rarest humps keep their identifiers from the commonest newcomer, where
 
   expect kept >= 95
 }
+
+test "a hump that is rarer than the limit usually keeps its identifier from a small newcomer" {
+  set_time_limit(120s)
+  kinds = [kind(12.0, 2.0, 0.793), kind(90.0, 15.0, 0.2), kind(3000.0, 0.0, 0.007)]
+  expect count_kept(5, _ => (kinds, kind(400.0, 30.0, 0.05))) >= 90
+}
