@@ -1,13 +1,13 @@
 # Notes
 
 ## Open questions about the spec
-- Should a kind that moves while timeouts keep coming come back into focus? I took its new hump to be too young for the promise about timeouts, and the promise about moves to be for streams of real kinds only. With a timeout in every 1,000 readings it nearly always does. With four in 1,000, a 2% hump that has moved far is still much too wide 5,000 readings later in about half of streams, though it leaves no hump behind.
+None.
 
 ## Rules that must always hold
 1. The number of humps changes only after a trial clearly wins on readings that it hadn't yet learned. The one exception is the first reading, which makes the first hump.
 2. There are never more humps than my limit.
-3. No spread falls below my floor, even when a value repeats endlessly.
-4. Humps are listed by center.
+3. No spread that I'm shown is below my floor, on either sort of fitter, even when a value repeats endlessly.
+4. Humps are listed by center, on either sort of fitter.
 5. A hump keeps its identifier, no two humps share one, and a retired one never comes back.
 6. The shares add up to 1, and so do a reading's probabilities. None of them is ever NaN.
 7. A reading that is refused changes nothing.
@@ -15,8 +15,14 @@
 9. A kind of reading that keeps coming keeps its identifier when a clearly different kind arrives. README.md gives the limit.
 10. A few wild readings don't change the shape of a kind that I already have. README.md gives the limit.
 11. A kind that has moved leaves no hump where it was. README.md gives the limit.
+12. A rare hump that stays put keeps its identifier while a common one drifts away. README.md gives the limit.
+13. A long-tailed fitter lists each long-tailed kind as one hump. README.md gives the limit.
+14. A long-tailed fitter never gives me a center, boundary or percentile that it would refuse as a reading, or a spread that isn't finite.
+15. A percentile has my fraction of the hump's curve below it, or else is the nearest reading that the fitter accepts. Asking for one changes nothing.
 
 ## Other rules that a user would notice
+On a long-tailed fitter, the distances here are counted on its scale, ln(reading + floor).
+
 - A wild reading that is overlooked adds to `count` and can suggest a hump, but is in no hump's share. Any other reading that is more than five spreads from a hump pulls on it as if it were five away. The first 32 readings are the exception, so a wild one among them distorts the fit until a refit wins. That usually takes a few hundred readings, but a rare hump that has taken in a wild reading can stay too wide for about 2,000.
 - It takes about three similar readings among the last 256 to suggest a new hump. A hump built from so few then has to predict at least three fresh ones before it's listed, and to account for six or more in all. Wild readings that keep coming can earn one.
 - A merge doesn't win a tie. Two humps that describe one kind of reading predict almost as well as their merger, so they can last a long time.
