@@ -29,6 +29,7 @@ On a long-tailed fitter, the distances here are counted on its scale, ln(reading
 - A refit with the same number of humps can also win, with a lead of 24. Centers and spreads then jump. After a refit of any size wins, the fit rests on the readings that it was built from and tried on, and its memory fills again from there.
 - A hump that moves abruptly by several spreads may be blurred, or listed twice, for a few hundred readings. A small one may be blurred for a few thousand.
 - When humps split or merge, an identifier goes to the successor most like that hump as it was 256 to 512 readings earlier. A hump with up to an eighth of the readings is remembered for longer if its curve is stretched or carried off: until the curve is back, another hump drifts in, or it has missed 20 readings in a row. Only a reading that is clearly its own counts, and not a neighbor's.
+- An identifier that would otherwise be retired goes to a new hump within five spreads of how the old one looked when it last rested on eight readings or more.
 - So a small hump that jumps, or drifts by a spread in 500 readings or faster, can lose its identifier to a newcomer that soon takes its old place. For a 2% hump, soon is within about 2,000 readings.
 - A hump that has had none of the last 256 readings, and has missed about three of its own, may be taken to have moved if a small newcomer arrives. So one with 1% of the readings or less loses its identifier that way in up to 6 of 100 streams.
 - Humps that drift the same way keep their identifiers, unless they move so fast that they blur into one. For two that are six spreads apart, that takes about a spread in 100 readings.

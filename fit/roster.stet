@@ -14,6 +14,9 @@ pub const small_share = 1.0 / 8.0
 // can halve that share, and a gap this long is still very unlikely to be chance.
 const most_missed = 20.0
 
+// A curve that rests on fewer readings than this can be several times too narrow, just by chance.
+const sure_weight = 8.0
+
 // `ids` has an identifier for each curve, by position.
 //
 // When a new kind of reading appears, it stretches the nearest curve until a trial gives it a curve
@@ -21,12 +24,17 @@ const most_missed = 20.0
 // roster knows each curve by how it looked the time before last that it was shown them, in
 // `earlier`. A small hump can take much longer than that to get a curve back, so `homes` goes on
 // knowing it for as long as its readings keep coming.
+//
+// While a common hump drifts, refits keep winning, and each rebuilds a rare hump from two or three
+// readings. Its curves may then be too narrow to touch each other. So `surest` has each curve as it
+// last looked with enough readings behind it, or else with the most.
 pub type Roster {
   pub readonly ids: List<Int> = [1],
   pub readonly last_id: Int = 1,
   earlier: List<Curve> = [],
   later: List<Curve> = [],
   homes: List<Home?> = [],
+  surest: List<Curve> = [],
 }
   claim every id in @ids { id <= @last_id }
   claim every i in 0..@ids.size {
@@ -45,6 +53,10 @@ pub fn Roster.new() -> Roster { Roster {} }
 pub fn Roster.remember(edit self, curves: [Curve], readings: [F64]) {
   @homes = List.filled_by(@earlier.size, at => @home_after(at, curves, readings))
   @earlier = replace(edit @later, copy curves)
+  @surest = List.filled_by(curves.size, at => {
+    was = @surest.get(at) else curves[at]
+    if curves[at].weight >= min(was.weight, sure_weight) { curves[at] } else { was }
+  })
 }
 
 // A home is kept until the curve is back, and until `earlier` will show that too. If its readings
@@ -114,7 +126,7 @@ pub fn Roster.hand_over(edit self, current: [Curve], successors: [Curve]) {
   claim @ids.size == successors.size and @last_id >= old @last_id
   claim every id in @ids { (old @ids).has(id) or id > old @last_id }
 
-  matches = forerunners(@known(current), current, successors)
+  matches = forerunners(@known(current), current, @surest, successors)
   var ids = List<Int>()
   for to, forerunner in matches {
     invariant every i in 0..to {
@@ -136,6 +148,7 @@ pub fn Roster.hand_over(edit self, current: [Curve], successors: [Curve]) {
   @ids = ids
   @earlier = inherited(@earlier, matches, successors)
   @later = inherited(@later, matches, successors)
+  @surest = inherited(@surest, matches, successors)
   @homes = matches.map(forerunner => @kept_home(try forerunner))
 }
 
@@ -147,11 +160,17 @@ fn inherited(past: [Curve], matches: [Int?], successors: [Curve]) -> List<Curve>
 }
 
 // For each successor, the position of the curve that it continues. The closest pairs are matched
-// first, and a successor that is clear of a curve, both as it's known and as it is, can't match it.
+// first. A successor that is clear of a curve, both as it's known and as it is, only matches it as
+// a last resort, and only if it touches that curve at its surest.
 //
 // A drifting curve can reach the place where its neighbor is known to be. So a successor that is
 // the twin of one current curve only gets another's identifier if nothing else wants that.
-fn forerunners(known: [Curve], current: [Curve], successors: [Curve]) -> List<Int?> {
+fn forerunners(
+  known: [Curve],
+  current: [Curve],
+  surest: [Curve],
+  successors: [Curve],
+) -> List<Int?> {
   claim result.size == successors.size
   claim every found in result {
     if found is some(from) { 0 <= from < current.size }
@@ -161,22 +180,25 @@ fn forerunners(known: [Curve], current: [Curve], successors: [Curve]) -> List<In
     every j in 0..i { result[i] is none or result[i] != result[j] }
   }
 
-  var pairs = List<(Int, Int)>()
+  var pairs = List<(Int, Int, Bool)>()
   for from, curve in current {
     invariant every pair in pairs { 0 <= pair.0 < current.size }
 
     for to, successor in successors {
-      if successor.touches(known[from]) or successor.touches(curve) { pairs.push((from, to)) }
+      is_clear = not successor.touches(known[from]) and not successor.touches(curve)
+      if not is_clear or successor.touches(surest.get(from) else curve) {
+        pairs.push((from, to, is_clear))
+      }
     }
   }
 
   twins = successors.map(successor => twin_of(successor, current))
-  pairs.sort_by(((from, to)) => {
-    (twins[to] is some(twin) and twin != from, known[from].distance(successors[to]))
+  pairs.sort_by(((from, to, is_clear)) => {
+    (is_clear, twins[to] is some(twin) and twin != from, known[from].distance(successors[to]))
   })
 
   var matches: List<Int?> = List.filled(successors.size, none)
-  for (from, to) in pairs {
+  for (from, to, _) in pairs {
     if matches[to] is none and not matches.has(from) { matches[to] = from }
   }
 

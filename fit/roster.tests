@@ -131,3 +131,35 @@ test "a small hump is left behind as soon as its curve is stretched, and a commo
   expect settled().left_behind([common(0.0), bell(21.0)]) == [none, none]
   expect settled().left_behind([common(0.0, 9.0), bell(24.0, 3.0)]) == [none, bell(20.0)]
 }
+
+// A roster whose second hump was at 20, and has since been refitted as a far narrower curve.
+fn narrowed(curves: [Curve], was: Curve = bell(20.0)) -> Roster {
+  var roster = settled(was)
+  for _ in 0..3 { roster.remember(curves, [20.0]) }
+  roster
+}
+
+test "a curve that is narrow by chance passes its identifier on as far as it used to reach" {
+  (was_weight, weight, center, id) = each(
+    (10.0, 7.9, 25.0, 2),
+    (10.0, 7.9, 25.1, 3),
+    (10.0, 8.0, 22.0, 3),
+    (5.0, 4.9, 22.0, 2),
+    (5.0, 5.0, 22.0, 3),
+  )
+
+  current = [common(0.0), Curve { center: 19.0, spread: 0.1, weight }]
+  var roster = narrowed(current, Curve { ..bell(20.0), weight: was_weight })
+
+  // A refit puts the curves in another order.
+  roster.hand_over(current, current.reversed())
+  roster.hand_over(current.reversed(), [common(0.0), bell(center, 0.1)])
+  expect roster.ids == [1, id]
+}
+
+test "a successor that touches a curve comes before one that only touches it at its surest" {
+  current = [common(0.0), Curve { center: 19.0, spread: 0.1, weight: 3.0 }]
+  var roster = narrowed(current)
+  roster.hand_over(current, [common(0.0), bell(19.6, 0.1), bell(6000.0, 2000.0)])
+  expect roster.ids == [1, 3, 2]
+}

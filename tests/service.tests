@@ -16,17 +16,25 @@ pub data Service {
 // The incident's readings are `base` plus `scale` times the roll.
 pub data Incident { base: F64, scale: F64 }
 
-fn Service.roll(edit self, sides: Int) -> Int {
-  @seed = 16807 * @seed % 2147483647
-  @seed % sides
+fn roll(edit seed: Int, sides: Int) -> Int {
+  seed = 16807 * seed % 2147483647
+  seed % sides
+}
+
+// A number below 100, which chooses a reading's kind, and one from a standard bell curve.
+pub fn roll_kind_and_bell(edit seed: Int) -> (Int, F64) {
+  kind = roll(edit seed, 100)
+  var total = 0
+  for _ in 0..12 { total += roll(edit seed, 1000) }
+  (kind, F64(total - 5994) / 1000.0)
 }
 
 pub fn Service.reading(edit self, incident: Incident?) -> F64 {
-  kind = @roll(200)
-  var roll = 0.0
-  for _ in 0..4 { roll += F64(@roll(26)) }
-  if incident is some(newcomer) and kind >= 100 { return newcomer.base + newcomer.scale * roll }
-  if kind % 100 < @slow_percent { 40.0 + roll + @drift } else { 7.0 + roll / 10.0 }
+  kind = roll(edit @seed, 200)
+  var total = 0.0
+  for _ in 0..4 { total += F64(roll(edit @seed, 26)) }
+  if incident is some(newcomer) and kind >= 100 { return newcomer.base + newcomer.scale * total }
+  if kind % 100 < @slow_percent { 40.0 + total + @drift } else { 7.0 + total / 10.0 }
 }
 
 pub fn Service.run_until(edit self, count: Int, incident: Incident? = none) {
