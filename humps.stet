@@ -4,7 +4,7 @@
 pub module
 
 import ./fit/boundaries { crossings }
-import ./fit/curve { Curve, Reading }
+import ./fit/curve { Curve, Reading, largest_reading, standard_score }
 import ./fit/mixture { Mixture, is_overlooked }
 import ./fit/proposals
 import ./fit/roster { Roster }
@@ -43,6 +43,15 @@ pub data BadReading { value: F64 }
 BadReading is Shown {
   fn text(self) -> Text {
     "a reading must be a number from -1e100 to 1e100, but got {@value}"
+  }
+}
+
+// The failure for a fraction that isn't strictly between 0 and 1.
+pub data BadFraction { fraction: F64 }
+
+BadFraction is Shown {
+  fn text(self) -> Text {
+    "a fraction must be strictly between 0 and 1, but got {@fraction}"
   }
 }
 
@@ -259,6 +268,20 @@ pub fn Fitter.boundaries(self) -> List<Boundary> {
     below: @roster.ids[crossing.below],
     above: @roster.ids[crossing.above],
   })
+}
+
+// The reading that has this fraction of a hump's curve below it, such as 0.95 for the 95th
+// percentile, or else the nearest one that the fitter accepts. It's none if the id isn't listed.
+pub fn Fitter.percentile(self, id: Int, fraction: F64) -> F64? fails BadFraction {
+  claim fails == not (0.0 < fraction < 1.0)
+  claim if succeeds { (result is not none) == (@count > 0 and @roster.ids.has(id)) }
+  claim if succeeds and result is some(reading) { -1e100 <= reading <= 1e100 }
+
+  if not (0.0 < fraction < 1.0) { fail BadFraction { fraction } }
+  if @count == 0 { return none }
+  curve = @fit.curves[try @roster.ids.find(id)]
+  reading = curve.center + standard_score(fraction) * curve.spread
+  Reading(reading.clamp(-largest_reading, largest_reading))
 }
 
 // The positions of the curves, in the order that callers see them.

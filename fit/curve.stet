@@ -92,3 +92,19 @@ pub fn is_own(curves: [Curve], at: Int, reading: F64) -> Bool {
   heights = curves.map(curve => curve.weight / curve.spread * (-curve.misfit(reading) / 2.0).exp())
   heights[at] > 0.9 * heights.sum()
 }
+
+// How many spreads above its center a curve has this fraction of itself below. It's negative for
+// less than a half, and exactly zero for a half.
+pub fn standard_score(fraction: F64) -> F64 {
+  require 0.0 < fraction < 1.0
+
+  // This bisects on the smaller tail, which floats hold accurately. None is 40 spreads out.
+  tail = min(fraction, 1.0 - fraction)
+  var near = 0.0, far = 40.0
+  for _ in 0..60 {
+    middle = (near + far) / 2.0
+    if (middle / 2.0.sqrt()).erfc() > 2.0 * tail { near = middle } else { far = middle }
+  }
+
+  if fraction < 0.5 { -near } else { near }
+}

@@ -40,3 +40,25 @@ test "a reading is a curve's own if it's over nine times as likely to be that on
   expect is_own(curves, 1, 0.0) == is_expected
   expect is_own(curves, 1, 6.0) and not is_own(curves, 0, 6.0)
 }
+
+test "standard scores agree with Python's statistics.NormalDist" {
+  (fraction, score) = each(
+    (1e-300, -37.047096299361),
+    (1e-9, -5.997807015008),
+    (1e-4, -3.719016485456),
+    (0.01, -2.326347874041),
+    (0.3, -0.524400512708),
+    (0.4999999, -2.50663e-07),
+    (0.75, 0.674489750196),
+    (0.95, 1.644853626951),
+    (0.975, 1.95996398454),
+    (0.999999999, 5.997807019602),
+    (0.9999999999999999, 8.209536151601),
+  )
+
+  expect standard_score(fraction).is_near(score, 1e-11)
+}
+
+test "the standard score is zero at a half, and is found for the smallest float" {
+  expect standard_score(0.5) == 0.0 and standard_score(5e-324).is_near(-38.47, 0.02)
+}

@@ -59,6 +59,18 @@ fn expect_sound(fitter: Fitter, probe: F64) {
   if leaders.size > 1 { expect not boundaries.is_empty() }
 }
 
+fn expect_sound_percentiles(fitter: Fitter) {
+  for hump in fitter.humps() {
+    readings = [5e-324, 0.05, 0.5, 0.95, 1.0.nextafter(0.0)].filter_map(fraction => {
+      fitter.percentile(hump.id, fraction)
+    })
+
+    expect readings.size == 5 and readings.is_sorted()
+    expect readings.all(reading => -1e100 <= reading <= 1e100)
+    expect readings[2] == hump.center.clamp(-1e100, 1e100)
+  }
+}
+
 fn run(stretches: [Stretch], floor: Floor, limit: Int, memory: Int, seed: Int) {
   var fitter = Fitter.new(floor, limit, memory), rng = random.new(seed)
   var listed = Set<Int>(), retired = Set<Int>()
@@ -74,6 +86,9 @@ fn run(stretches: [Stretch], floor: Floor, limit: Int, memory: Int, seed: Int) {
       retired.add_all(listed.difference(ids))
       listed = ids
     }
+
+    expect_sound_percentiles(fitter)
+    for id in retired { expect fitter.percentile(id, 0.5) is none }
   }
 }
 
