@@ -4,10 +4,11 @@
 pub module
 
 import ./fit/boundaries { crossings }
-import ./fit/curve { Curve, Reading, largest_reading, standard_score }
+import ./fit/curve { Curve, Reading, standard_score }
 import ./fit/mixture { Mixture, is_overlooked }
 import ./fit/proposals
 import ./fit/roster { Roster }
+import ./fit/scale { Scale, largest_reading }
 import ./fit/trial { Par, Trial, is_clear_win, is_controlled, survivors }
 
 // The first hump is worked out directly from this many readings. Until then too little is known to
@@ -19,7 +20,7 @@ const opening_size = 32
 const round_size = 128
 
 // The least spread that a hump may have, in the readings' own units, from 1e-50 to 1e100.
-pub type Floor = curve.Floor
+pub type Floor = scale.Floor
 
 // The most humps that there may be.
 pub type Limit = Int where it >= 1
@@ -68,9 +69,9 @@ pub type Fitter {
   // The readings of this round and the one before it.
   recent: List<F64>,
 }
-  claim @fit.curves.size <= @limit and @fit.floor == @floor
+  claim @fit.curves.size <= @limit and @fit.scale.floor == @floor
   claim every trial in @trials {
-    trial.mixture.curves.size <= @limit and trial.mixture.floor == @floor
+    trial.mixture.curves.size <= @limit and trial.mixture.scale == @fit.scale
   }
   claim every trial in @trials { is_controlled(trial, @fit.curves.size) }
   claim @roster.ids.size == @fit.curves.size
@@ -85,7 +86,7 @@ pub fn Fitter.new(floor: Floor, limit: Limit = 5, memory: Memory = 1000) -> Fitt
   claim result.floor == floor and result.limit == limit and result.memory == memory
   claim result.count == 0 and has_window(result)
 
-  fit = Mixture([Curve.around([0.0], floor)], floor)
+  fit = single_curve([0.0], Scale(floor))
   Fitter { floor, limit, memory, count: 0, fit, roster: Roster.new(), trials: [], recent: [] }
 }
 
@@ -135,7 +136,7 @@ pub fn Fitter.add(edit self, value: F64) fails BadReading {
   @count += 1
   @recent.push(reading)
   if @count <= opening_size {
-    @fit = Mixture([Curve.around(@recent, @floor)], @floor)
+    @fit = single_curve(@recent, @fit.scale)
   } else {
     @run_trials(reading)
   }
@@ -288,6 +289,10 @@ pub fn Fitter.percentile(self, id: Int, fraction: F64) -> F64? fails BadFraction
 fn Fitter.by_center(self) -> List<Int> {
   if @count == 0 { return [] }
   List.filled_by(@fit.size(), at => at).sorted_by(at => @fit.curves[at].center)
+}
+
+fn single_curve(readings: [F64], scale: Scale) -> Mixture {
+  Mixture([Curve.around(readings, scale)], scale)
 }
 
 fn checked(value: F64) -> Reading { Reading.of(value) else fail BadReading { value } }

@@ -39,7 +39,7 @@ test "two humps that describe one kind of reading are merged in the end" {
   for _ in 0..100 { fitter.add(rng.normal()) }
   halves = [-0.3, 0.3].map(center => Curve { center, spread: 0.95, weight: 128.0 })
   fitter.roster.hand_over(fitter.fit.curves, halves)
-  fitter.fit = Mixture(halves, 0.01)
+  fitter.fit = Mixture(halves, Scale(0.01))
   fitter.trials.clear()
 
   for _ in 0..15_000 { fitter.add(rng.normal()) }
@@ -71,7 +71,7 @@ test "trials forget at the same rate as the fit" {
   var fitter = Fitter.new(100.0, memory: memory)
   for _ in 0..1024 { fitter.add(1.0) }
   fitter.trials = [
-    Trial(Mixture([Curve { center: 1.0, spread: 100.0, weight: 1e6 }], 100.0), :challenger),
+    Trial(Mixture([Curve { center: 1.0, spread: 100.0, weight: 1e6 }], Scale(100.0)), :challenger),
   ]
   fitter.add(1.0)
   expect fitter.trials[0].mixture.weight().is_near(F64(memory), 1e-9)

@@ -1,7 +1,8 @@
 // Fits a mixture to a batch of readings by repeated passes of expectation maximization.
 
-import ./curve { Curve, Floor }
+import ./curve { Curve }
 import ./mixture { Mixture }
+import ./scale { Scale }
 
 // Passes stop once one improves the batch's total score by less than about this.
 const settled_gain = 0.15
@@ -26,7 +27,7 @@ const rounding = 1e-14
 
 // Returns the mixture that the passes lead to from `start`. Its weights count only these readings.
 pub fn refine(start: Mixture, readings: [F64]) -> Mixture {
-  claim result.size() == start.size() and identical(result.floor, start.floor)
+  claim result.size() == start.size() and identical(result.scale, start.scale)
 
   var mixture = start
   for _ in 0..most_passes {
@@ -57,8 +58,8 @@ fn pass(mixture: Mixture, readings: [F64]) -> Mixture {
     for at, portion in portions { tallies[at].add(mixture.curves[at].pull(reading), portion) }
   }
 
-  curves = List.filled_by(tallies.size, at => tallies[at].move(mixture.curves[at], mixture.floor))
-  Mixture(curves, mixture.floor)
+  curves = List.filled_by(tallies.size, at => tallies[at].move(mixture.curves[at], mixture.scale))
+  Mixture(curves, mixture.scale)
 }
 
 // Sums of the pulls on one curve. They are measured from its center, which keeps them accurate
@@ -71,7 +72,7 @@ fn Tally.add(edit self, pull: F64, portion: F64) {
   @squares += portion * pull * pull
 }
 
-fn Tally.move(self, curve: Curve, floor: Floor) -> Curve {
+fn Tally.move(self, curve: Curve, scale: Scale) -> Curve {
   shift = if @weight < weight_for_a_center { 0.0 } else { @pulls / @weight }
   variance = if @weight < weight_for_a_spread {
     curve.variance()
@@ -81,5 +82,5 @@ fn Tally.move(self, curve: Curve, floor: Floor) -> Curve {
     max(@squares / @weight - shift * shift, rounding * shift * shift)
   }
 
-  Curve(curve.center + shift, variance, @weight, floor, curve.idle)
+  Curve(curve.center + shift, variance, @weight, scale, curve.idle)
 }

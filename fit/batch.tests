@@ -1,5 +1,5 @@
 fn starting_at(centers: [F64], spread: F64) -> Mixture {
-  Mixture(centers.map(center => Curve { center, spread, weight: 1.0 }), 0.001)
+  Mixture(centers.map(center => Curve { center, spread, weight: 1.0 }), Scale(0.001))
 }
 
 // Twenty readings whose mean is 10 and whose standard deviation is 1.
@@ -32,7 +32,7 @@ test "a curve shrinks onto a repeated value as far as the floor" {
 
 test "a curve that an enormous reading stretched comes back to the readings that are left" {
   far = each(1e19, 1e40, 1e99)
-  start = Mixture([Curve { center: far, spread: 3.0 * far, weight: 1.0 }], 0.001)
+  start = Mixture([Curve { center: far, spread: 3.0 * far, weight: 1.0 }], Scale(0.001))
   fitted = refine(start, near_ten()).curves[0]
   expect fitted.center.is_near(10.0, 1e-6) and fitted.spread.is_near(1.0, 1e-6)
 }
@@ -43,7 +43,8 @@ test "a wild reading pulls on a refit no harder than on the fit" {
 }
 
 test "a curve comes to readings that are all out of its reach, however far away it starts" {
-  start = Mixture([Curve { center: each(0.0, -1e100, 1e100), spread: 1e-50, weight: 1.0 }], 1e-50)
+  start =
+    Mixture([Curve { center: each(0.0, -1e100, 1e100), spread: 1e-50, weight: 1.0 }], Scale(1e-50))
   fitted = refine(start, near_ten()).curves[0]
   expect fitted.center.is_near(10.0, 1e-6) and fitted.spread.is_near(1.0, 1e-6)
 }

@@ -1,8 +1,9 @@
 import random
+import ./scale { Scale }
 
 fn bell(center: F64, spread: F64, weight: F64) -> Curve { Curve { center, spread, weight } }
 
-fn crossings_of(curves: [Curve]) -> List<Crossing> { crossings(Mixture(curves, 0.001)) }
+fn crossings_of(curves: [Curve]) -> List<Crossing> { crossings(Mixture(curves, Scale(0.001))) }
 
 test "twin curves give way halfway between them" {
   found = crossings_of([bell(10.0, 1.0, 5.0), bell(0.0, 1.0, 5.0)])
@@ -25,7 +26,7 @@ test "there is no crossing if one curve is always likeliest" {
 test "a curve that is narrower than the step between floats has a crossing on each side" {
   center = each(1.0, 1.1, 1.0.nextafter(2.0))
   curves = [bell(0.0, 1.0, 5.0), bell(center, 1e-50, 5.0)]
-  expect crossings(Mixture(curves, 1e-50)) == [
+  expect crossings(Mixture(curves, Scale(1e-50))) == [
     Crossing { at: center.nextafter(0.0), below: 0, above: 1 },
     Crossing { at: center.nextafter(2.0), below: 1, above: 0 },
   ]
@@ -60,7 +61,9 @@ test "the crossings agree with a scan of the textbook densities" {
       expect next.below == likeliest
     }
 
-    if found.is_empty() { expect likeliest == Mixture(curves, 0.001).likeliest(low) }
+    if found.is_empty() {
+      expect likeliest == Mixture(curves, Scale(0.001)).likeliest(low)
+    }
   }
 }
 

@@ -1,11 +1,8 @@
 // One bell curve, and how a reading moves it.
 
-// These limits keep the square of any distance, measured in spreads, inside an F64.
-pub const largest_reading = 1e100
-pub const smallest_floor = 1e-50
+import ./scale { Scale, largest_reading }
 
 pub type Reading = F64 where -largest_reading <= it <= largest_reading
-pub type Floor = F64 where smallest_floor <= it <= largest_reading
 
 // A reading more than this many spreads away pulls as if it were only this far, so that one wild
 // value can't flatten a curve. A normal reading gets that far less than once in a million.
@@ -25,28 +22,28 @@ pub data Curve {
 } where center.is_finite()
 
 // Makes a curve whose spread is at least the floor.
-pub fn Curve.new(center: F64, variance: F64, weight: F64, floor: Floor, idle: Int = 0) -> Curve {
-  claim result.spread >= floor
+pub fn Curve.new(center: F64, variance: F64, weight: F64, scale: Scale, idle: Int = 0) -> Curve {
+  claim result.spread >= scale.floor
 
   // Rounding can leave the variance of equal readings just below zero.
   spread = max(variance, 0.0).sqrt()
   Curve {
     center,
-    spread: if spread > floor { spread } else { floor },
+    spread: if spread > scale.floor { spread } else { scale.floor },
     weight: max(weight, least_weight),
     idle,
   }
 }
 
 // The curve that has the readings' own mean and standard deviation.
-pub fn Curve.around(readings: [F64], floor: Floor) -> Curve {
+pub fn Curve.around(readings: [F64], scale: Scale) -> Curve {
   require not readings.is_empty()
 
   // Measuring from one of the readings keeps the mean of a repeated value exact.
   count = F64(readings.size)
   center = readings[0] + readings.sum(reading => reading - readings[0]) / count
   variance = readings.sum(reading => (reading - center) * (reading - center)) / count
-  Curve(center, variance, count, floor)
+  Curve(center, variance, count, scale)
 }
 
 pub fn Curve.variance(self) -> F64 { @spread * @spread }
@@ -64,12 +61,12 @@ pub fn Curve.pull(self, reading: F64) -> F64 {
 
 // The curve after it has been given a portion of a reading, from 0 to 1. `kept` is the fraction of
 // its old weight that it remembers.
-pub fn Curve.after(self, reading: F64, portion: F64, kept: F64, floor: Floor) -> Curve {
+pub fn Curve.after(self, reading: F64, portion: F64, kept: F64, scale: Scale) -> Curve {
   weight = max(@weight * kept, least_weight) + portion
   step = portion / weight
   pull = @pull(reading)
   variance = (1.0 - step) * (@variance() + step * pull * pull)
-  Curve(@center + step * pull, variance, weight, floor, if portion > 0.5 { 0 } else { @idle + 1 })
+  Curve(@center + step * pull, variance, weight, scale, if portion > 0.5 { 0 } else { @idle + 1 })
 }
 
 // Zero for curves of the same shape, and larger the less they overlap. This is the Bhattacharyya

@@ -1,26 +1,26 @@
 test "learning readings one by one gives their mean and standard deviation" {
   readings = [2.0, 4.0, 4.0, 4.0, 5.0, 5.0, 7.0, 9.0]
-  expect Curve.around(readings, 0.1) == Curve { center: 5.0, spread: 2.0, weight: 8.0 }
+  expect Curve.around(readings, Scale(0.1)) == Curve { center: 5.0, spread: 2.0, weight: 8.0 }
 
-  var curve = Curve.around(readings[..2], 0.1)
-  for reading in readings[2..] { curve = curve.after(reading, 1.0, 1.0, 0.1) }
+  var curve = Curve.around(readings[..2], Scale(0.1))
+  for reading in readings[2..] { curve = curve.after(reading, 1.0, 1.0, Scale(0.1)) }
   expect curve.center.is_near(5.0, 1e-12) and curve.spread.is_near(2.0, 1e-12)
   expect curve.weight == 8.0
 }
 
 test "a repeated value is the exact center, with the floor as its spread" {
-  expect Curve.around([0.1; 7], 1e-50) == Curve { center: 0.1, spread: 1e-50, weight: 7.0 }
+  expect Curve.around([0.1; 7], Scale(1e-50)) == Curve { center: 0.1, spread: 1e-50, weight: 7.0 }
 }
 
 test "a wild reading pulls no harder than one that is five spreads away" {
   curve = Curve { center: 10.0, spread: 2.0, weight: 100.0 }
-  expect curve.after(1e100, 1.0, 1.0, 0.1) == curve.after(20.0, 1.0, 1.0, 0.1)
-  expect curve.after(-1e100, 1.0, 1.0, 0.1) == curve.after(0.0, 1.0, 1.0, 0.1)
+  expect curve.after(1e100, 1.0, 1.0, Scale(0.1)) == curve.after(20.0, 1.0, 1.0, Scale(0.1))
+  expect curve.after(-1e100, 1.0, 1.0, Scale(0.1)) == curve.after(0.0, 1.0, 1.0, Scale(0.1))
 }
 
 test "a curve that gets no readings fades to the weight of one, and keeps its shape" {
   var curve = Curve { center: 10.0, spread: 2.0, weight: 100.0 }
-  for _ in 0..100 { curve = curve.after(50.0, 0.0, 0.9, 0.1) }
+  for _ in 0..100 { curve = curve.after(50.0, 0.0, 0.9, Scale(0.1)) }
   expect curve == Curve { center: 10.0, spread: 2.0, weight: 1.0, idle: 100 }
 }
 

@@ -1,7 +1,8 @@
 // A weighted sum of bell curves, which learns by expectation maximization.
 
 import math { tau }
-import ./curve { Curve, Floor }
+import ./curve { Curve }
+import ./scale { Scale }
 
 // Even at five spreads, one wild reading makes a small curve half as wide again. So a mixture
 // overlooks a few. Each takes this much of its patience, and each reading that it learns gives one
@@ -11,17 +12,17 @@ const full_patience = 5 * patience_for_one
 
 // Learning never reorders the curves, so a position goes on meaning the same curve.
 pub type Mixture {
-  pub readonly floor: Floor,
+  pub readonly scale: Scale,
   pub readonly curves: List<Curve>,
   pub readonly patience: Int = full_patience,
 }
   claim @curves.size >= 1
-  claim every curve in @curves { curve.spread >= @floor }
+  claim every curve in @curves { curve.spread >= @scale.floor }
 
-pub fn Mixture.new(take curves: List<Curve>, floor: Floor) -> Mixture {
-  require curves.size >= 1, every curve in curves { curve.spread >= floor }
+pub fn Mixture.new(take curves: List<Curve>, scale: Scale) -> Mixture {
+  require curves.size >= 1, every curve in curves { curve.spread >= scale.floor }
 
-  Mixture { floor, curves }
+  Mixture { scale, curves }
 }
 
 pub fn Mixture.size(self) -> Size { @curves.size }
@@ -35,16 +36,16 @@ pub fn Mixture.replacing(self, removed: [Int], added: [Curve]) -> Mixture {
     0 <= removed[i] < @curves.size and every j in 0..i { removed[i] != removed[j] }
   }
 
-  claim result.curves.size == @curves.size - removed.size + added.size and result.floor == @floor
+  claim result.curves.size == @curves.size - removed.size + added.size and result.scale == @scale
 
-  var curves = added.map(curve => Curve(curve.center, curve.variance(), curve.weight, @floor))
+  var curves = added.map(curve => Curve(curve.center, curve.variance(), curve.weight, @scale))
   for at, curve in @curves {
     invariant curves.size == added.size + at - removed.count(gone => gone < at)
 
     if not removed.has(at) { curves.push(curve) }
   }
 
-  Mixture(curves, @floor)
+  Mixture(curves, @scale)
 }
 
 // The probability that a reading belongs to each curve.
@@ -84,7 +85,7 @@ pub fn Mixture.score(self, reading: F64) -> F64 {
 // Takes one step of online expectation maximization, unless the reading is overlooked. Older
 // readings fade, so that the total weight settles at about `memory`.
 pub fn Mixture.learn(edit self, reading: F64, memory: Int) {
-  claim @curves.size == old @curves.size and identical(@floor, old @floor)
+  claim @curves.size == old @curves.size and identical(@scale, old @scale)
   claim if is_overlooked(old self, reading) {
     identical(@curves, old @curves) and @patience == old @patience - 100
   } else {
@@ -100,7 +101,7 @@ pub fn Mixture.learn(edit self, reading: F64, memory: Int) {
   kept = min(1.0, F64(memory - 1) / @weight())
   portions = @portions(reading)
   for at, portion in portions {
-    @curves[at] = @curves[at].after(reading, portion, kept, @floor)
+    @curves[at] = @curves[at].after(reading, portion, kept, @scale)
   }
 }
 

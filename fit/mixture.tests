@@ -3,7 +3,7 @@ import random
 fn pair() -> Mixture {
   low = Curve { center: 0.0, spread: 1.0, weight: 30.0 }
   high = Curve { center: 5.0, spread: 2.0, weight: 10.0 }
-  Mixture([low, high], 0.01)
+  Mixture([low, high], Scale(0.01))
 }
 
 fn textbook_density(x: F64, center: F64, spread: F64) -> F64 {
@@ -52,7 +52,7 @@ test "a step of learning agrees with the textbook's running sums, for any memory
   heights =
     curves.map(curve => curve.weight * textbook_density(reading, curve.center, curve.spread))
   kept = min(1.0, F64(memory - 1) / (filled * F64(memory)))
-  for at, curve in Mixture(curves, 0.01).after(reading, memory).curves {
+  for at, curve in Mixture(curves, Scale(0.01)).after(reading, memory).curves {
     was = curves[at]
     portion = heights[at] / heights.sum()
     weight = kept * was.weight + portion

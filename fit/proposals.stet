@@ -49,7 +49,7 @@ pub fn challengers(
   require recent.size > 2 * most_strays, fit.size() <= limit, known.size == fit.size()
 
   claim every trial in result {
-    trial.lead == 0.0 and trial.mixture.curves.size <= limit and trial.mixture.floor == fit.floor
+    trial.lead == 0.0 and trial.mixture.curves.size <= limit and trial.mixture.scale == fit.scale
   }
 
   claim every trial in result { is_controlled(trial, fit.curves.size) }
@@ -112,7 +112,7 @@ fn arrival(fit: Mixture, known: [Curve], rare: [Curve], recent: [F64]) -> Trial?
   claim if result is some(trial) {
     trial.lead == 0.0
       and trial.mixture.curves.size == fit.curves.size + 1
-      and trial.mixture.floor == fit.floor
+      and trial.mixture.scale == fit.scale
       and is_controlled(trial, fit.curves.size)
   }
 
@@ -128,7 +128,7 @@ fn arrival(fit: Mixture, known: [Curve], rare: [Curve], recent: [F64]) -> Trial?
   rest = recent.filter(reading => known.any(hump => hump.misfit(reading) <= 16.0))
   if F64(fresh.size) < weight_for_a_spread or rest.size < fewest_to_refit { return none }
 
-  newcomer = Curve.around(fresh, fit.floor)
+  newcomer = Curve.around(fresh, fit.scale)
   if known.any(hump => hump.reaches(newcomer.center) or newcomer.misfit(hump.center) <= 9.0) {
     return none
   }
@@ -159,7 +159,7 @@ fn homecoming(fit: Mixture, at: Int, home: Curve, rare: [Curve], recent: [F64]) 
   require recent.size > most_strays
 
   claim result.lead == 0.0
-  claim result.mixture.curves.size == fit.curves.size + 1 and result.mixture.floor == fit.floor
+  claim result.mixture.curves.size == fit.curves.size + 1 and result.mixture.scale == fit.scale
   claim is_controlled(result, fit.curves.size)
 
   rest = recent.filter(reading => {
@@ -182,7 +182,7 @@ fn challenger(fit: Mixture, rare: [Curve], spared: [Curve], recent: [F64], limit
   require recent.size > most_strays, fit.size() <= limit
 
   claim result.lead == 0.0
-  claim result.mixture.curves.size <= limit and result.mixture.floor == fit.floor
+  claim result.mixture.curves.size <= limit and result.mixture.scale == fit.scale
   claim is_controlled(result, fit.curves.size)
 
   refit = refine(fit, recent)
@@ -202,10 +202,10 @@ fn candidates(
   recent: [F64],
   limit: Int,
 ) -> List<Mixture> {
-  require fit.size() <= limit, refit.size() == fit.size(), refit.floor == fit.floor
+  require fit.size() <= limit, refit.size() == fit.size(), refit.scale == fit.scale
 
   claim not result.is_empty()
-  claim every option in result { option.curves.size <= limit and option.floor == fit.floor }
+  claim every option in result { option.curves.size <= limit and option.scale == fit.scale }
 
   var options: List<Mixture> = [refit]
   if fit.size() < limit { options.append(with_extra_curve(refit, recent)) }
@@ -244,7 +244,7 @@ fn candidates(
 // A refit only does that if it's the nearest curve to them.
 fn moves(fit: Mixture, recent: [F64]) -> List<Mixture> {
   claim every option in result {
-    option.curves.size <= fit.curves.size and option.floor == fit.floor
+    option.curves.size <= fit.curves.size and option.scale == fit.scale
   }
 
   var options = List<Mixture>()
@@ -348,7 +348,7 @@ fn rare_curves(curves: [Curve]) -> List<Curve> {
 // hump.
 pub fn merger(fit: Mixture, known: [Curve], latest: [F64]) -> Mixture? {
   claim if result is some(smaller) {
-    smaller.curves.size < fit.curves.size and smaller.floor == fit.floor
+    smaller.curves.size < fit.curves.size and smaller.scale == fit.scale
   }
 
   spared = spared_curves(fit, known, latest)
@@ -392,7 +392,7 @@ fn keeps_all(mixture: Mixture, curves: [Curve]) -> Bool {
 // The ways to drop a curve or merge it with the one most like it.
 fn with_one_fewer(mixture: Mixture, may_remove: fn(Curve) -> Bool) -> List<Mixture> {
   claim every option in result {
-    option.curves.size < mixture.curves.size and option.floor == mixture.floor
+    option.curves.size < mixture.curves.size and option.scale == mixture.scale
   }
 
   var options = List<Mixture>()
@@ -422,7 +422,7 @@ fn merged(a: Curve, b: Curve) -> Curve {
 // The ways to add a curve, each of them refined.
 fn with_extra_curve(mixture: Mixture, recent: [F64]) -> List<Mixture> {
   claim every option in result {
-    option.curves.size <= mixture.curves.size + 1 and option.floor == mixture.floor
+    option.curves.size <= mixture.curves.size + 1 and option.scale == mixture.scale
   }
 
   var splits = List<Mixture>()
@@ -476,7 +476,7 @@ fn with_newborn(mixture: Mixture, recent: [F64]) -> Mixture {
 fn with_reborn(mixture: Mixture, at: Int, recent: [F64]) -> Mixture {
   require 0 <= at < mixture.size(), mixture.size() > 1
 
-  claim result.curves.size == mixture.curves.size and result.floor == mixture.floor
+  claim result.curves.size == mixture.curves.size and result.scale == mixture.scale
 
   refine(with_newborn(mixture.replacing([at], []), recent), recent)
 }

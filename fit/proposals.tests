@@ -1,7 +1,9 @@
+import ./scale { Scale }
+
 fn bell(center: F64, spread: F64, weight: F64) -> Curve { Curve { center, spread, weight } }
 
 // The floor is the step between these readings, or each value would be a hump.
-fn mixture_of(curves: [Curve]) -> Mixture { Mixture(curves, 1.0) }
+fn mixture_of(curves: [Curve]) -> Mixture { Mixture(curves, Scale(1.0)) }
 
 // Readings from 2 below the center to 2 above it, with a standard deviation of 1.
 fn around(center: F64, count: Int) -> List<F64> {
@@ -79,7 +81,7 @@ test "a curve that has had none of the recent readings is moved to a thin newcom
 test "while the first challenger is on probation for strays, a second tries a real curve" {
   strays = each(around(60.0, 5), [])
   recent = around(10.0, 120) + around(14.0, 120) + strays
-  fit = mixture_of([Curve.around(recent, 1.0)])
+  fit = mixture_of([Curve.around(recent, Scale(1.0))])
   trials = challengers(fit, fit.curves, recent, 5)
   expect trials.map(trial => trial.is_on_probation())
     == if strays.is_empty() { [false] } else { [true, false] }
@@ -132,8 +134,8 @@ test "a merger drops the curve that the latest readings don't need, and leaves t
 test "merging two curves keeps their weight, mean and variance" {
   low = around(10.0, 48)
   high = around(0.0, 16).map(offset => 20.0 + 3.0 * offset)
-  both = Curve.around(low + high, 1.0)
-  curve = merged(Curve.around(low, 1.0), Curve.around(high, 1.0))
+  both = Curve.around(low + high, Scale(1.0))
+  curve = merged(Curve.around(low, Scale(1.0)), Curve.around(high, Scale(1.0)))
   expect curve.center.is_near(both.center, 1e-12) and curve.spread.is_near(both.spread, 1e-12)
   expect curve.weight == 64.0
 }
@@ -236,7 +238,7 @@ test "a refit doesn't stretch a hump over five wild readings, but it does over s
 test "each of two common neighbors has to pay its way, but not if they're far apart" {
   (center, owed): (F64, List<(F64, F64)>) = each((14.0, [(10.0, 0.0), (14.0, 0.0)]), (16.0, []))
   recent = around(10.0, 128) + around(center, 128)
-  trial = challenger_for(mixture_of([Curve.around(recent, 1.0)]), recent)
+  trial = challenger_for(mixture_of([Curve.around(recent, Scale(1.0))]), recent)
   expect trial.mixture.size() == 2 and debts(trial) == owed
 }
 

@@ -123,7 +123,7 @@ pub fn Trial.new(
 // Scores the trial on a fresh reading, and only then lets it learn that reading.
 pub fn Trial.face(edit self, par: Par, memory: Int) {
   claim identical(@lead, old @lead + par.edge(old @mixture, @style))
-  claim @mixture.curves.size == old @mixture.curves.size and @mixture.floor == old @mixture.floor
+  claim @mixture.curves.size == old @mixture.curves.size and @mixture.scale == old @mixture.scale
 
   spec own_memory = if old @style == :patient_merger { Int.max_value() } else { memory }
 

@@ -1,7 +1,8 @@
 import ./curve { Curve }
+import ./scale { Scale }
 
 fn bells(centers: [F64]) -> Mixture {
-  Mixture(centers.map(center => Curve { center, spread: 1.0, weight: 1.0 }), 0.01)
+  Mixture(centers.map(center => Curve { center, spread: 1.0, weight: 1.0 }), Scale(0.01))
 }
 
 test "a trial is scored on a reading before it learns it" {
@@ -93,7 +94,7 @@ test "a needless curve doesn't win just because the fit is out of date" {
 test "a curve on probation holds its trial back until it has predicted fresh readings" {
   curves =
     [(0.0, 1000.0), (50.0, 1.0)].map(((center, weight)) => Curve { center, spread: 1.0, weight })
-  mixture = Mixture(curves, 1.0)
+  mixture = Mixture(curves, Scale(1.0))
 
   // However many readings it was built from, it takes three fresh ones, and six in all.
   (built_from, needed) = each((1, 5), (2, 4), (3, 3), (20, 3))
