@@ -4,11 +4,11 @@
 pub module
 
 import ./fit/boundaries { crossings }
-import ./fit/curve { Curve, Reading, standard_score }
+import ./fit/curve { Curve, standard_score }
 import ./fit/mixture { Mixture, is_overlooked }
 import ./fit/proposals
 import ./fit/roster { Roster }
-import ./fit/scale { Scale, largest_reading }
+import ./fit/scale { Scale }
 import ./fit/trial { Par, Trial, is_clear_win, is_controlled, survivors }
 
 // The first hump is worked out directly from this many readings. Until then too little is known to
@@ -28,7 +28,8 @@ pub type Limit = Int where it >= 1
 // About how many recent readings the fit reflects. A trial starts from 256, so it can't be fewer.
 pub type Memory = Int where it >= 256
 
-// The spread is a standard deviation, and the share is a fraction of all recent readings.
+// The center is the reading at the middle of the hump's curve, and center plus spread is the one a
+// standard deviation above it. The share is a fraction of all recent readings.
 pub data Hump { id: Int, center: F64, spread: F64, share: F64 }
 
 // The probability that a reading belongs to the hump with this id.
@@ -38,12 +39,15 @@ pub data Membership { id: Int, probability: F64 }
 // humps for a reading just below `at` and just above it.
 pub data Boundary { at: F64, below: Int, above: Int }
 
-// The failure for a reading that is NaN, infinite, or too large to square safely.
-pub data BadReading { value: F64 }
+// The failure for a reading that is NaN, infinite, too large to square safely, or below the
+// `lowest` that the fitter accepts.
+pub data BadReading { value: F64, lowest: F64 = -1e100 }
 
 BadReading is Shown {
   fn text(self) -> Text {
-    "a reading must be a number from -1e100 to 1e100, but got {@value}"
+    // A float's exponent prints with a plus sign.
+    lowest = "{@lowest}".replace("+", "")
+    "a reading must be a number from {lowest} to 1e100, but got {@value}"
   }
 }
 
@@ -60,16 +64,17 @@ pub type Fitter {
   pub readonly floor: Floor,
   pub readonly limit: Limit,
   pub readonly memory: Memory,
+  pub readonly long_tailed: Bool,
   // The number of readings that have been added.
   pub readonly count: Int,
   // Until the first reading, this has a placeholder that is never shown.
   fit: Mixture,
   roster: Roster,
   trials: List<Trial>,
-  // The readings of this round and the one before it.
+  // The readings of this round and the one before it, as places on the fit's scale.
   recent: List<F64>,
 }
-  claim @fit.curves.size <= @limit and @fit.scale.floor == @floor
+  claim @fit.curves.size <= @limit and @fit.scale == Scale(@floor, @long_tailed)
   claim every trial in @trials {
     trial.mixture.curves.size <= @limit and trial.mixture.scale == @fit.scale
   }
@@ -77,30 +82,54 @@ pub type Fitter {
   claim @roster.ids.size == @fit.curves.size
   claim @count >= 0 and if @count < opening_size { @fit.curves.size == 1 and @trials.is_empty() }
   claim every method {
-    @floor == old @floor and @limit == old @limit and @memory == old @memory
+    @floor == old @floor
+      and @limit == old @limit
+      and @memory == old @memory
+      and @long_tailed == old @long_tailed
   }
 
 // Choose a floor no smaller than the step between possible readings, such as 1.0 for whole
 // milliseconds. With a smaller one, each common value looks like a hump of its own.
-pub fn Fitter.new(floor: Floor, limit: Limit = 5, memory: Memory = 1000) -> Fitter {
+//
+// A `long_tailed` fitter is for kinds that trail off to the right, as response times do. Its humps
+// are bell curves in ln(reading + floor), and it refuses negative readings. Its floor and its
+// answers are still in the readings' own units.
+pub fn Fitter.new(
+  floor: Floor,
+  limit: Limit = 5,
+  memory: Memory = 1000,
+  long_tailed: Bool = false,
+) -> Fitter {
   claim result.floor == floor and result.limit == limit and result.memory == memory
-  claim result.count == 0 and has_window(result)
+  claim result.long_tailed == long_tailed and result.count == 0 and has_window(result)
 
-  fit = single_curve([0.0], Scale(floor))
-  Fitter { floor, limit, memory, count: 0, fit, roster: Roster.new(), trials: [], recent: [] }
+  fit = single_curve([0.0], Scale(floor, long_tailed))
+  Fitter {
+    floor,
+    limit,
+    memory,
+    long_tailed,
+    count: 0,
+    fit,
+    roster: Roster.new(),
+    trials: [],
+    recent: [],
+  }
 }
 
 // Learns a reading. A few wild ones are counted and kept for trials, but move no hump.
 pub fn Fitter.add(edit self, value: F64) fails BadReading {
-  claim fails == not (-1e100 <= value <= 1e100)
+  spec place = (old @fit.scale).place_of(value)
+
+  claim fails == not is_accepted(value, @long_tailed)
   claim if fails { identical(self, old self) } else { @count == old @count + 1 }
 
   // The number of humps changes only to that of a trial whose lead has reached 12. A lead starts at
   // zero, and grows only by how the trial predicted a reading before the call that learned it.
-  claim if @fit.curves.size != old @fit.curves.size { was_won(@fit, old @trials, old @fit, value) }
+  claim if @fit.curves.size != old @fit.curves.size { was_won(@fit, old @trials, old @fit, place) }
   claim if succeeds {
     every trial in @trials {
-      trial.lead == 0.0 or was_earned(trial, old @trials, old @fit, value)
+      trial.lead == 0.0 or was_earned(trial, old @trials, old @fit, place)
     }
   }
 
@@ -108,21 +137,21 @@ pub fn Fitter.add(edit self, value: F64) fails BadReading {
   // Otherwise the fit learns or overlooks it with the whole memory, and each curve keeps its
   // identifier.
   claim if succeeds and @count > opening_size {
-    if has_winner(old self, value) {
-      is_winner(@fit, old self, value) and every trial in @trials { trial.lead == 0.0 }
+    if has_winner(old self, place) {
+      is_winner(@fit, old self, place) and every trial in @trials { trial.lead == 0.0 }
     } else {
-      identical(@fit, (old @fit).after(value, @memory)) and @roster.ids == old @roster.ids
+      identical(@fit, (old @fit).after(place, @memory)) and @roster.ids == old @roster.ids
     }
   }
 
   // A few wild readings move no hump, unless a trial wins.
-  claim if succeeds and @count > opening_size and not has_winner(old self, value) {
-    if is_overlooked(old @fit, value) { identical(@fit.curves, old @fit.curves) }
+  claim if succeeds and @count > opening_size and not has_winner(old self, place) {
+    if is_overlooked(old @fit, place) { identical(@fit.curves, old @fit.curves) }
   }
 
   // What is kept for building trials is the latest readings, in order, and no more than 256.
   claim if succeeds {
-    all = old @recent + [value]
+    all = old @recent + [place]
     @recent.size <= all.size and identical(@recent, all[all.size - @recent.size..])
   }
 
@@ -132,7 +161,7 @@ pub fn Fitter.add(edit self, value: F64) fails BadReading {
   claim every id in @roster.ids { (old @roster.ids).has(id) or id > old @roster.last_id }
   claim @roster.last_id >= old @roster.last_id
 
-  reading = checked(value)
+  reading = @checked_place(value)
   @count += 1
   @recent.push(reading)
   if @count <= opening_size {
@@ -211,6 +240,10 @@ pub fn Fitter.humps(self) -> List<Hump> {
   claim result.size == if @count == 0 { 0 } else { @fit.curves.size }
   claim result.size <= @limit and (result.size == 0) == (@count == 0)
   claim every hump in result { hump.spread >= @floor and @roster.ids.has(hump.id) }
+  claim if @long_tailed {
+    every hump in result { is_accepted(hump.center, true) and hump.spread.is_finite() }
+  }
+
   claim every i in 0..result.size {
     every j in 0..i {
       result[j].center <= result[i].center and result[j].id != result[i].id
@@ -221,7 +254,8 @@ pub fn Fitter.humps(self) -> List<Hump> {
   claim every hump in result {
     any at, curve in @fit.curves {
       hump.id == @roster.ids[at]
-        and identical((hump.center, hump.spread), (curve.center, curve.spread))
+        and identical(hump.center, @fit.scale.listed_center(curve.center))
+        and identical(hump.spread, @fit.scale.listed_spread(curve.center, curve.spread))
     }
   }
 
@@ -230,8 +264,8 @@ pub fn Fitter.humps(self) -> List<Hump> {
     curve = @fit.curves[at]
     Hump {
       id: @roster.ids[at],
-      center: curve.center,
-      spread: curve.spread,
+      center: @fit.scale.listed_center(curve.center),
+      spread: @fit.scale.listed_spread(curve.center, curve.spread),
       share: curve.weight / total,
     }
   })
@@ -240,35 +274,42 @@ pub fn Fitter.humps(self) -> List<Hump> {
 // The probability that a reading belongs to each hump, in the order of `humps`. The reading isn't
 // learned.
 pub fn Fitter.memberships(self, value: F64) -> List<Membership> fails BadReading {
-  claim fails == not (-1e100 <= value <= 1e100)
+  claim fails == not is_accepted(value, @long_tailed)
   claim if succeeds {
     result.size == @humps().size and every at, hump in @humps() { result[at].id == hump.id }
   }
 
-  portions = @fit.portions(checked(value))
+  portions = @fit.portions(@checked_place(value))
   @by_center().map(at => Membership { id: @roster.ids[at], probability: portions[at] })
 }
 
 // The id of the hump that a reading most probably belongs to, or none before the first reading.
 pub fn Fitter.likeliest(self, value: F64) -> Int? fails BadReading {
-  claim fails == not (-1e100 <= value <= 1e100)
+  claim fails == not is_accepted(value, @long_tailed)
   claim if succeeds {
     if result is some(id) { @count > 0 and @roster.ids.has(id) } else { @count == 0 }
   }
 
-  reading = checked(value)
+  reading = @checked_place(value)
   if @count == 0 { none } else { @roster.ids[@fit.likeliest(reading)] }
 }
 
 // The places where the likeliest hump changes, from lowest to highest, out to three spreads beyond
 // the outermost humps. A narrow hump inside a wide one has a boundary on each side, and a hump that
-// is never the likeliest has none.
+// is never the likeliest has none. A long-tailed fitter leaves out any that it would refuse as a
+// reading.
 pub fn Fitter.boundaries(self) -> List<Boundary> {
-  crossings(@fit).map(crossing => Boundary {
-    at: crossing.at,
+  claim if @long_tailed {
+    every boundary in result { is_accepted(boundary.at, true) }
+  }
+
+  all = crossings(@fit).map(crossing => Boundary {
+    at: @fit.scale.reading_at(crossing.at),
     below: @roster.ids[crossing.below],
     above: @roster.ids[crossing.above],
   })
+
+  if @long_tailed { all.filter(boundary => @fit.scale.accepts(boundary.at)) } else { all }
 }
 
 // The reading that has this fraction of a hump's curve below it, such as 0.95 for the 95th
@@ -276,29 +317,40 @@ pub fn Fitter.boundaries(self) -> List<Boundary> {
 pub fn Fitter.percentile(self, id: Int, fraction: F64) -> F64? fails BadFraction {
   claim fails == not (0.0 < fraction < 1.0)
   claim if succeeds { (result is not none) == (@count > 0 and @roster.ids.has(id)) }
-  claim if succeeds and result is some(reading) { -1e100 <= reading <= 1e100 }
+  claim if succeeds and result is some(reading) { is_accepted(reading, @long_tailed) }
 
   if not (0.0 < fraction < 1.0) { fail BadFraction { fraction } }
   if @count == 0 { return none }
   curve = @fit.curves[try @roster.ids.find(id)]
-  reading = curve.center + standard_score(fraction) * curve.spread
-  Reading(reading.clamp(-largest_reading, largest_reading))
+  @fit.scale.reading_beside(curve.center, standard_score(fraction) * curve.spread)
 }
 
 // The positions of the curves, in the order that callers see them.
 fn Fitter.by_center(self) -> List<Int> {
   if @count == 0 { return [] }
-  List.filled_by(@fit.size(), at => at).sorted_by(at => @fit.curves[at].center)
+  List
+    .filled_by(@fit.size(), at => at)
+    .sorted_by(at => @fit.scale.listed_center(@fit.curves[at].center))
 }
 
 fn single_curve(readings: [F64], scale: Scale) -> Mixture {
   Mixture([Curve.around(readings, scale)], scale)
 }
 
-fn checked(value: F64) -> Reading { Reading.of(value) else fail BadReading { value } }
+fn Fitter.checked_place(self, value: F64) -> F64 {
+  if not @fit.scale.accepts(value) {
+    fail BadReading { value, lowest: @fit.scale.lowest_reading() }
+  }
+
+  @fit.scale.place_of(value)
+}
 
 // The claims are written in terms of these definitions. In each, `fit` and the trials are as they
 // were before the reading arrived.
+
+spec fn is_accepted(value: F64, long_tailed: Bool) -> Bool {
+  -1e100 <= value <= 1e100 and not (long_tailed and value < 0.0)
+}
 
 spec fn lead_after(trial: Trial, fit: Mixture, reading: F64) -> F64 {
   trial.lead + Par(fit, reading).edge(trial.mixture, trial.style)

@@ -1,8 +1,6 @@
 // One bell curve, and how a reading moves it.
 
-import ./scale { Scale, largest_reading }
-
-pub type Reading = F64 where -largest_reading <= it <= largest_reading
+import ./scale { Scale }
 
 // A reading more than this many spreads away pulls as if it were only this far, so that one wild
 // value can't flatten a curve. A normal reading gets that far less than once in a million.
@@ -23,13 +21,14 @@ pub data Curve {
 
 // Makes a curve whose spread is at least the floor.
 pub fn Curve.new(center: F64, variance: F64, weight: F64, scale: Scale, idle: Int = 0) -> Curve {
-  claim result.spread >= scale.floor
+  claim result.keeps_floor(scale)
 
   // Rounding can leave the variance of equal readings just below zero.
   spread = max(variance, 0.0).sqrt()
+  least = scale.least_spread(center)
   Curve {
     center,
-    spread: if spread > scale.floor { spread } else { scale.floor },
+    spread: if spread > least { spread } else { least },
     weight: max(weight, least_weight),
     idle,
   }
@@ -44,6 +43,10 @@ pub fn Curve.around(readings: [F64], scale: Scale) -> Curve {
   center = readings[0] + readings.sum(reading => reading - readings[0]) / count
   variance = readings.sum(reading => (reading - center) * (reading - center)) / count
   Curve(center, variance, count, scale)
+}
+
+pub fn Curve.keeps_floor(self, scale: Scale) -> Bool {
+  not @spread.is_nan() and not @spread < scale.least_spread(@center)
 }
 
 pub fn Curve.variance(self) -> F64 { @spread * @spread }

@@ -17,10 +17,10 @@ pub type Mixture {
   pub readonly patience: Int = full_patience,
 }
   claim @curves.size >= 1
-  claim every curve in @curves { curve.spread >= @scale.floor }
+  claim every curve in @curves { curve.keeps_floor(@scale) }
 
 pub fn Mixture.new(take curves: List<Curve>, scale: Scale) -> Mixture {
-  require curves.size >= 1, every curve in curves { curve.spread >= scale.floor }
+  require curves.size >= 1, every curve in curves { curve.keeps_floor(scale) }
 
   Mixture { scale, curves }
 }
