@@ -76,9 +76,19 @@ pub fn Mixture.likeliest(self, reading: F64) -> Int {
 pub fn Mixture.reaches(self, reading: F64) -> Bool { @curves.any(curve => curve.reaches(reading)) }
 
 // How well the mixture predicts a reading, as the natural logarithm of its probability density.
+//
+// On a logarithmic scale, a curve may be narrower the higher it lies. One that a rare kind had
+// pulled up would then predict its own readings better than a curve that is right on them. So no
+// curve counts as higher than the floor allows at the reading itself.
 pub fn Mixture.score(self, reading: F64) -> F64 {
   least = @least_misfit(reading)
-  total = @curves.sum(curve => height(curve, reading, least))
+  total = if @scale.is_logarithmic {
+    highest = (least / 2.0).exp() / @scale.least_spread(reading)
+    @curves.sum(curve => min(height(curve, reading, least), curve.weight * highest))
+  } else {
+    @curves.sum(curve => height(curve, reading, least))
+  }
+
   (total / (@weight() * tau.sqrt())).ln() - least / 2.0
 }
 

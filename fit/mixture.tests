@@ -77,3 +77,24 @@ test "five wild readings are overlooked, and then one for every 100 that are lea
   expect mixture.curves == before
   expect mixture.after(1e3, 1000).curves != before
 }
+
+// One curve on a logarithmic scale, as narrow as it may be at this place.
+fn narrowest_at(place: F64) -> Mixture {
+  scale = Scale(1.0, is_logarithmic: true)
+  Mixture([Curve(place, 0.0, 10.0, scale)], scale)
+}
+
+test "on a logarithmic scale, no curve scores a reading better than the one that is right on it" {
+  place = each(0.0, 0.7, 3.0)
+  best = narrowest_at(place).score(place)
+  expect best.is_near(textbook_density(0.0, 0.0, (place.exp() + 1.0).ln() - place).ln(), 1e-12)
+  for step in 1..100 {
+    expect narrowest_at(place + F64(step) / 200.0).score(place) <= best + 1e-12
+  }
+}
+
+test "on a logarithmic scale, other scores agree with the textbook formula" {
+  reading = each(1.0, 1.2, 0.3, 5.0)
+  spread = (1.0.exp() + 1.0).ln() - 1.0
+  expect narrowest_at(1.0).score(reading).is_near(textbook_density(reading, 1.0, spread).ln(), 1e-9)
+}

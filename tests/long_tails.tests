@@ -1,6 +1,7 @@
 // Long-tailed fitters, on the streams that were reported.
 
 import humps { BadFraction, BadReading, Fitter, Hump }
+import ./paths { Path, path }
 import ./service { roll_kind_and_bell }
 import ./streams { ids }
 
@@ -61,18 +62,12 @@ test "a refusal gives the range of the fitter that made it" {
     == "a reading must be a number from -1e100 to 1e100, but got NaN"
 }
 
-// A path's readings have this median, and their logarithms have this standard deviation.
-data Path { median: F64, width: F64 }
-
-fn path(median: F64, width: F64) -> Path { Path { median, width } }
-
 // Whole milliseconds. `choose` is given a reading's number and a roll of 100.
 fn rolled(count: Int, choose: fn(Int, Int) -> Path) -> List<F64> {
   var seed = 1, readings = List<F64>()
   for number in 1..=count {
     (roll, offset) = roll_kind_and_bell(edit seed)
-    Path { median, width } = choose(number, roll)
-    readings.push((median * (width * offset).exp()).round())
+    readings.push(choose(number, roll).reading(offset).round())
   }
 
   readings

@@ -1,0 +1,19 @@
+// Steady long-tailed streams, at the edges of the limit that README.md gives.
+
+import ./paths { Path, Stream, path, path_above }
+import ./streams { count_passes }
+
+// Of 100 streams, how many list just their paths after `count` readings.
+fn count_listed(paths: [Path], is_rounded: Bool, count: Int) -> Int {
+  count_passes(1, (edit rng) => {
+    var stream = Stream { paths, is_rounded }
+    stream.run(edit rng, count)
+    stream.lists_only_its_paths()
+  })
+}
+
+test "a rare path is found beside one that is nearly always 0" {
+  set_time_limit(120s)
+  fast = path(0.2, 0.4, 0.98)
+  expect count_listed([fast, path_above(fast, 6.0, each(0.0, 0.4), 0.02)], true, 2000) >= 95
+}
