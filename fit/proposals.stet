@@ -445,7 +445,22 @@ fn with_extra_curve(mixture: Mixture, recent: [F64]) -> List<Mixture> {
     covering(option) <= covering(mixture) or lead_over(newborn, option, recent) >= 0.0
   })
 
+  // Two curves really do predict a lopsided kind a little better than one, and would win in the
+  // end. So such a pair has to show much more than that.
+  options.retain(option => {
+    leaning(option) <= leaning(mixture)
+      or lead_over(mixture, option, recent) >= 2.0 * charge(recent)
+  })
+
   options
+}
+
+// The number of curves that have a neighbor, in a place where one lopsided kind could explain both.
+fn leaning(mixture: Mixture) -> Int {
+  mixture.curves.count(curve => {
+    mixture.scale.is_lopsided_at(curve.center)
+      and mixture.curves.count(near => curve.distance(near) < neighbor_distance) > 1
+  })
 }
 
 fn covering(mixture: Mixture) -> Int {

@@ -255,3 +255,17 @@ test "a curve isn't moved until it has missed three of its own readings, or 2,00
   fit = mixture_of([bell(10.0, 1.0, 1000.0 - weight), Curve { ..bell(-500.0, 1.0, weight), idle }])
   expect challenger_for(fit, around(10.0, 248) + around(300.0, 8)).mixture.size() == size
 }
+
+// Readings like those of `around`, but a quarter as far apart, as places on a logarithmic scale.
+fn tightly_around(center: F64, count: Int) -> List<F64> {
+  around(0.0, count).map(offset => center + offset / 4.0)
+}
+
+fn long_tailed(curves: [Curve]) -> Mixture { Mixture(curves, Scale(1.0, is_logarithmic: true)) }
+
+test "a close pair of curves needs twice its charge, if it's within ten floors of zero" {
+  (center, gap, size) = each((2.0, 0.75, 1), (2.5, 0.75, 2), (2.0, 0.8, 2))
+  recent = tightly_around(center, 128) + tightly_around(center + gap, 128)
+  fit = long_tailed([Curve.around(recent, Scale(1.0, is_logarithmic: true))])
+  expect challenger_for(fit, recent).mixture.size() == size
+}

@@ -35,6 +35,12 @@ pub fn Scale.least_spread(self, center: F64) -> F64 {
   if @is_logarithmic { (-max(center, 0.0)).exp().log1p() } else { @floor }
 }
 
+// Whether a long-tailed kind here is still clearly lopsided on the scale. Adding the floor squeezes
+// its lower side, and that matters up to about ten floors.
+pub fn Scale.is_lopsided_at(self, place: F64) -> Bool {
+  @is_logarithmic and @reading_at(place) < 10.0 * @floor
+}
+
 // A curve's center in the user's units. Rounding can carry 1e100 just out of range on its way back.
 pub fn Scale.listed_center(self, center: F64) -> F64 {
   claim if @is_logarithmic { 0.0 <= result <= 1e100 } else { identical(result, center) }

@@ -17,3 +17,8 @@ test "a rare path is found beside one that is nearly always 0" {
   fast = path(0.2, 0.4, 0.98)
   expect count_listed([fast, path_above(fast, 6.0, each(0.0, 0.4), 0.02)], true, 2000) >= 95
 }
+
+test "a path a few floors from zero is still one hump after 20,000 readings" {
+  set_time_limit(120s)
+  expect count_listed([path(each(2.6, 3.5), 0.4)], false, 20_000) >= 95
+}
