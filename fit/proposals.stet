@@ -92,6 +92,14 @@ pub fn challengers(
       or homecomings.all(rival => lead_over(rival.mixture, trial.mixture, recent) >= charge(recent))
   })
 
+  // Only long-tailed fitters promise to tell rare kinds apart soon. These trials would change an
+  // ordinary one's answers.
+  if fit.scale.is_logarithmic {
+    for at in 0..fit.size() {
+      if parting(fit, at, rare, recent) is some(trial) { trials.push(trial) }
+    }
+  }
+
   // A refit that gave the newcomer a neighbor's curve could win as fast as its arrival. But if it
   // may only be strays, the fit needs the other trials to recover from them.
   if arrival(fit, known, rare, recent) is some(trial) {
@@ -173,6 +181,39 @@ fn homecoming(fit: Mixture, at: Int, home: Curve, rare: [Curve], recent: [F64]) 
   rivals = controls(refine(fit, recent), rare, recent)
   terms = with_roll_call(probations(mixture, rare, recent), mixture, rare)
   Trial(mixture, :challenger, rivals, terms)
+}
+
+// A trial that gives two curves to the readings of the one at `at`, if they fall into two clear
+// groups. Two rare kinds can share a curve, even from either side of a common one, and have too few
+// recent readings to be worth the charge that a challenger's extra curve has to pay.
+fn parting(fit: Mixture, at: Int, rare: [Curve], recent: [F64]) -> Trial? {
+  require 0 <= at < fit.size(), recent.size > most_strays
+
+  claim if result is some(trial) {
+    trial.lead == 0.0
+      and trial.mixture.curves.size == fit.curves.size + 1
+      and trial.mixture.scale == fit.scale
+      and is_controlled(trial, fit.curves.size)
+  }
+
+  own = recent.filter(reading => {
+    fit.curves[at].reaches(reading)
+      and every other, curve in fit.curves { other == at or curve.misfit(reading) > 16.0 }
+  })
+
+  middle = ((try own.min()) + (try own.max())) / 2.0
+  lower = own.filter(reading => reading < middle)
+  upper = own.filter(reading => reading >= middle)
+  if F64(min(lower.size, upper.size)) < weight_for_a_spread { return none }
+
+  parts = [Curve.around(lower, fit.scale), Curve.around(upper, fit.scale)]
+  if parts[0].distance(parts[1]) < neighbor_distance { return none }
+
+  refit = refine(fit, recent)
+  mixture = refine(refit.replacing([at], parts), recent)
+  if leaning(mixture) > leaning(fit) { return none }
+  terms = with_roll_call(probations(mixture, rare, recent), mixture, rare)
+  Trial(mixture, :challenger, controls(refit, rare, recent), terms)
 }
 
 // A trial of the mixture that best explains the recent readings, with one curve more or fewer than

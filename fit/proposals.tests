@@ -269,3 +269,26 @@ test "a close pair of curves needs twice its charge, if it's within ten floors o
   fit = long_tailed([Curve.around(recent, Scale(1.0, is_logarithmic: true))])
   expect challenger_for(fit, recent).mixture.size() == size
 }
+
+test "a curve is parted, on probation, if its own readings are two clear groups of three or more" {
+  (others, is_parted) = each(
+    (tightly_around(12.0, 3), true),
+    (tightly_around(12.0, 2), false),
+    (tightly_around(7.0, 5), false),
+  )
+
+  // The wide curve covers the common one, whose readings aren't its own.
+  fit = long_tailed([bell(9.0, 0.25, 960.0), bell(9.0, 3.0, 40.0)])
+  recent = tightly_around(9.0, 240) + tightly_around(6.5, 5) + others
+  expect parting(fit, 0, [], recent) is none
+  expect parting(fit, 1, [], recent).map(trial => debts(trial).map(((center, _)) => center))
+    == if is_parted { [6.0, 12.0] } else { none }
+}
+
+test "only a long-tailed fit is parted" {
+  is_logarithmic = each(false, true)
+  fit = Mixture([bell(9.0, 0.25, 960.0), bell(14.0, 1.0, 40.0)], Scale(0.25, is_logarithmic))
+  recent = tightly_around(9.0, 240) + tightly_around(13.2, 4) + tightly_around(14.8, 4)
+  expect challengers(fit, fit.curves, recent, 5).any(trial => trial.mixture.size() == 3)
+    == is_logarithmic
+}

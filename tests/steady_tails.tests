@@ -22,3 +22,12 @@ test "a path a few floors from zero is still one hump after 20,000 readings" {
   set_time_limit(120s)
   expect count_listed([path(each(2.6, 3.5), 0.4)], false, 20_000) >= 95
 }
+
+test "two rare paths are told apart, whichever side of the common one they lie" {
+  set_time_limit(120s)
+  shares = each([0.96, 0.02, 0.02], [0.02, 0.96, 0.02], [0.02, 0.02, 0.96], [0.05, 0.93, 0.02])
+  (median, width) = each((3.0, 0.4), (50.0, 1.0))
+  fast = path(median, width, shares[0])
+  middle = path_above(fast, 6.0, width, shares[1])
+  expect count_listed([fast, middle, path_above(middle, 6.0, width, shares[2])], true, 5000) >= 95
+}
