@@ -159,3 +159,16 @@ test "a round starts a merger of each style, for the curve that its own readings
   expect mergers.map(trial => trial.style) == [:merger, :patient_merger]
   expect mergers.all(trial => trial.mixture.curves.map(curve => curve.center) == [0.0])
 }
+
+test "a long-tailed fitter leaves out a boundary that it would refuse as a reading" {
+  // The narrow curve is the likeliest from about 1.4 below their center to 1.4 above it.
+  (center, count) = each((0.5, 1), (5.0, 2), (230.0, 1))
+  var fitter = Fitter.new(1.0, long_tailed: true)
+  fitter.add(1.0)
+  curves = [1.0, 2.0].map(spread => Curve { center, spread, weight: 10.0 })
+  fitter.roster.hand_over(fitter.fit.curves, curves)
+  fitter.fit = Mixture(curves, fitter.fit.scale)
+  fitter.count = 100
+  expect crossings(fitter.fit).size == 2 and fitter.boundaries().size == count
+  expect fitter.boundaries().all(boundary => 0.0 <= boundary.at <= 1e100)
+}

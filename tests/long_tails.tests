@@ -1,9 +1,9 @@
 // Long-tailed fitters, on the streams that were reported.
 
 import humps { BadFraction, BadReading, Fitter, Hump }
-import ./paths { Path, path }
+import ./paths { Path, hump_on_scale, path }
 import ./service { roll_kind_and_bell }
-import ./streams { ids }
+import ./streams { Kind, ids }
 
 fn given(readings: [F64], floor: F64 = 1.0) -> Fitter {
   var fitter = Fitter.new(floor, long_tailed: true)
@@ -60,6 +60,48 @@ test "a refusal gives the range of the fitter that made it" {
   expect refusal(given([]), F64.nan()) == "a reading must be a number from 0 to 1e100, but got NaN"
   expect refusal(Fitter.new(1.0), F64.nan())
     == "a reading must be a number from -1e100 to 1e100, but got NaN"
+}
+
+test "percentiles are right to a millionth of a standard deviation, however wide the hump" {
+  (low, high) = each((5e11 - 500.0, 5e11 + 500.0), (900.0, 1100.0), (1e8, 1e10), (1e40, 1e54))
+  (fraction, score) = each(
+    (1e-9, -5.997807015008),
+    (0.3, -0.524400512708),
+    (0.95, 1.644853626951),
+    (1.0 - 1e-9, 5.997807019602),
+  )
+
+  fitter = given([low, high])
+  [hump] = fitter.humps() else panic("there is one hump")
+  deviation = (hump.spread / (hump.center + 1.0)).log1p()
+  expect deviation.is_near(((high + 1.0) / (low + 1.0)).ln() / 2.0, 1e-5 * deviation)
+  offset = ((percentile(fitter, hump, fraction) + 1.0) / (hump.center + 1.0)).ln()
+  expect offset.is_near(score * deviation, 1e-6 * deviation)
+}
+
+test "the widest hump has a finite spread, and percentiles that the fitter would accept" {
+  fitter = given([0.0, 1e100, 1e100], each(1e-50, 1.0))
+  [hump] = fitter.humps() else panic("there is one hump")
+  expect hump.spread.is_finite() and hump.spread > 1e100
+  expect percentile(fitter, hump, 1e-9) == 0.0 and percentile(fitter, hump, 0.99) == 1e100
+}
+
+test "memberships and the likeliest hump follow the curves on the scale" {
+  fitter = given(rolled(2000, (_, roll) => with_slow_path(path(2.0, 0.4), 20, roll)))
+  reading = each(0.0, 3.0, 9.0, 12.0, 120.0)
+  heights = fitter.humps().map(hump => {
+    Kind { center, spread, share } = hump_on_scale(hump)
+    share / spread * (-(((reading + 1.0).ln() - center) / spread).powi(2) / 2.0).exp()
+  })
+
+  for at, membership in fitter.memberships(reading) {
+    expect (membership.probability * heights.sum() / heights[at]).is_near(1.0, 1e-9)
+  }
+
+  [boundary] = fitter.boundaries() else panic("there is one boundary")
+  expect fitter.memberships(boundary.at).all(one => one.probability.is_near(0.5, 1e-9))
+  expect fitter.likeliest(reading)
+    == if reading < boundary.at { boundary.below } else { boundary.above }
 }
 
 // Whole milliseconds. `choose` is given a reading's number and a roll of 100.

@@ -32,6 +32,10 @@ fn Stretch.reading(self, at: Int, edit rng: Rng) -> F64 {
   (@center.value + multiple * @width.value).clamp(-1e100, 1e100)
 }
 
+fn lowest_reading(fitter: Fitter) -> F64 {
+  if fitter.long_tailed { 0.0 } else { -1e100 }
+}
+
 fn expect_sound(fitter: Fitter, probe: F64) {
   humps = fitter.humps()
   expect 1 <= humps.size <= fitter.limit
@@ -54,6 +58,11 @@ fn expect_sound(fitter: Fitter, probe: F64) {
     expect boundaries[at - 1].above == boundaries[at].below
   }
 
+  if fitter.long_tailed {
+    expect humps.all(hump => 0.0 <= hump.center <= 1e100)
+    expect boundaries.all(one => 0.0 <= one.at <= 1e100)
+  }
+
   // Where two humps are each the likeliest at their own centers, one has to give way.
   leaders = Set.of(humps.filter_map(hump => fitter.likeliest(hump.center.clamp(-1e100, 1e100))))
   if leaders.size > 1 { expect not boundaries.is_empty() }
@@ -66,19 +75,27 @@ fn expect_sound_percentiles(fitter: Fitter) {
     })
 
     expect readings.size == 5 and readings.is_sorted()
-    expect readings.all(reading => -1e100 <= reading <= 1e100)
+    expect readings.all(reading => lowest_reading(fitter) <= reading <= 1e100)
     expect readings[2] == hump.center.clamp(-1e100, 1e100)
   }
 }
 
-fn run(stretches: [Stretch], floor: Floor, limit: Int, memory: Int, seed: Int) {
-  var fitter = Fitter.new(floor, limit, memory), rng = random.new(seed)
+fn run(
+  stretches: [Stretch],
+  floor: Floor,
+  limit: Int,
+  memory: Int,
+  seed: Int,
+  long_tailed: Bool = false,
+) {
+  var fitter = Fitter.new(floor, limit, memory, long_tailed), rng = random.new(seed)
   var listed = Set<Int>(), retired = Set<Int>()
   for stretch in stretches {
     for at in 0..stretch.length {
-      reading = stretch.reading(at, edit rng)
+      drawn = stretch.reading(at, edit rng)
+      reading = if long_tailed { drawn.abs() } else { drawn }
       fitter.add(reading)
-      expect_sound(fitter, if at % 2 == 0 { reading } else { -1e100 })
+      expect_sound(fitter, if at % 2 == 0 { reading } else { lowest_reading(fitter) })
 
       ids = Set.of(fitter.humps().map(hump => hump.id))
       expect ids.size == fitter.humps().size and not ids.has_any(retired)
@@ -113,11 +130,24 @@ test "the rules hold with no limit to speak of, and with any memory" (
   run(stretches, max(floor.value, 1e-50), Int.max_value(), memory, seed)
 }
 
+test "the rules hold on any stream that a long-tailed fitter accepts" (
+  stretches: [Stretch; 5],
+  floor: Scale,
+  limit: SmallLimit?,
+  forgets: Bool,
+  seed: u8,
+) {
+  set_time_limit(120s)
+  memory = if forgets { 256 } else { Int.max_value() }
+  run(stretches, max(floor.value, 1e-50), limit else Int.max_value(), memory, seed, true)
+}
+
 test "no hump is added for readings that never come again" {
   // These would be a fine second hump, and a trial is built from them when the round ends at 1,024.
-  var fitter = Fitter.new(0.01), rng = random.new(each(0..5))
+  var fitter = Fitter.new(0.01, long_tailed: each(false, true)), rng = random.new(each(0..5))
   for at in 0..3000 {
-    fitter.add(rng.normal() + if 1014 <= at < 1024 { 50.0 } else { 0.0 })
+    place = rng.normal() + if 1014 <= at < 1024 { 50.0 } else { 0.0 }
+    fitter.add(if fitter.long_tailed { (5.0 + place).exp() } else { place })
     expect fitter.humps().size == 1
   }
 }
