@@ -2,7 +2,7 @@
 
 import humps { Fitter, Hump }
 import random { Rng }
-import ./streams { Kind, kind }
+import ./streams { Kind, between, ids, kind }
 
 // A path's readings have this median, and their logarithms have `width` as a standard deviation.
 pub data Path { median: F64, width: F64, share: F64 }
@@ -69,4 +69,41 @@ pub fn Stream.id_of(self, one: Kind, widest: F64 = 2.5) -> Int? {
 
 pub fn Stream.lists_only_its_paths(self) -> Bool {
   @fitter.humps().size == @paths.size and @paths.all(one => @id_of(one.on_scale()) is not none)
+}
+
+// One to `most` paths in any order, each from `spreads` to a fifth more above the one below it. The
+// lowest is often within a few floors of zero. All but the first have 2 to 6% of the readings.
+pub fn draw_stream(edit rng: Rng, most: Int, spreads: F64) -> Stream {
+  var paths = List<Path>()
+  for _ in 0..1 + rng.below(most) {
+    share = between(edit rng, 0.02, 0.06)
+    width = [0.0, 0.2, 0.4, 0.4, 1.0][rng.below(5)]
+    next = if paths.last() is some(below) {
+      path_above(below, between(edit rng, spreads, 1.2 * spreads), width, share)
+    } else {
+      median = between(edit rng, 0.1, 100.0)
+      path(median, if median < 50.0 { min(width, 0.4) } else { width }, share)
+    }
+
+    paths.push(next)
+  }
+
+  rng.shuffle(edit paths)
+  paths[0].share = 1.0 - paths[1..].sum(one => one.share)
+  Stream { paths, is_rounded: rng.chance(0.5) }
+}
+
+// Runs until each path has been listed for 2,000 readings, and returns their identifiers. It's none
+// if they haven't all been found in time.
+pub fn Stream.settle(edit self, edit rng: Rng) -> List<Int?>? {
+  var steady = 0
+  needed = 2000 + rng.below(256)
+  while steady < needed {
+    if @fitter.count >= 10_000 { return none }
+    before = ids(@fitter)
+    @run(edit rng, 10)
+    steady = if ids(@fitter) == before and before.size == @paths.size { steady + 10 } else { 0 }
+  }
+
+  if @lists_only_its_paths() { @paths.map(one => @id_of(one.on_scale())) } else { none }
 }

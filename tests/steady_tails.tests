@@ -1,6 +1,6 @@
 // Steady long-tailed streams, at the edges of the limit that README.md gives.
 
-import ./paths { Path, Stream, path, path_above }
+import ./paths { Path, Stream, draw_stream, path, path_above }
 import ./streams { count_passes }
 
 // Of 100 streams, how many list just their paths after `count` readings.
@@ -30,4 +30,17 @@ test "two rare paths are told apart, whichever side of the common one they lie" 
   fast = path(median, width, shares[0])
   middle = path_above(fast, 6.0, width, shares[1])
   expect count_listed([fast, middle, path_above(middle, 6.0, width, shares[2])], true, 5000) >= 95
+}
+
+test "just the real paths are listed after 5,000 readings and after 20,000, whatever they are" {
+  set_time_limit(120s)
+  listed = count_passes(2, (edit rng) => {
+    var stream = draw_stream(edit rng, 3, 6.0)
+    stream.run(edit rng, 5000)
+    was_listed = stream.lists_only_its_paths()
+    stream.run(edit rng, 15_000)
+    was_listed and stream.lists_only_its_paths()
+  })
+
+  expect listed >= 95
 }

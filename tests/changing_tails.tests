@@ -1,0 +1,102 @@
+// The promises on cold starts, timeouts, moves and newcomers, for a long-tailed fitter.
+
+import random { Rng }
+import ./paths { Path, draw_stream, spreads_apart }
+import ./streams { Kind, between, count_passes, ids }
+
+// A reading that is from 10 to 100 spreads from one of the kinds on the scale, and 10 from all.
+fn draw_wild(edit rng: Rng, kinds: [Kind]) -> F64 {
+  loop {
+    from = kinds[rng.below(kinds.size)]
+    gap = between(edit rng, 10.0, 100.0) * from.spread
+    place = if rng.chance(0.5) { from.center + gap } else { from.center - gap }
+    if place >= 0.0 and kinds.all(one => (place - one.center).abs() >= 10.0 * one.spread) {
+      return place.exp() - 1.0
+    }
+  }
+}
+
+test "a few slow readings at the start leave no hump" {
+  set_time_limit(120s)
+  recovered = count_passes(1, (edit rng) => {
+    var stream = draw_stream(edit rng, 3, 6.0)
+
+    // Rare kinds may take longer than this to come into focus.
+    for edit one in stream.paths { one.share += 0.2 }
+    top = stream.paths.map(one => one.on_scale()).max_by(one => one.center) else panic("a path")
+    for _ in 0..1 + rng.below(5) {
+      gap = if rng.chance(0.5) { 0 } else { rng.below(100) }
+      stream.run(edit rng, gap)
+      stream.fitter.add((top.center + between(edit rng, 4.0, 40.0) * top.spread).exp())
+    }
+
+    stream.run(edit rng, 1000)
+    stream.lists_only_its_paths()
+  })
+
+  expect recovered >= 95
+}
+
+test "five wild readings in every 1,000 blur no hump" {
+  set_time_limit(120s)
+  sharp = count_passes(2, (edit rng) => {
+    var stream = draw_stream(edit rng, 3, 6.0)
+    before = try stream.settle(edit rng)
+    kinds = stream.paths.map(one => one.on_scale())
+    step = [1, 40, 200][rng.below(3)]
+    for number in 1..=15 {
+      stream.fitter.add(draw_wild(edit rng, kinds))
+      if kinds.map(one => stream.id_of(one, widest: 1.5)) != before { return false }
+      stream.run(edit rng, if number % 5 == 0 { 999 - 4 * step } else { step - 1 })
+    }
+
+    true
+  })
+
+  expect sharp >= 95
+}
+
+// The first path, 1 to 40 spreads from where it was, and at least five from the others.
+fn draw_move(edit rng: Rng, paths: [Path]) -> Path {
+  loop {
+    factor = (between(edit rng, 1.0, 40.0) * paths[0].on_scale().spread).exp()
+    median = if rng.chance(0.5) { paths[0].median * factor } else { paths[0].median / factor }
+    moved = Path { ..paths[0], median }
+    is_one_hump = moved.width <= 0.4 or median >= 50.0
+    if is_one_hump and paths[1..].all(other => spreads_apart(other, moved) >= 5.0) { return moved }
+  }
+}
+
+test "a path that moves leaves no hump behind" {
+  set_time_limit(120s)
+  followed = count_passes(3, (edit rng) => {
+    var stream = draw_stream(edit rng, 3, 5.0)
+    rng.shuffle(edit stream.paths)
+    stream.run(edit rng, 4000 + rng.below(256))
+    stream.paths[0] = draw_move(edit rng, stream.paths)
+    stream.run(edit rng, 5000)
+    stream.lists_only_its_paths()
+  })
+
+  expect followed >= 95
+}
+
+test "every hump keeps its identifier from a newcomer, which gets a fresh one" {
+  set_time_limit(120s)
+  kept = count_passes(4, (edit rng) => {
+    var stream = draw_stream(edit rng, 4, 6.0)
+    while stream.paths.size == 1 { stream = draw_stream(edit rng, 4, 6.0) }
+    newcomer = Path { ..stream.paths.remove(1), share: between(edit rng, 0.02, 0.5) }
+    stream.paths[0].share = 1.0 - stream.paths[1..].sum(one => one.share)
+    before = try stream.settle(edit rng)
+    highest = ids(stream.fitter).max() else panic("there are humps")
+
+    for edit one in stream.paths { one.share *= 1.0 - newcomer.share }
+    stream.paths.push(newcomer)
+    stream.run(edit rng, 3000)
+    after = stream.paths.map(one => stream.id_of(one.on_scale()))
+    after[..before.size] == before and (after[before.size] else 0) > highest
+  })
+
+  expect kept >= 95
+}
