@@ -275,8 +275,8 @@ pub fn Fitter.humps(self) -> List<Hump> {
 // learned.
 pub fn Fitter.memberships(self, value: F64) -> List<Membership> fails BadReading {
   claim fails == not is_accepted(value, @long_tailed)
-  claim if succeeds {
-    result.size == @humps().size and every at, hump in @humps() { result[at].id == hump.id }
+  claim if succeeds and Fitter.humps(self) returns listed {
+    result.size == listed.size and every at, hump in listed { result[at].id == hump.id }
   }
 
   portions = @fit.portions(@checked_place(value))

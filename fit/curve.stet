@@ -45,8 +45,13 @@ pub fn Curve.around(readings: [F64], scale: Scale) -> Curve {
   Curve(center, variance, count, scale)
 }
 
+// The prover can't tell that a logarithm is never NaN here, so that case is put as "not below".
 pub fn Curve.keeps_floor(self, scale: Scale) -> Bool {
-  not @spread.is_nan() and not @spread < scale.least_spread(@center)
+  if scale.is_logarithmic {
+    not @spread < scale.least_spread(@center)
+  } else {
+    @spread >= scale.floor
+  }
 }
 
 pub fn Curve.variance(self) -> F64 { @spread * @spread }

@@ -94,11 +94,7 @@ pub fn challengers(
 
   // Only long-tailed fitters promise to tell rare kinds apart soon. These trials would change an
   // ordinary one's answers.
-  if fit.scale.is_logarithmic {
-    for at in 0..fit.size() {
-      if parting(fit, at, rare, recent) is some(trial) { trials.push(trial) }
-    }
-  }
+  if fit.scale.is_logarithmic { trials.append(partings(fit, rare, recent)) }
 
   // A refit that gave the newcomer a neighbor's curve could win as fast as its arrival. But if it
   // may only be strays, the fit needs the other trials to recover from them.
@@ -117,12 +113,7 @@ pub fn challengers(
 fn arrival(fit: Mixture, known: [Curve], rare: [Curve], recent: [F64]) -> Trial? {
   require known.size == fit.size()
 
-  claim if result is some(trial) {
-    trial.lead == 0.0
-      and trial.mixture.curves.size == fit.curves.size + 1
-      and trial.mixture.scale == fit.scale
-      and is_controlled(trial, fit.curves.size)
-  }
+  claim if result is some(trial) { adds_a_curve(trial, fit) }
 
   total = known.sum(hump => hump.weight)
   is_needed = known.any(hump => {
@@ -183,18 +174,26 @@ fn homecoming(fit: Mixture, at: Int, home: Curve, rare: [Curve], recent: [F64]) 
   Trial(mixture, :challenger, rivals, terms)
 }
 
+fn partings(fit: Mixture, rare: [Curve], recent: [F64]) -> List<Trial> {
+  require recent.size > most_strays
+
+  claim every trial in result { adds_a_curve(trial, fit) }
+
+  var trials = List<Trial>()
+  for at in 0..fit.size() {
+    if parting(fit, at, rare, recent) is some(trial) { trials.push(trial) }
+  }
+
+  trials
+}
+
 // A trial that gives two curves to the readings of the one at `at`, if they fall into two clear
 // groups. Two rare kinds can share a curve, even from either side of a common one, and have too few
 // recent readings to be worth the charge that a challenger's extra curve has to pay.
 fn parting(fit: Mixture, at: Int, rare: [Curve], recent: [F64]) -> Trial? {
   require 0 <= at < fit.size(), recent.size > most_strays
 
-  claim if result is some(trial) {
-    trial.lead == 0.0
-      and trial.mixture.curves.size == fit.curves.size + 1
-      and trial.mixture.scale == fit.scale
-      and is_controlled(trial, fit.curves.size)
-  }
+  claim if result is some(trial) { adds_a_curve(trial, fit) }
 
   own = recent.filter(reading => {
     fit.curves[at].reaches(reading)
@@ -553,4 +552,12 @@ fn best_of(options: [Mixture], baseline: Mixture, readings: [F64]) -> Mixture {
   })
 
   options[merits.find_max_by(merit => merit) else panic("there are options")]
+}
+
+// A new trial with one curve more than the fit, and the controls that go with that.
+spec fn adds_a_curve(trial: Trial, fit: Mixture) -> Bool {
+  trial.lead == 0.0
+    and trial.mixture.curves.size == fit.curves.size + 1
+    and trial.mixture.scale == fit.scale
+    and is_controlled(trial, fit.curves.size)
 }
