@@ -1,7 +1,8 @@
 # Notes
 
 ## Open questions about the spec
-None.
+- Is a new field on `BadReading` acceptable? Its message has to give the fitter's range, even for NaN, so it now has `lowest`, with a default. Code that builds one, reads `value` or matches `BadReading { .. }` needs no change. A pattern that lists every field, as `BadReading { value }` does, now needs `, ..`. The only way round that was a second type of fitter with its own failure.
+- Should an ordinary fitter also get the trial that parts two rare kinds? It would probably find them sooner, but that changes its answers, so only a long-tailed one has it.
 
 ## Rules that must always hold
 1. The number of humps changes only after a trial clearly wins on readings that it hadn't yet learned. The one exception is the first reading, which makes the first hump.
@@ -35,4 +36,5 @@ On a long-tailed fitter, the distances here are counted on its scale, ln(reading
 - Humps that drift the same way keep their identifiers, unless they move so fast that they blur into one. For two that are six spreads apart, that takes about a spread in 100 readings.
 - A hump's share never falls much below one reading's worth, so one whose readings have stopped stays faintly listed until a trial drops it. That can take over 10,000 readings for a 2% hump about four spreads from a common one, whose tail feeds it. About 1 in 100 small humps that move away from a close neighbor leave such a hump behind.
 - Boundaries are given only out to three spreads beyond the outermost humps. Far enough out, the widest hump is the likeliest on both sides, and `memberships` and `likeliest` say so.
+- A long-tailed fitter's answers pass through a logarithm, so a repeated 1000 may be listed as 999.9999999999998. Readings that agree to about 14 digits are the same to it.
 - A hump that is narrower than the step between floats has its boundaries at the floats next to its center. Within rounding of a boundary, `likeliest` may give either side.
