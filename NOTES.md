@@ -36,5 +36,5 @@ On a long-tailed fitter, the distances here are counted on its scale, ln(reading
 - Humps that drift the same way keep their identifiers, unless they move so fast that they blur into one. For two that are six spreads apart, that takes about a spread in 100 readings.
 - A hump's share never falls much below one reading's worth, so one whose readings have stopped stays faintly listed until a trial drops it. That can take over 10,000 readings for a 2% hump about four spreads from a common one, whose tail feeds it. About 1 in 100 small humps that move away from a close neighbor leave such a hump behind.
 - Boundaries are given only out to three spreads beyond the outermost humps. Far enough out, the widest hump is the likeliest on both sides, and `memberships` and `likeliest` say so.
-- A long-tailed fitter's answers pass through a logarithm, so a repeated 1000 may be listed as 999.9999999999998. Readings that agree to about 14 digits are the same to it.
+- A long-tailed fitter's answers pass through a logarithm, so a repeated 1000 may be listed as 999.9999999999999. Readings that agree to about 14 digits are the same to it.
 - A hump that is narrower than the step between floats has its boundaries at the floats next to its center. Within rounding of a boundary, `likeliest` may give either side.
