@@ -1,12 +1,11 @@
 # Notes
 
 ## Open questions about the spec
-- Is a new field on `BadReading` acceptable? Its message has to give the fitter's range, even for NaN, so it now has `lowest`, with a default. Code that builds one, reads `value` or matches `BadReading { .. }` needs no change. A pattern that lists every field, as `BadReading { value }` does, now needs `, ..`. The only way round that was a second type of fitter with its own failure.
-- Should an ordinary fitter also get the trial that parts two rare kinds? It would probably find them sooner, but that changes its answers, so only a long-tailed one has it.
+- Is it right to refuse a limit below the number of humps that are listed? It can't take effect at once without removing a hump, which would cost an identifier and break rules 1 and 16. So it's refused, and can be set once enough humps have gone.
 
 ## Rules that must always hold
 1. The number of humps changes only after a trial clearly wins on readings that it hadn't yet learned. The one exception is the first reading, which makes the first hump.
-2. There are never more humps than my limit.
+2. There are never more humps than my limit, which is the one that I last set.
 3. No spread that I'm shown is below my floor, on either sort of fitter, even when a value repeats endlessly.
 4. Humps are listed by center, on either sort of fitter.
 5. A hump keeps its identifier, no two humps share one, and a retired one never comes back.
@@ -20,6 +19,9 @@
 13. A long-tailed fitter lists each long-tailed kind as one hump. README.md gives the limit.
 14. A long-tailed fitter never gives me a center, boundary or percentile that it would refuse as a reading, or a spread that isn't finite.
 15. A percentile has my fraction of the hump's curve below it, or else is the nearest reading that the fitter accepts. Asking for one changes nothing.
+16. Setting the limit never costs me a hump's identifier. It isn't a reading, and nothing that has been learned is forgotten.
+17. A limit that is refused changes nothing. Nor does setting the limit that the fitter already has, then or later.
+18. Once there's room under the limit, kinds that had to share a hump are told apart as more readings arrive.
 
 ## Other rules that a user would notice
 On a long-tailed fitter, the distances here are counted on its scale, ln(reading + floor).
