@@ -60,6 +60,16 @@ BadFraction is Shown {
   }
 }
 
+// The failure for a limit that is below 1, or below the number of humps that are `listed`.
+pub data BadLimit { limit: Int, listed: Int }
+
+BadLimit is Shown {
+  fn text(self) -> Text {
+    if @limit < 1 { return "a limit must be 1 or more, but got {@limit}" }
+    "a limit must leave room for the {@listed} humps that are listed, but got {@limit}"
+  }
+}
+
 pub type Fitter {
   pub readonly floor: Floor,
   pub readonly limit: Limit,
@@ -82,11 +92,9 @@ pub type Fitter {
   claim @roster.ids.size == @fit.curves.size
   claim @count >= 0 and if @count < opening_size { @fit.curves.size == 1 and @trials.is_empty() }
   claim every method {
-    @floor == old @floor
-      and @limit == old @limit
-      and @memory == old @memory
-      and @long_tailed == old @long_tailed
+    @floor == old @floor and @memory == old @memory and @long_tailed == old @long_tailed
   }
+  claim every method except [set_limit] { @limit == old @limit }
 
 // Choose a floor no smaller than the step between possible readings, such as 1.0 for whole
 // milliseconds. With a smaller one, each common value looks like a hump of its own.
@@ -233,6 +241,26 @@ fn Fitter.end_round(edit self) {
   }
 
   if @recent.size == 2 * round_size { @recent.remove_range(0, round_size) }
+}
+
+// Changes the most humps that there may be, at once. A limit below the number that are listed is
+// refused, since one of them would have to go without a trial, and lose its identifier.
+pub fn Fitter.set_limit(edit self, limit: Int) fails BadLimit {
+  claim fails == (limit < 1 or (@count > 0 and limit < old @fit.curves.size))
+  claim if succeeds { @limit == limit }
+  claim if fails or limit == old @limit { identical(self, old self) }
+
+  // Nothing that has been learned is lost, apart from the trials that no longer have room.
+  claim @count == old @count and identical(@recent, old @recent)
+  claim identical(@fit, old @fit) and identical(@roster, old @roster)
+  claim if succeeds {
+    identical(@trials, (old @trials).filter(trial => trial.mixture.curves.size <= limit))
+  }
+
+  listed = if @count == 0 { 0 } else { @fit.size() }
+  if limit < 1 or limit < listed { fail BadLimit { limit, listed } }
+  @trials.retain(trial => trial.mixture.size() <= limit)
+  @limit = limit
 }
 
 // The humps, from the lowest center to the highest. There are none before the first reading.
