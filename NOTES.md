@@ -2,6 +2,7 @@
 
 ## Open questions about the spec
 - Is it right to refuse a limit below the number of humps that are listed? It can't take effect at once without removing a hump, which would cost an identifier and break rules 1 and 16. So it's refused, and can be set once enough humps have gone.
+- Does rule 16 also cover what a lower limit leads to later? I took it not to, so a limit means the same however it was given. If a clearly different kind arrives at a full fitter, it often merges two humps to free a curve, and that retires an identifier. The only other choice is to stretch a hump over the newcomer, which keeps its identifier but not its meaning.
 
 ## Rules that must always hold
 1. The number of humps changes only after a trial clearly wins on readings that it hadn't yet learned. The one exception is the first reading, which makes the first hump.
@@ -36,6 +37,7 @@ On a long-tailed fitter, the distances here are counted on its scale, ln(reading
 - So a small hump that jumps, or drifts by a spread in 500 readings or faster, can lose its identifier to a newcomer that soon takes its old place. For a 2% hump, soon is within about 2,000 readings.
 - A hump that has had none of the last 256 readings, and has missed about three of its own, may be taken to have moved if a small newcomer arrives. So one with 1% of the readings or less loses its identifier that way in up to 6 of 100 streams.
 - Humps that drift the same way keep their identifiers, unless they move so fast that they blur into one. For two that are six spreads apart, that takes about a spread in 100 readings.
+- Setting the limit can end a trial. A lower one ends those that have too many humps, and giving a full fitter room ends its refits, which could trade an old hump for a new one. Setting it back doesn't revive them, so that change may show a little later.
 - A hump's share never falls much below one reading's worth, so one whose readings have stopped stays faintly listed until a trial drops it. That can take over 10,000 readings for a 2% hump about four spreads from a common one, whose tail feeds it. About 1 in 100 small humps that move away from a close neighbor leave such a hump behind.
 - Boundaries are given only out to three spreads beyond the outermost humps. Far enough out, the widest hump is the likeliest on both sides, and `memberships` and `likeliest` say so.
 - A long-tailed fitter's answers pass through a logarithm, so a repeated 1000 may be listed as 999.9999999999999. Readings that agree to about 14 digits are the same to it.

@@ -250,16 +250,29 @@ pub fn Fitter.set_limit(edit self, limit: Int) fails BadLimit {
   claim if succeeds { @limit == limit }
   claim if fails or limit == old @limit { identical(self, old self) }
 
-  // Nothing that has been learned is lost, apart from the trials that no longer have room.
+  // The humps, their identifiers and the kept readings are untouched.
   claim @count == old @count and identical(@recent, old @recent)
   claim identical(@fit, old @fit) and identical(@roster, old @roster)
+
+  // Trials go on as they were if they have room. But if a full fitter gets more, only those with
+  // fewer curves do.
   claim if succeeds {
-    identical(@trials, (old @trials).filter(trial => trial.mixture.curves.size <= limit))
+    most = if old @fit.curves.size == old @limit and limit > old @limit {
+      old @limit - 1
+    } else {
+      limit
+    }
+
+    identical(@trials, (old @trials).filter(trial => trial.mixture.curves.size <= most))
   }
 
   listed = if @count == 0 { 0 } else { @fit.size() }
   if limit < 1 or limit < listed { fail BadLimit { limit, listed } }
-  @trials.retain(trial => trial.mixture.size() <= limit)
+
+  // A full fitter's refits may give one hump's curve to another kind. With room, it can have both.
+  gains_room = @fit.size() == @limit and limit > @limit
+  most_curves = if gains_room { @fit.size() - 1 } else { limit }
+  @trials.retain(trial => trial.mixture.size() <= most_curves)
   @limit = limit
 }
 
