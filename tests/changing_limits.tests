@@ -2,7 +2,8 @@
 
 import humps { Fitter }
 import random
-import ./streams { feed, ids, kind }
+import ./paths { draw_stream }
+import ./streams { count_passes, draw_apart, feed, ids, kind, lists_only, settle }
 
 fn shares_a_hump(fitter: Fitter, a: F64, b: F64) -> Bool {
   fitter.likeliest(a) == fitter.likeliest(b)
@@ -27,4 +28,53 @@ test "a full fitter that is given room just in time doesn't trade a hump for the
   fitter.set_limit(4)
   feed(edit fitter, edit rng, more, 3000)
   expect fitter.humps().size == 4 and ids(fitter)[..3] == before
+}
+
+test "once there's room, kinds that shared a hump are told apart, and no identifier is lost" {
+  set_time_limit(120s)
+  (count, limit) = each((2, 1), (3, 1), (3, 2), (4, 3))
+  parted = count_passes(1, (edit rng) => {
+    kinds = draw_apart(edit rng, count).sorted_by(one => one.center)
+    var fitter = Fitter.new(1.0, limit)
+    feed(edit fitter, edit rng, kinds, 2000 + rng.below(256))
+    before = ids(fitter)
+    fitter.set_limit(5)
+    feed(edit fitter, edit rng, kinds, 5000)
+    expect before.all(id => ids(fitter).has(id))
+    lists_only(fitter, kinds)
+  })
+
+  expect parted >= 95
+}
+
+test "once there's room, long-tailed kinds are told apart too, and no identifier is lost" {
+  set_time_limit(120s)
+  parted = count_passes(1, (edit rng) => {
+    var stream = draw_stream(edit rng, 3, 6.0)
+    while stream.paths.size == 1 { stream = draw_stream(edit rng, 3, 6.0) }
+    stream.fitter.set_limit(1 + rng.below(stream.paths.size - 1))
+    stream.run(edit rng, 2000 + rng.below(256))
+    before = ids(stream.fitter)
+    stream.fitter.set_limit(5)
+    stream.run(edit rng, 5000)
+    expect before.all(id => ids(stream.fitter).has(id))
+    stream.lists_only_its_paths()
+  })
+
+  expect parted >= 95
+}
+
+test "steady kinds keep their identifiers under a limit that leaves no room to spare" {
+  set_time_limit(120s)
+  kept = count_passes(1, (edit rng) => {
+    kinds = draw_apart(edit rng, 2 + rng.below(2))
+    var fitter = Fitter.new(1.0)
+    _ = try settle(edit fitter, edit rng, kinds)
+    before = ids(fitter)
+    fitter.set_limit(kinds.size)
+    feed(edit fitter, edit rng, kinds, 5000)
+    ids(fitter) == before
+  })
+
+  expect kept == 100
 }

@@ -1,6 +1,6 @@
 // Checks the rules in NOTES.md after every reading of hostile streams.
 
-import humps { Fitter, Floor, Hump }
+import humps { BadLimit, Fitter, Floor, Hump }
 import random { Rng }
 
 table Scale | value: F64 {
@@ -16,6 +16,7 @@ table Scale | value: F64 {
 type Shape = bell | either_sign | whole_numbers | any_magnitude | ramp
 type Length = Int where 1 <= it <= 400
 type SmallLimit = Int where 1 <= it <= 4
+type AskedLimit = Int where -1 <= it <= 5
 
 // A run of readings that are `center` plus a multiple of `width`.
 data Stretch { shape: Shape, center: Scale, width: Scale, length: Length }
@@ -80,6 +81,21 @@ fn expect_sound_percentiles(fitter: Fitter) {
   }
 }
 
+fn ask_for_limit(edit fitter: Fitter, limit: Int) {
+  before = copy fitter
+  if limit < max(1, before.humps().size) {
+    expect fitter.set_limit(limit) fails BadLimit { .. }
+    expect fitter.limit == before.limit
+  } else {
+    fitter.set_limit(limit)
+    expect fitter.limit == limit
+  }
+
+  expect fitter.count == before.count and fitter.humps() == before.humps()
+  expect fitter.boundaries() == before.boundaries()
+}
+
+// The `asked_limits` are tried in turn, one before every 50th reading.
 fn run(
   stretches: [Stretch],
   floor: Floor,
@@ -87,11 +103,16 @@ fn run(
   memory: Int,
   seed: Int,
   long_tailed: Bool = false,
+  asked_limits: [AskedLimit] = [],
 ) {
   var fitter = Fitter.new(floor, limit, memory, long_tailed), rng = random.new(seed)
   var listed = Set<Int>(), retired = Set<Int>()
   for stretch in stretches {
     for at in 0..stretch.length {
+      if not asked_limits.is_empty() and fitter.count % 50 == 0 {
+        ask_for_limit(edit fitter, asked_limits[fitter.count / 50 % asked_limits.size])
+      }
+
       drawn = stretch.reading(at, edit rng)
       reading = if long_tailed { drawn.abs() } else { drawn }
       fitter.add(reading)
@@ -140,6 +161,17 @@ test "the rules hold on any stream that a long-tailed fitter accepts" (
   set_time_limit(120s)
   memory = if forgets { 256 } else { Int.max_value() }
   run(stretches, max(floor.value, 1e-50), limit else Int.max_value(), memory, seed, true)
+}
+
+test "the rules hold while the limit keeps changing" (
+  stretches: [Stretch; 5],
+  floor: Scale,
+  asked_limits: [AskedLimit; 7],
+  long_tailed: Bool,
+  seed: u8,
+) {
+  set_time_limit(120s)
+  run(stretches, max(floor.value, 1e-50), 5, 256, seed, long_tailed, asked_limits)
 }
 
 test "no hump is added for readings that never come again" {
