@@ -21,12 +21,18 @@ fn roll(edit seed: Int, sides: Int) -> Int {
   seed % sides
 }
 
-// A number below 100, which chooses a reading's kind, and one from a standard bell curve.
-pub fn roll_kind_and_bell(edit seed: Int) -> (Int, F64) {
-  kind = roll(edit seed, 100)
+// A number below `sides`, which chooses a reading's kind, and one from a standard bell curve.
+pub fn roll_kind_and_bell(edit seed: Int, sides: Int = 100) -> (Int, F64) {
+  kind = roll(edit seed, sides)
   var total = 0
   for _ in 0..12 { total += roll(edit seed, 1000) }
   (kind, F64(total - 5994) / 1000.0)
+}
+
+// A reading of one of `count` equal kinds, at 100, 200 and so on.
+pub fn roll_hundreds(edit seed: Int, count: Int) -> F64 {
+  (kind, bell) = roll_kind_and_bell(edit seed, count)
+  100.0 * F64(1 + kind) + 5.0 * bell
 }
 
 pub fn Service.reading(edit self, incident: Incident?) -> F64 {
