@@ -1,8 +1,10 @@
 // Streams with one more steady kind than the limit, so that two kinds have to share a hump.
 
 import humps { Fitter }
+import random
+import ./either { Either }
 import ./service { roll_hundreds }
-import ./streams { ids }
+import ./streams { between, count_passes, ids, kind }
 
 test "the six kinds begin as reported" {
   var seed = 2
@@ -20,4 +22,40 @@ test "six steady kinds keep their five identifiers" {
   }
 
   for at, hump in fitter.humps() { expect hump.center.is_near(before[at].center, 15.0) }
+}
+
+test "identifiers stay with their kinds, whatever the limit and the spacing" {
+  set_time_limit(120s)
+  kept = count_passes(1, (edit rng) => {
+    limit = 2 + rng.below(4)
+    gap = if rng.chance(0.5) { 20.0 } else { between(edit rng, 20.0, 500.0) }
+    kinds = List.filled_by(limit + 1, at => kind(gap * F64(at), 1.0, 1.0 / F64(limit + 1)))
+    var stream = Either(edit rng, limit)
+    stream.feed(edit rng, kinds, 10_000)
+    before = (stream.ids(), stream.ids_of(kinds))
+    for _ in 0..200 {
+      stream.feed(edit rng, kinds, 100)
+      if (stream.ids(), stream.ids_of(kinds)) != before { return false }
+    }
+
+    true
+  })
+
+  expect kept >= 95
+}
+
+test "a grouping that is much better still wins" {
+  set_time_limit(120s)
+  limit = each(2..=5)
+  var rng = random.new(each(0..3)), stream = Either(edit rng, limit)
+
+  // The rare kind is the one to share a hump, so first it's the lowest and then the highest.
+  for rare in [0, limit] {
+    kinds = List.filled_by(limit + 1, at => {
+      kind(20.0 * F64(at), 1.0, (if at == rare { 0.1 } else { 1.0 }) / (F64(limit) + 0.1))
+    })
+
+    stream.feed(edit rng, kinds, 6000)
+    expect stream.ids_of(kinds)[limit - rare] is not none
+  }
 }

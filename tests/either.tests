@@ -1,0 +1,48 @@
+// A helper that gives the same kinds to either sort of fitter, as bell curves on its own scale.
+
+import humps { Fitter, Limit }
+import random { Rng }
+import ./paths { hump_on_scale }
+import ./streams { Kind, draw, ids, kind }
+
+// On a long-tailed fitter, a place of 0 is at `origin` on the scale, and one of 1 is `unit` higher.
+// That leaves room for places from -200 to 4,000.
+const origin = 15.0
+const unit = 0.05
+
+pub data Either { fitter: Fitter }
+
+pub fn Either.new(edit rng: Rng, limit: Limit = 5) -> Either {
+  long_tailed = rng.chance(0.5)
+  Either { fitter: Fitter.new(if long_tailed { 1.0 } else { 0.1 }, limit, long_tailed: long_tailed) }
+}
+
+pub fn Either.add(edit self, place: F64) {
+  @fitter.add(if @fitter.long_tailed { (origin + unit * place).expm1() } else { place })
+}
+
+pub fn Either.feed(edit self, edit rng: Rng, kinds: [Kind], count: Int) {
+  for _ in 0..count { @add(draw(edit rng, kinds)) }
+}
+
+pub fn Either.ids(self) -> List<Int> { ids(@fitter) }
+
+// The humps, in the kinds' own terms.
+pub fn Either.shapes(self) -> List<Kind> {
+  @fitter.humps().map(hump => {
+    if not @fitter.long_tailed { return kind(hump.center, hump.spread, hump.share) }
+    Kind { center, spread, share } = hump_on_scale(hump)
+    kind((center - origin) / unit, spread / unit, share)
+  })
+}
+
+// For each kind, the hump that is within two spreads of it and less than three times as wide.
+pub fn Either.ids_of(self, kinds: [Kind]) -> List<Int?> {
+  kinds.map(one => {
+    at = try @shapes().find_where(hump => {
+      hump.center.is_near(one.center, 2.0 * one.spread) and hump.spread < 3.0 * one.spread
+    })
+
+    @ids()[at]
+  })
+}
