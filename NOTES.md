@@ -1,8 +1,7 @@
 # Notes
 
 ## Open questions about the spec
-- Is it right to refuse a limit below the number of humps that are listed? It can't take effect at once without removing a hump, which would cost an identifier and break rules 1 and 16. So it's refused, and can be set once enough humps have gone.
-- Does rule 16 also cover what a lower limit leads to later? I took it not to, so a limit means the same however it was given. If a clearly different kind arrives at a full fitter, it often merges two humps to free a curve, and that retires an identifier. The only other choice is to stretch a hump over the newcomer, which keeps its identifier but not its meaning.
+None.
 
 ## Rules that must always hold
 1. The number of humps changes only after a trial clearly wins on readings that it hadn't yet learned. The one exception is the first reading, which makes the first hump.
@@ -20,9 +19,10 @@
 13. A long-tailed fitter lists each long-tailed kind as one hump. README.md gives the limit.
 14. A long-tailed fitter never gives me a center, boundary or percentile that it would refuse as a reading, or a spread that isn't finite.
 15. A percentile has my fraction of the hump's curve below it, or else is the nearest reading that the fitter accepts. Asking for one changes nothing.
-16. Setting the limit never costs me a hump's identifier. It isn't a reading, and nothing that has been learned is forgotten.
+16. Setting the limit never costs me a hump's identifier, though a kind that later arrives at a full fitter can. It isn't a reading, and nothing that has been learned is forgotten.
 17. A limit that is refused changes nothing. Nor does setting the limit that the fitter already has, then or later.
 18. Once there's room under the limit, kinds that had to share a hump are told apart as more readings arrive.
+19. A full fitter doesn't keep changing which steady kinds share a hump. README.md gives the limit.
 
 ## Other rules that a user would notice
 On a long-tailed fitter, the distances here are counted on its scale, ln(reading + floor).

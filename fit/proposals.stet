@@ -33,6 +33,10 @@ const neighbor_distance = 3.2
 // With fewer readings than this left to them, the known humps have stopped or moved.
 const fewest_to_refit = 32
 
+// A new grouping has to do better by this many standard errors. It has a chance every round, so
+// this has to be rare even over hundreds of them.
+const regrouping_margin = 3.5
+
 // The challengers for a round. `known` is how the roster knows the fit's curves. If the first adds
 // a curve and is on probation, it may never win, and would keep a real curve from being tried. So
 // another is built without the readings that may be strays.
@@ -258,26 +262,55 @@ fn candidates(
     }
   }
 
+  // At the limit, a curve can only be added where it's needed by taking one from elsewhere.
+  if reduction(fit, refit, spared, recent) is some(reduced) {
+    if fit.size() == limit { options.append(with_extra_curve(reduced, recent)) }
+    options.push(reduced)
+  } else if fit.size() == limit and limit > 1 {
+    options.append(regroupings(fit, refit, recent))
+  }
+
+  options
+}
+
+// The best refit with one curve fewer, unless that would lose a hump whose readings still come.
+fn reduction(fit: Mixture, refit: Mixture, spared: [Curve], recent: [F64]) -> Mixture? {
+  claim if result is some(reduced) {
+    reduced.curves.size < fit.curves.size and reduced.scale == fit.scale
+  }
+
   // A challenger may win for some other reason, so it mustn't take a rare curve away with it.
   rare_weight = fewest_to_judge / F64(recent.size) * fit.weight()
   smaller =
     with_one_fewer(fit, curve => curve.weight >= rare_weight or curve.idle > longest_absence)
-  if not smaller.is_empty() {
-    start = best_of(smaller, refit, recent)
-    reduced = refine(start, recent)
+  if smaller.is_empty() { return none }
+  start = best_of(smaller, refit, recent)
+  reduced = refine(start, recent)
 
-    // At the limit, a curve can only be added where it's needed by taking one from elsewhere.
-    if fit.size() == limit { options.append(with_extra_curve(reduced, recent)) }
-
-    // A rare curve is also gone if the passes drew it off to stand in for the one that was removed.
-    keeps_rare = every at, curve in start.curves {
-      curve.weight >= rare_weight or reduced.curves[at].weight < thin_weight
-    }
-
-    if keeps_rare and keeps_all(reduced, spared) { options.push(reduced) }
+  // A rare curve is also gone if the passes drew it off to stand in for the one that was removed.
+  keeps_rare = every at, curve in start.curves {
+    curve.weight >= rare_weight or reduced.curves[at].weight < thin_weight
   }
 
-  options
+  if keeps_rare and keeps_all(reduced, spared) { reduced } else { none }
+}
+
+// The ways to have two humps share a curve, and use the other elsewhere. That costs an identifier.
+// It also gains a lot on one kind's readings and loses a lot on another's, so a grouping that is no
+// better soon gets a winning lead, just by which kinds happen to come. So it has to stand out from
+// that noise to get a trial.
+fn regroupings(fit: Mixture, refit: Mixture, recent: [F64]) -> List<Mixture> {
+  require fit.size() > 1
+
+  claim every option in result {
+    option.curves.size <= fit.curves.size and option.scale == fit.scale
+  }
+
+  reduced = refine(best_of(with_neighbors_merged(fit), refit, recent), recent)
+  with_extra_curve(reduced, recent).filter(option => {
+    edges = recent.map(reading => Par(refit, reading).edge(option, :challenger))
+    edges.sum() - charge(recent) > regrouping_margin * edges.sum(edge => edge * edge).sqrt()
+  })
 }
 
 // The ways to move a curve that has had none of the recent readings to where a thin one is needed.
@@ -448,6 +481,20 @@ fn with_one_fewer(mixture: Mixture, may_remove: fn(Curve) -> Bool) -> List<Mixtu
   }
 
   options
+}
+
+// The ways to merge two curves that have no other between them.
+fn with_neighbors_merged(mixture: Mixture) -> List<Mixture> {
+  claim result.size == mixture.curves.size - 1
+  claim every option in result {
+    option.curves.size < mixture.curves.size and option.scale == mixture.scale
+  }
+
+  order = List.filled_by(mixture.size(), at => at).sorted_by(at => mixture.curves[at].center)
+  List.filled_by(mixture.size() - 1, rank => {
+    (low, high) = (order[rank], order[rank + 1])
+    mixture.replacing([low, high], [merged(mixture.curves[low], mixture.curves[high])])
+  })
 }
 
 // The curve with the same weight, mean and variance as the two together.

@@ -292,3 +292,11 @@ test "only a long-tailed fit is parted" {
   expect challengers(fit, fit.curves, recent, 5).any(trial => trial.mixture.size() == 3)
     == is_logarithmic
 }
+
+test "a full fit is only regrouped if that does better than chance could explain" {
+  (lowest, highest, widest) = each((80, 80, 20.0), (100, 60, 20.0), (140, 20, 40.0))
+  fit = mixture_of([bell(20.0, 10.0, 667.0), bell(50.0, 1.0, 333.0)])
+  recent = around(10.0, lowest) + around(30.0, 96) + around(50.0, highest)
+  wide = challenger_for(fit, recent, 2).mixture.curves.max_by(curve => curve.spread)
+  expect (wide else panic("there are curves")).center.is_near(widest, 7.0)
+}

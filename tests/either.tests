@@ -14,7 +14,9 @@ pub data Either { fitter: Fitter }
 
 pub fn Either.new(edit rng: Rng, limit: Limit = 5) -> Either {
   long_tailed = rng.chance(0.5)
-  Either { fitter: Fitter.new(if long_tailed { 1.0 } else { 0.1 }, limit, long_tailed: long_tailed) }
+  Either {
+    fitter: Fitter.new(if long_tailed { 1.0 } else { 0.1 }, limit, long_tailed: long_tailed),
+  }
 }
 
 pub fn Either.add(edit self, place: F64) {

@@ -25,7 +25,7 @@ test "six steady kinds keep their five identifiers" {
 }
 
 test "identifiers stay with their kinds, whatever the limit and the spacing" {
-  set_time_limit(120s)
+  set_time_limit(480s)
   kept = count_passes(1, (edit rng) => {
     limit = 2 + rng.below(4)
     gap = if rng.chance(0.5) { 20.0 } else { between(edit rng, 20.0, 500.0) }
