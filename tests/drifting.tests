@@ -1,8 +1,10 @@
 // Streams in which a rare kind stays put while the common one drifts away from it.
 
 import humps { Fitter }
+import random { Rng }
+import ./either { Either }
 import ./service { roll_kind_and_bell }
-import ./streams { count_passes, feed, ids, kind, settle }
+import ./streams { Kind, between, count_passes, feed, ids, kind, settle }
 
 fn rolled(edit seed: Int, count: Int) -> F64 {
   (chosen, offset) = roll_kind_and_bell(edit seed)
@@ -76,4 +78,45 @@ test "every kind keeps its identifier beside a third kind, on a full fitter, or 
   expect humps.map(hump => hump.id) == before
   ranges = [(-92.0, -80.0), (62.0, 68.0), (99.0, 101.0)]
   for at, hump in humps { expect ranges[at].0 <= hump.center <= ranges[at].1 }
+}
+
+// Whether every kind has its own identifier while the first drifts away from the second, which has
+// 1% of the readings. It's none if they were never listed.
+fn survives_drift(edit rng: Rng, company: [Company]) -> Bool? {
+  pace = if rng.chance(0.7) { 150.0 } else { between(edit rng, 150.0, 1000.0) }
+  side = if rng.chance(0.5) { 1.0 } else { -1.0 }
+  var kinds: List<Kind> = [kind(0.0, 1.0, 0.99), kind(-15.0 * side, 1.0, 0.01)]
+  if company.has(:third_kind) {
+    // It's either beyond the rare kind, or beyond where the drift ends.
+    gap = between(edit rng, 15.0, 50.0)
+    center = side * if rng.chance(0.7) { -15.0 - gap } else { 20_000.0 / pace + gap }
+    kinds.push(kind(center, between(edit rng, 0.3, 1.0), between(edit rng, 0.02, 0.2)))
+    kinds[0].share -= kinds[2].share
+  }
+
+  var stream = Either(edit rng, if company.has(:full_fitter) { kinds.size } else { 5 })
+  before = try stream.settle(edit rng, kinds)
+  period = [500, 500, 700, 2000][rng.below(4)]
+  timeout = between(edit rng, 400.0, 4000.0)
+  for count in 1..=20_000 {
+    kinds[0].center += side / pace
+    if company.has(:timeouts) and count % period == 0 {
+      stream.add(timeout)
+    } else {
+      stream.feed(edit rng, kinds, 1)
+    }
+
+    if count % 100 == 0 and not stream.lists(before) { return false }
+  }
+
+  // A drifting curve lags, and is wider than its kind.
+  stream.ids_of(kinds.map(one => Kind { ..one, spread: 2.0 })) == before
+}
+
+test "every kind keeps its identifier through a long drift, whatever company it has" {
+  set_time_limit(480s)
+  company: List<Company> =
+    each([:third_kind], [:full_fitter], [:timeouts], [:third_kind, :full_fitter, :timeouts])
+
+  expect count_passes(1, (edit rng) => survives_drift(edit rng, company)) >= 95
 }

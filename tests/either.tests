@@ -48,3 +48,23 @@ pub fn Either.ids_of(self, kinds: [Kind]) -> List<Int?> {
     @ids()[at]
   })
 }
+
+pub fn Either.lists(self, wanted: [Int?]) -> Bool {
+  listed = @ids()
+  wanted.all(id => id is some(one) and listed.has(one))
+}
+
+// Feeds the kinds until each has been listed for 2,000 readings, and returns their identifiers.
+// It's none if they haven't all been found in time.
+pub fn Either.settle(edit self, edit rng: Rng, kinds: [Kind]) -> List<Int?>? {
+  var steady = 0
+  needed = 2000 + rng.below(256)
+  while steady < needed or not @lists(@ids_of(kinds)) {
+    if @fitter.count >= 10_000 { return none }
+    before = @ids()
+    @feed(edit rng, kinds, 10)
+    steady = if @ids() == before and before.size == kinds.size { steady + 10 } else { 0 }
+  }
+
+  @ids_of(kinds)
+}
