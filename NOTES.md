@@ -15,7 +15,7 @@ None.
 9. A kind of reading that keeps coming keeps its identifier when a clearly different kind arrives. README.md gives the limit.
 10. A few wild readings don't change the shape of a kind that I already have. README.md gives the limit.
 11. A kind that has moved leaves no hump where it was. README.md gives the limit.
-12. A rare hump that stays put keeps its identifier while a common one drifts away. README.md gives the limit.
+12. A rare hump that stays put keeps its identifier while a common one drifts away, even beside a third kind, on a full fitter or with timeouts. README.md gives the limit.
 13. A long-tailed fitter lists each long-tailed kind as one hump. README.md gives the limit.
 14. A long-tailed fitter never gives me a center, boundary or percentile that it would refuse as a reading, or a spread that isn't finite.
 15. A percentile has my fraction of the hump's curve below it, or else is the nearest reading that the fitter accepts. Asking for one changes nothing.
@@ -30,7 +30,7 @@ On a long-tailed fitter, the distances here are counted on its scale, ln(reading
 - A wild reading that is overlooked adds to `count` and can suggest a hump, but is in no hump's share. Any other reading that is more than five spreads from a hump pulls on it as if it were five away. The first 32 readings are the exception, so a wild one among them distorts the fit until a refit wins. That usually takes a few hundred readings, but a rare hump that has taken in a wild reading can stay too wide for about 2,000.
 - It takes about three similar readings among the last 256 to suggest a new hump. A hump built from so few then has to predict at least three fresh ones before it's listed, and to account for six or more in all. Wild readings that keep coming can earn one.
 - A merge doesn't win a tie. Two humps that describe one kind of reading predict almost as well as their merger, so they can last a long time.
-- A refit with the same number of humps can also win, with a lead of 24. Centers and spreads then jump. After a refit of any size wins, the fit rests on the readings that it was built from and tried on, and its memory fills again from there.
+- A refit with the same number of humps can also win, with a lead of 24. Centers and spreads then jump. After a refit of any size wins, the fit rests on the readings that it was built from and tried on, and its memory fills again from there. But a hump with fewer than 16 of those readings keeps its shape, unless they clearly show that it has changed.
 - A hump that moves abruptly by several spreads may be blurred, or listed twice, for a few hundred readings. A small one may be blurred for a few thousand.
 - When humps split or merge, an identifier goes to the successor most like that hump as it was 256 to 512 readings earlier. A hump with up to an eighth of the readings is remembered for longer if its curve is stretched or carried off: until the curve is back, another hump drifts in, or it has missed 20 readings in a row. Only a reading that is clearly its own counts, and not a neighbor's.
 - An identifier that would otherwise be retired goes to a new hump within five spreads of how the old one looked when it last rested on eight readings or more.

@@ -1,6 +1,6 @@
 // Fits a mixture to a batch of readings by repeated passes of expectation maximization.
 
-import ./curve { Curve }
+import ./curve { Curve, least_weight }
 import ./mixture { Mixture }
 import ./scale { Scale }
 
@@ -9,6 +9,10 @@ const settled_gain = 0.15
 
 // A pass widens a curve at most fivefold, so it can take this many to rise from a tiny floor.
 const most_passes = 250
+
+// A curve with less weight than this in a batch may be no more than strays, and the tails of its
+// neighbors.
+pub const thin_weight = 16.0
 
 // A curve with less weight than this in the batch keeps its spread. Otherwise it would shrink onto
 // a single reading, and seem to explain it perfectly.
@@ -37,6 +41,10 @@ pub fn refine(start: Mixture, readings: [F64]) -> Mixture {
 
   mixture
 }
+
+// What a curve could gain just by fitting noise. This is the Bayesian information criterion's
+// charge for its three numbers.
+pub fn charge(readings: [F64]) -> F64 { 1.5 * F64(readings.size).ln() }
 
 // Estimates what a pass gained from how far the curves moved. That's cheaper than scoring the
 // readings again, and a wild one can't drown out the rest.
@@ -73,6 +81,8 @@ fn Tally.add(edit self, pull: F64, portion: F64) {
 }
 
 fn Tally.move(self, curve: Curve, scale: Scale) -> Curve {
+  if curve.hold == :shape { return Curve { ..curve, weight: max(@weight, least_weight) } }
+
   shift = if @weight < weight_for_a_center { 0.0 } else { @pulls / @weight }
   variance = if @weight < weight_for_a_spread {
     curve.variance()

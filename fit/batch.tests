@@ -48,3 +48,10 @@ test "a curve comes to readings that are all out of its reach, however far away 
   fitted = refine(start, near_ten()).curves[0]
   expect fitted.center.is_near(10.0, 1e-6) and fitted.spread.is_near(1.0, 1e-6)
 }
+
+test "a held curve keeps its shape, and its weight counts its readings" {
+  held = Curve { center: 99.0, spread: 2.0, weight: 30.0, hold: :shape }
+  start = Mixture(starting_at([10.0], 2.0).curves + [held], Scale(0.001))
+  (count, weight) = each((0, 1.0), (5, 5.0))
+  expect refine(start, near_ten() + List.filled(count, 100.0)).curves[1] == Curve { ..held, weight }
+}

@@ -8,7 +8,14 @@ const reach = 5.0
 
 // A curve that gets no readings keeps this much weight. It can then come back, and it goes on
 // costing its mixture something, so that a trial without it can win.
-const least_weight = 1.0
+pub const least_weight = 1.0
+
+// A held curve's shape rests on more readings than its weight counts. So it learns each new one as
+// if it had at least this much.
+const held_weight = 12.0
+
+// What a refit has to leave as it is.
+pub type Hold = free | shape
 
 pub data Curve {
   center: F64,
@@ -17,6 +24,7 @@ pub data Curve {
   weight: F64,
   // The number of readings since the last one that was mostly this curve's.
   idle: Int = 0,
+  hold: Hold = :free,
 } where center.is_finite()
 
 // Makes a curve whose spread is at least the floor.
@@ -71,10 +79,11 @@ pub fn Curve.pull(self, reading: F64) -> F64 {
 // its old weight that it remembers.
 pub fn Curve.after(self, reading: F64, portion: F64, kept: F64, scale: Scale) -> Curve {
   weight = max(@weight * kept, least_weight) + portion
-  step = portion / weight
+  step = portion / if @hold == :free { weight } else { max(weight, held_weight) }
   pull = @pull(reading)
   variance = (1.0 - step) * (@variance() + step * pull * pull)
-  Curve(@center + step * pull, variance, weight, scale, if portion > 0.5 { 0 } else { @idle + 1 })
+  idle = if portion > 0.5 { 0 } else { @idle + 1 }
+  Curve { ..Curve(@center + step * pull, variance, weight, scale, idle), hold: @hold }
 }
 
 // Zero for curves of the same shape, and larger the less they overlap. This is the Bhattacharyya
@@ -83,6 +92,11 @@ pub fn Curve.distance(self, other: Curve) -> F64 {
   gap = @center - other.center
   variances = @variance() + other.variance()
   gap * gap / (4.0 * variances) + (variances / (2.0 * @spread * other.spread)).ln() / 2.0
+}
+
+// The distance between the centers, in spreads of the wider curve.
+pub fn Curve.spreads_from(self, other: Curve) -> F64 {
+  (@center - other.center).abs() / max(@spread, other.spread)
 }
 
 pub fn Curve.reaches(self, reading: F64) -> Bool { (reading - @center).abs() <= reach * @spread }

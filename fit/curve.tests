@@ -62,3 +62,9 @@ test "standard scores agree with Python's statistics.NormalDist" {
 test "the standard score is zero at a half, and is found for the smallest float" {
   expect standard_score(0.5) == 0.0 and standard_score(5e-324).is_near(-38.47, 0.02)
 }
+
+test "a held curve learns as if it had a weight of 12, but its own weight still counts" {
+  (weight, center) = each((2.0, 1.0 / 12.0), (19.0, 1.0 / 20.0))
+  curve = Curve { center: 0.0, spread: 1.0, weight, hold: :shape }.after(1.0, 1.0, 1.0, Scale(0.01))
+  expect curve.center == center and curve.weight == weight + 1.0 and curve.hold == :shape
+}

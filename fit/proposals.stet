@@ -1,8 +1,9 @@
 // Chooses which mixtures are worth a trial. Everything here is judged on readings that it has
 // learned, so it only suggests. A poor suggestion loses its trial.
 
-import ./batch { refine, weight_for_a_spread }
+import ./batch { charge, refine, thin_weight, weight_for_a_spread }
 import ./curve { Curve, is_own }
+import ./holds { with_holds }
 import ./mixture { Mixture }
 import ./roster { small_share }
 import ./trial { Par, Probation, Trial, covers_another, is_controlled, lead_over, most_strays }
@@ -16,10 +17,6 @@ const longest_absence = 2000
 // A curve may be moved once it has missed this many readings, going by its share. That asks less
 // than dropping it does, since it's only tried if a new place is also waiting.
 const fewest_to_move = 3.0
-
-// A curve with less weight than this in a batch may be no more than strays, and the tails of its
-// neighbors.
-const thin_weight = 16.0
 
 // A hump with a smaller share than this often has five recent readings or fewer, as strays do.
 const rare_share = 1.0 / 32.0
@@ -44,20 +41,23 @@ const regrouping_margin = 3.5
 // `homes` has the small hump that each curve has left behind, if any, and each of those gets a
 // trial too.
 pub fn challengers(
-  fit: Mixture,
+  current: Mixture,
   known: [Curve],
   recent: [F64],
   limit: Int,
   homes: [Curve?] = [],
 ) -> List<Trial> {
-  require recent.size > 2 * most_strays, fit.size() <= limit, known.size == fit.size()
+  require recent.size > 2 * most_strays, current.size() <= limit, known.size == current.size()
 
   claim every trial in result {
-    trial.lead == 0.0 and trial.mixture.curves.size <= limit and trial.mixture.scale == fit.scale
+    trial.lead == 0.0
+      and trial.mixture.curves.size <= limit
+      and trial.mixture.scale == current.scale
   }
 
-  claim every trial in result { is_controlled(trial, fit.curves.size) }
+  claim every trial in result { is_controlled(trial, current.curves.size) }
 
+  fit = with_holds(current, recent)
   rare = rare_curves(known)
   spared = spared_curves(fit, known, recent)
   var first = challenger(fit, rare, spared, recent, limit)
@@ -67,7 +67,7 @@ pub fn challengers(
   if first.mixture.size() <= fit.size() and not keeps_all(first.mixture, spared) {
     tame = recent.filter(reading => fit.reaches(reading))
     if 0 < recent.size - tame.size <= most_strays {
-      first = challenger(fit, rare, spared, tame, limit)
+      first = challenger(with_holds(current, tame), rare, spared, tame, limit)
     }
   }
 
@@ -289,7 +289,8 @@ fn reduction(fit: Mixture, refit: Mixture, spared: [Curve], recent: [F64]) -> Mi
 
   // A rare curve is also gone if the passes drew it off to stand in for the one that was removed.
   keeps_rare = every at, curve in start.curves {
-    curve.weight >= rare_weight or reduced.curves[at].weight < thin_weight
+    now = reduced.curves[at]
+    curve.weight >= rare_weight or (now.weight < thin_weight and now.touches(curve))
   }
 
   if keeps_rare and keeps_all(reduced, spared) { reduced } else { none }
@@ -332,7 +333,8 @@ fn moves(fit: Mixture, recent: [F64]) -> List<Mixture> {
     options.append(with_extra_curve(refine(fit.replacing([at], []), recent), recent))
   }
 
-  options.filter(option => option.curves[0].weight < thin_weight)
+  // A place that another curve already covers isn't new.
+  options.filter(option => option.curves[0].weight < thin_weight and is_distinct(option.curves, 0))
 }
 
 // What a trial with an extra curve has to beat. Strays stretch the refit, and then even a needless
@@ -434,19 +436,22 @@ pub fn merger(fit: Mixture, known: [Curve], latest: [F64]) -> Mixture? {
 // date.
 fn spared_curves(fit: Mixture, known: [Curve], readings: [F64]) -> List<Curve> {
   var spared = List<Curve>()
-  for at, hump in known {
-    is_distinct = every other, near in known {
-      other == at or min(hump.misfit(near.center), near.misfit(hump.center)) > 4.0
-    }
-
+  for at in 0..known.size {
     // A common hump is seen to have stopped long before its last reading is out of date.
     curve = fit.curves[at]
     share = curve.weight / fit.weight()
     has_stopped = share > small_share and F64(curve.idle) * share >= fewest_to_judge
-    if is_distinct and not has_stopped and is_seen(known, at, readings) { spared.push(curve) }
+    if is_distinct(known, at) and not has_stopped and is_seen(known, at, readings) {
+      spared.push(curve)
+    }
   }
 
   spared
+}
+
+// Whether the curve at `at` is more than two spreads from every other.
+fn is_distinct(curves: [Curve], at: Int) -> Bool {
+  every other, near in curves { other == at or near.spreads_from(curves[at]) > 2.0 }
 }
 
 // Whether the hump at `at` has a reading of its own, within three spreads.
@@ -582,10 +587,6 @@ fn with_reborn(mixture: Mixture, at: Int, recent: [F64]) -> Mixture {
 
   refine(with_newborn(mixture.replacing([at], []), recent), recent)
 }
-
-// What a curve could gain just by fitting noise. This is the Bayesian information criterion's
-// charge for its three numbers.
-fn charge(readings: [F64]) -> F64 { 1.5 * F64(readings.size).ln() }
 
 // Ranks the options by the lead that they'd have over `baseline`, less the charge for their curves.
 fn best_of(options: [Mixture], baseline: Mixture, readings: [F64]) -> Mixture {

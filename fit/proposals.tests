@@ -232,7 +232,7 @@ test "a refit doesn't stretch a hump over five wild readings, but it does over s
   (count, is_sharp) = each((1, true), (5, true), (6, false))
   fit = mixture_of([bell(10.0, 1.0, 980.0), bell(50.0, 2.0, 20.0)])
   trial = challenger_for(fit, around(10.0, 240) + around(50.0, 5) + around(70.0, count), 2)
-  expect (shapes(trial) == [(10.0, 1.0), (50.0, 1.0)]) == is_sharp
+  expect (shapes(trial) == [(10.0, 1.0), (50.0, 2.0)]) == is_sharp
 }
 
 test "each of two common neighbors has to pay its way, but not if they're far apart" {
@@ -299,4 +299,14 @@ test "a full fit is only regrouped if that does better than chance could explain
   recent = around(10.0, lowest) + around(30.0, 96) + around(50.0, highest)
   wide = challenger_for(fit, recent, 2).mixture.curves.max_by(curve => curve.spread)
   expect (wide else panic("there are curves")).center.is_near(widest, 7.0)
+}
+
+test "a rare curve isn't drawn off to stand in for a small one that is dropped" {
+  fit = mixture_of([bell(10.0, 1.0, 947.0), bell(30.0, 1.0, 3.0), bell(60.0, 1.0, 50.0)])
+  expect challenger_for(fit, around(10.0, 244) + around(60.0, 12)).mixture.size() == 3
+}
+
+test "a curve isn't moved to a place that another one covers" {
+  fit = mixture_of([bell(10.0, 1.0, 980.0), Curve { ..bell(-500.0, 1.0, 20.0), idle: 256 }])
+  expect moves(fit, around(10.0, 256)) == []
 }
