@@ -3,7 +3,7 @@
 import humps { Fitter, Limit }
 import random { Rng }
 import ./paths { hump_on_scale }
-import ./streams { Kind, draw, ids, kind }
+import ./streams { Kind, between, draw, ids, kind }
 
 // On a long-tailed fitter, a place of 0 is at `origin` on the scale, and one of 1 is `unit` higher.
 // That leaves room for places from -200 to 4,000.
@@ -67,4 +67,27 @@ pub fn Either.settle(edit self, edit rng: Rng, kinds: [Kind]) -> List<Int?>? {
   }
 
   @ids_of(kinds)
+}
+
+// Kinds in any order, each six spreads or a little more from the next. The first has a spread of 10
+// and the given share, the second takes what is left, and any others have 2 to 4%.
+pub fn draw_around(edit rng: Rng, share: F64, count: Int) -> List<Kind> {
+  var kinds = List.filled_by(count, _ => {
+    kind(0.0, [1.0, 10.0, 10.0, 30.0][rng.below(4)], between(edit rng, 0.02, 0.04))
+  })
+
+  kinds[0] = kind(0.0, 10.0, share)
+  if count > 1 { kinds[1].share += 1.0 - kinds.sum(one => one.share) }
+
+  var order = List.filled_by(count, at => at)
+  rng.shuffle(edit order)
+  gap = if rng.chance(0.5) { 6.0 } else { between(edit rng, 6.0, 20.0) }
+  for rank, at in order {
+    for below in order[..rank] {
+      clear = kinds[below].center + gap * max(kinds[at].spread, kinds[below].spread)
+      kinds[at].center = max(kinds[at].center, clear)
+    }
+  }
+
+  kinds
 }

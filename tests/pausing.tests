@@ -1,8 +1,10 @@
 // Streams in which a kind becomes rarer, pauses or stops.
 
 import humps { Fitter }
+import random { Rng }
+import ./either { Either, draw_around }
 import ./service { roll_kind_and_bell }
-import ./streams { ids }
+import ./streams { Kind, between, count_passes, ids }
 
 fn rolled(edit seed: Int, slow_percent: Int) -> F64 {
   (chosen, offset) = roll_kind_and_bell(edit seed)
@@ -39,4 +41,72 @@ test "a slow path that stops is dropped" {
   fast = ids(fitter)[0]
   for _ in 0..2000 { fitter.add(rolled(edit seed, 0)) }
   expect ids(fitter) == [fast]
+}
+
+// The first kind has this share, and the second has the difference.
+fn with_share(kinds: [Kind], share: F64) -> List<Kind> {
+  var changed = copy kinds
+  changed[1].share += kinds[0].share - share
+  changed[0].share = share
+  changed
+}
+
+// Two to four settled kinds, of which the first has from `least` to 90% of the readings. The
+// fitter may be full. It's none if they were never listed.
+fn settled(edit rng: Rng, least: F64) -> (Either, List<Kind>, List<Int?>)? {
+  share = between(edit rng, least, 0.9)
+  count = 2 + rng.below(3)
+  kinds = draw_around(edit rng, share, count)
+  var stream = Either(edit rng, if rng.chance(0.5) { count } else { 5 })
+  before = try stream.settle(edit rng, kinds)
+  (stream, kinds, before)
+}
+
+fn stays_listed(
+  edit stream: Either,
+  edit rng: Rng,
+  kinds: [Kind],
+  ids: [Int?],
+  count: Int,
+) -> Bool {
+  for _ in 0..count / 10 {
+    stream.feed(edit rng, kinds, 10)
+    if not stream.lists(ids) { return false }
+  }
+
+  true
+}
+
+test "every kind keeps its identifier when one falls to 2%, whatever it had and wherever it is" {
+  set_time_limit(120s)
+  kept = count_passes(1, (edit rng) => {
+    var (stream, kinds, before) = try settled(edit rng, 0.1)
+    stays_listed(edit stream, edit rng, with_share(kinds, 0.02), before, 5000)
+      and stream.ids_of(kinds) == before
+  })
+
+  expect kept >= 95
+}
+
+test "a pause of 400 readings is safe, whatever the kind's share" {
+  set_time_limit(120s)
+  kept = count_passes(2, (edit rng) => {
+    var (stream, kinds, before) = try settled(edit rng, 0.02)
+    stays_listed(edit stream, edit rng, with_share(kinds, 0.0), before, 400)
+      and stays_listed(edit stream, edit rng, kinds, before, 1000)
+      and stream.ids_of(kinds) == before
+  })
+
+  expect kept >= 95
+}
+
+test "a common kind that stops has usually gone 1,000 readings later, and only that kind" {
+  set_time_limit(120s)
+  gone = count_passes(3, (edit rng) => {
+    var (stream, kinds, before) = try settled(edit rng, 0.1)
+    stays_listed(edit stream, edit rng, with_share(kinds, 0.0), before[1..], 1000)
+      and stream.ids().size == kinds.size - 1
+  })
+
+  expect gone >= 80
 }
