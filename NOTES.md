@@ -23,6 +23,7 @@ None.
 17. A limit that is refused changes nothing. Nor does setting the limit that the fitter already has, then or later.
 18. Once there's room under the limit, kinds that had to share a hump are told apart as more readings arrive.
 19. A full fitter doesn't keep changing which steady kinds share a hump. README.md gives the limit.
+20. A kind that becomes rarer, or pauses, stays listed under its identifier. README.md gives the limit.
 
 ## Other rules that a user would notice
 On a long-tailed fitter, the distances here are counted on its scale, ln(reading + floor).
@@ -38,6 +39,7 @@ On a long-tailed fitter, the distances here are counted on its scale, ln(reading
 - A hump that has had none of the last 256 readings, and has missed about three of its own, may be taken to have moved if a small newcomer arrives. So one with 1% of the readings or less loses its identifier that way in up to 6 of 100 streams.
 - Humps that drift the same way keep their identifiers, unless they move so fast that they blur into one. For two that are six spreads apart, that takes about a spread in 100 readings.
 - Setting the limit can end a trial. A lower one ends those that have too many humps, and giving a full fitter room ends its refits, which could trade an old hump for a new one. Setting it back doesn't revive them, so that change may show a little later.
+- A hump within 3.5 spreads of another isn't waited for, so a pause of about 100 readings can lose it. Nor is a hump whose curve follows readings that have appeared somewhere new, since it may have moved.
 - A hump's share never falls much below one reading's worth, so one whose readings have stopped stays faintly listed until a trial drops it. That can take over 10,000 readings for a 2% hump about four spreads from a common one, whose tail feeds it. About 1 in 100 small humps that move away from a close neighbor leave such a hump behind.
 - Boundaries are given only out to three spreads beyond the outermost humps. Far enough out, the widest hump is the likeliest on both sides, and `memberships` and `likeliest` say so.
 - A long-tailed fitter's answers pass through a logarithm, so a repeated 1000 may be listed as 999.9999999999999. Readings that agree to about 14 digits are the same to it.

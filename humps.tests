@@ -151,6 +151,7 @@ test "a refusal names the range and the reading" {
 test "a round starts a merger of each style, for the curve that its own readings didn't need" {
   var fitter = Fitter.new(1.0)
   for at in 0..1023 { fitter.add(F64(at % 2) * 100.0) }
+  for _ in 0..512 { fitter.fit.learn(0.0, 1000) }
   fitter.trials.clear()
   fitter.recent = List.filled(128, 100.0) + List.filled(127, 0.0)
   fitter.add(0.0)

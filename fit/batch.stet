@@ -29,7 +29,8 @@ const long_shift = 3.0
 // curve stays that wide until the next pass, or it would collapse far from all of its readings.
 const rounding = 1e-14
 
-// Returns the mixture that the passes lead to from `start`. Its weights count only these readings.
+// Returns the mixture that the passes lead to from `start`. Its weights count only these readings,
+// unless they are held.
 pub fn refine(start: Mixture, readings: [F64]) -> Mixture {
   claim result.size() == start.size() and identical(result.scale, start.scale)
 
@@ -81,6 +82,7 @@ fn Tally.add(edit self, pull: F64, portion: F64) {
 }
 
 fn Tally.move(self, curve: Curve, scale: Scale) -> Curve {
+  if curve.hold == :shape_and_weight { return curve }
   if curve.hold == :shape { return Curve { ..curve, weight: max(@weight, least_weight) } }
 
   shift = if @weight < weight_for_a_center { 0.0 } else { @pulls / @weight }

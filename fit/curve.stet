@@ -15,7 +15,7 @@ pub const least_weight = 1.0
 const held_weight = 12.0
 
 // What a refit has to leave as it is.
-pub type Hold = free | shape
+pub type Hold = free | shape | shape_and_weight
 
 pub data Curve {
   center: F64,

@@ -37,3 +37,10 @@ test "a curve isn't held if it has never rested on four readings, or is close to
 
   expect hold_on(curve, []) == hold
 }
+
+test "a curve's weight is held too, from when it has missed 8 readings until 500 have gone" {
+  (idle, hold): (Int, Hold) =
+    each((63, :shape), (64, :shape_and_weight), (499, :shape_and_weight), (500, :shape))
+
+  expect hold_on(Curve { ..bell(20.0, 125.0), idle }, []) == hold
+}

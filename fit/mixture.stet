@@ -29,6 +29,8 @@ pub fn Mixture.size(self) -> Size { @curves.size }
 
 pub fn Mixture.weight(self) -> F64 { @curves.sum(curve => curve.weight) }
 
+pub fn Mixture.share_of(self, curve: Curve) -> F64 { curve.weight / @weight() }
+
 // A copy without the curves at the positions in `removed`, and with those in `added`, which are
 // widened to the floor if they're narrower.
 pub fn Mixture.replacing(self, removed: [Int], added: [Curve]) -> Mixture {

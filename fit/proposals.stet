@@ -3,13 +3,10 @@
 
 import ./batch { charge, refine, thin_weight, weight_for_a_spread }
 import ./curve { Curve, is_own }
-import ./holds { with_holds }
+import ./holds { awaited_by_challengers, awaited_by_mergers, fewest_to_judge, overdue, with_holds }
 import ./mixture { Mixture }
 import ./roster { small_share }
 import ./trial { Par, Probation, Trial, covers_another, is_controlled, lead_over, most_strays }
-
-// A curve that expects fewer recent readings than this could be missing from them by chance.
-const fewest_to_judge = 8.0
 
 // But a curve that has had none of this many readings is gone, or too rare to have been found.
 const longest_absence = 2000
@@ -251,7 +248,7 @@ fn candidates(
   claim not result.is_empty()
   claim every option in result { option.curves.size <= limit and option.scale == fit.scale }
 
-  var options: List<Mixture> = [refit]
+  var options = List<Mixture>()
   if fit.size() < limit { options.append(with_extra_curve(refit, recent)) }
 
   // A small curve that has taken in a neighbor's tail hardly narrows again, so it's also tried
@@ -270,7 +267,8 @@ fn candidates(
     options.append(regroupings(fit, refit, recent))
   }
 
-  options
+  // Any option would gain by splitting or merging away a curve that has weight but no readings.
+  [refit] + options.filter(option => overdue(option) == overdue(refit))
 }
 
 // The best refit with one curve fewer, unless that would lose a hump whose readings still come.
@@ -293,7 +291,11 @@ fn reduction(fit: Mixture, refit: Mixture, spared: [Curve], recent: [F64]) -> Mi
     curve.weight >= rare_weight or (now.weight < thin_weight and now.touches(curve))
   }
 
-  if keeps_rare and keeps_all(reduced, spared) { reduced } else { none }
+  if keeps_rare and keeps_all(reduced, spared + awaited_by_challengers(fit)) {
+    reduced
+  } else {
+    none
+  }
 }
 
 // The ways to have two humps share a curve, and use the other elsewhere. That costs an identifier.
@@ -324,6 +326,7 @@ fn moves(fit: Mixture, recent: [F64]) -> List<Mixture> {
   var options = List<Mixture>()
   if fit.size() == 1 { return options }
   for at, curve in fit.curves {
+    if curve.hold == :shape_and_weight { continue }
     missed = F64(curve.idle) * curve.weight / fit.weight()
     if curve.idle < recent.size or (missed < fewest_to_move and curve.idle <= longest_absence) {
       continue
@@ -426,7 +429,7 @@ pub fn merger(fit: Mixture, known: [Curve], latest: [F64]) -> Mixture? {
     smaller.curves.size < fit.curves.size and smaller.scale == fit.scale
   }
 
-  spared = spared_curves(fit, known, latest)
+  spared = spared_curves(fit, known, latest) + awaited_by_mergers(fit)
   options = with_one_fewer(fit, _ => true).filter(option => keeps_all(option, spared))
   if options.is_empty() { none } else { best_of(options, fit, latest) }
 }

@@ -11,6 +11,9 @@ fn around(center: F64, count: Int) -> List<F64> {
   List.filled_by(count, at => center + offsets[at % offsets.size])
 }
 
+// The curve, once it has missed too many readings to be waited for.
+fn stopped(curve: Curve) -> Curve { Curve { ..curve, idle: 500 } }
+
 fn challenger_for(fit: Mixture, recent: [F64], limit: Int = 5) -> Trial {
   challengers(fit, fit.curves, recent, limit)[0]
 }
@@ -97,7 +100,7 @@ test "a challenger drops a rare curve only once it has missed 2,000 readings" {
 
 test "a curve is only rare to a challenger if it expects fewer than 8 of the readings" {
   (weight, size) = each((7.9, 2), (8.0, 1))
-  fit = mixture_of([bell(10.0, 1.0, 256.0 - weight), bell(500.0, 1.0, weight)])
+  fit = mixture_of([bell(10.0, 1.0, 256.0 - weight), stopped(bell(500.0, 1.0, weight))])
   expect challenger_for(fit, around(10.0, 256)).mixture.size() == size
 }
 
@@ -126,7 +129,7 @@ test "at the limit, a needless curve is moved to where it's needed, and is on pr
 
 test "a merger drops the curve that the latest readings don't need, and leaves the others alone" {
   kept = [bell(10.0, 1.0, 600.0), bell(90.0, 1.0, 300.0)]
-  fit = mixture_of(kept + [bell(500.0, 1.0, 100.0)])
+  fit = mixture_of(kept + [stopped(bell(500.0, 1.0, 100.0))])
   expect merger(fit, fit.curves, around(10.0, 64) + around(90.0, 32)) == mixture_of(kept)
   expect merger(mixture_of(kept[..1]), kept[..1], around(10.0, 64)) is none
 }
@@ -170,7 +173,11 @@ test "another extra curve is only tried beside it if that explains clearly more"
 
 test "a merger spares a small hump that has readings, unless it's much the same as another" {
   (center, readings, is_spared) = each((60.0, 1, true), (60.0, 0, false), (51.5, 1, false))
-  fit = mixture_of([bell(10.0, 1.0, 900.0), bell(50.0, 1.0, 50.0), bell(center, 1.0, 50.0)])
+  fit = mixture_of([
+    bell(10.0, 1.0, 900.0),
+    bell(50.0, 1.0, 50.0),
+    stopped(bell(center, 1.0, 50.0)),
+  ])
   latest = around(10.0, 112) + around(50.0, 1) + around(center, readings)
   expect (merger(fit, fit.curves, latest) is none) == is_spared
 }
@@ -187,11 +194,26 @@ test "a challenger doesn't merge two small humps, however little that would cost
   expect shapes(challenger_for(fit, recent)).map(((center, _)) => center) == [10.0, 50.0, 56.0]
 }
 
-test "a common hump is spared until it has missed 8 readings" {
+test "a common hump that is close to another is spared until it has missed 8 readings" {
   (idle, is_spared) = each((15, true), (16, false))
-  fit = mixture_of([bell(10.0, 1.0, 500.0), Curve { ..bell(50.0, 1.0, 500.0), idle }])
-  latest = around(50.0, 56) + around(10.0, 72)
+  fit = mixture_of([bell(10.0, 1.0, 500.0), Curve { ..bell(13.0, 1.0, 500.0), idle }])
+  latest = around(13.0, 56) + around(10.0, 72)
   expect (merger(fit, fit.curves, latest) is none) == is_spared
+}
+
+test "no merger starts that could drop a hump before it has paused for 500 readings" {
+  (weight, idle, is_spared) =
+    each((500.0, 475, true), (500.0, 476, false), (62.5, 307, true), (62.5, 308, false))
+
+  fit = mixture_of([bell(10.0, 1.0, 1000.0 - weight), Curve { ..bell(50.0, 1.0, weight), idle }])
+  expect (merger(fit, fit.curves, around(10.0, 128)) is none) == is_spared
+}
+
+test "a challenger neither drops an overdue hump nor makes it faint, until 500 readings have gone" {
+  (idle, weights): (Int, List<F64>) = each((499, [128.0, 256.0]), (500, [256.0]))
+  fit = mixture_of([bell(10.0, 1.0, 500.0), Curve { ..bell(50.0, 1.0, 500.0), idle }])
+  trial = challenger_for(fit, around(10.0, 256), each(2, 5))
+  expect trial.mixture.curves.map(curve => curve.weight).sorted() == weights
 }
 
 fn neighbors() -> Mixture { mixture_of([bell(10.0, 1.0, 500.0), bell(14.0, 1.0, 500.0)]) }

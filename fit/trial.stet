@@ -4,7 +4,7 @@ import ./mixture { Mixture }
 
 // The lead that changes the number of humps. Scores are natural logarithms, so the trial has found
 // its fresh readings about 160,000 times as likely as the current fit did.
-const winning_lead = 12.0
+pub const winning_lead = 12.0
 
 // Up to this many readings that are unlike the rest, or strays, must not leave a hump behind.
 pub const most_strays = 5

@@ -32,7 +32,7 @@ test "most streams show a change within half as long again as README.md calls ty
     (fast, fast_and(18.0, 2.0, 0.5), 400),
     (fast, fast_and(90.0, 15.0, 0.01), 1000),
     (fast, fast_and(90.0, 15.0, 0.005), 3300),
-    (fast_and_slow(), fast, 300),
+    (fast_and_slow(), fast, 600),
     (fast_and(90.0, 15.0, 0.02), fast, 1400),
   )
 
