@@ -1,8 +1,10 @@
 // Streams in which a kind stays put, and gets narrower or wider.
 
 import humps { Fitter }
+import random { Rng }
+import ./either { Either, draw_around }
 import ./service { roll_kind_and_bell }
-import ./streams { ids }
+import ./streams { Kind, between, count_passes, ids, kind }
 
 fn rolled(edit seed: Int, spread: F64) -> F64 { 200.0 + spread * roll_kind_and_bell(edit seed).1 }
 
@@ -18,4 +20,44 @@ test "a kind whose jitter is fixed keeps its identifier" {
   for _ in 0..5000 { fitter.add(rolled(edit seed, 6.0)) }
   [hump] = fitter.humps() else panic("there is one hump")
   expect hump.id == before and 199.0 <= hump.center <= 201.0 and 5.0 <= hump.spread <= 7.0
+}
+
+// Whether just the same kinds are listed, under the same identifiers, 5,000 readings after the
+// first one's spread changes. It's none if they were never listed.
+fn keeps_identifiers(edit rng: Rng, take kinds: List<Kind>, from: F64, to: F64) -> Bool? {
+  var stream = Either(edit rng)
+  kinds[0].spread = from
+  before = try stream.settle(edit rng, kinds)
+  kinds[0].spread = to
+  stream.feed(edit rng, kinds, 5000)
+  stream.ids().size == kinds.size and stream.ids_of(kinds) == before
+}
+
+test "a kind that gets narrower or wider keeps its identifier, whatever its share and company" {
+  set_time_limit(120s)
+  gets_wider = each(false, true)
+  kept = count_passes(1, (edit rng) => {
+    count = 1 + rng.below(4)
+    share = if count == 1 {
+      1.0
+    } else if rng.chance(0.5) {
+      0.9
+    } else {
+      between(edit rng, 0.02, 0.9)
+    }
+
+    kinds = draw_around(edit rng, share, count)
+    narrow = if rng.chance(0.5) { 1.0 } else { between(edit rng, 1.0, 5.0) }
+    (from, to) = if gets_wider { (narrow, 10.0) } else { (10.0, narrow) }
+    keeps_identifiers(edit rng, kinds, from, to)
+  })
+
+  expect kept >= 95
+}
+
+test "a kind that gets ten times wider doesn't lose its readings to a small, wide neighbor" {
+  set_time_limit(120s)
+  share = each(0.03, 0.9)
+  kinds = [kind(60.0, 1.0, share), kind(0.0, 10.0, 0.98 - share), kind(120.0, 10.0, 0.02)]
+  expect count_passes(2, (edit rng) => keeps_identifiers(edit rng, kinds, 1.0, 10.0)) >= 95
 }
