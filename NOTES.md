@@ -24,6 +24,7 @@ None.
 18. Once there's room under the limit, kinds that had to share a hump are told apart as more readings arrive.
 19. A full fitter doesn't keep changing which steady kinds share a hump. README.md gives the limit.
 20. A kind that becomes rarer, or pauses, stays listed under its identifier. README.md gives the limit.
+21. A kind that gets narrower or wider ends up as one hump, under its old identifier. README.md gives the limit.
 
 ## Other rules that a user would notice
 On a long-tailed fitter, the distances here are counted on its scale, ln(reading + floor).
@@ -36,6 +37,7 @@ On a long-tailed fitter, the distances here are counted on its scale, ln(reading
 - When humps split or merge, an identifier goes to the successor most like that hump as it was 256 to 512 readings earlier. A hump with up to an eighth of the readings is remembered for longer if its curve is stretched or carried off: until the curve is back, another hump drifts in, or it has missed 20 readings in a row. Only a reading that is clearly its own counts, and not a neighbor's.
 - An identifier that would otherwise be retired goes to a new hump within five spreads of how the old one looked when it last rested on eight readings or more.
 - So a small hump that jumps, or drifts by a spread in 500 readings or faster, can lose its identifier to a newcomer that soon takes its old place. For a 2% hump, soon is within about 2,000 readings.
+- A dropped hump's identifier can also go to a listed hump within two spreads, if that was first listed at least 1,000 readings after it, and less than 5,000 ago. That hump's own identifier is retired instead. So a newcomer that lies inside an older kind takes over its identifier, if the older kind soon stops.
 - A hump that has had none of the last 256 readings, and has missed about three of its own, may be taken to have moved if a small newcomer arrives. So one with 1% of the readings or less loses its identifier that way in up to 6 of 100 streams.
 - Humps that drift the same way keep their identifiers, unless they move so fast that they blur into one. For two that are six spreads apart, that takes about a spread in 100 readings.
 - Setting the limit can end a trial. A lower one ends those that have too many humps, and giving a full fitter room ends its refits, which could trade an old hump for a new one. Setting it back doesn't revive them, so that change may show a little later.

@@ -17,6 +17,13 @@ const most_missed = 20.0
 // A curve that rests on fewer readings than this can be several times too narrow, just by chance.
 const sure_weight = 8.0
 
+// A hump that has been listed for fewer readings than this may only be an older one in a new width.
+const longest_doubling = 5000
+
+// The older one has to have been listed for this many readings before that. Those that come sooner
+// are kinds that a new fitter has told apart.
+const least_seniority = 1000
+
 // `ids` has an identifier for each curve, by position.
 //
 // When a new kind of reading appears, it stretches the nearest curve until a trial gives it a curve
@@ -28,6 +35,8 @@ const sure_weight = 8.0
 // While a common hump drifts, refits keep winning, and each rebuilds a rare hump from two or three
 // readings. Its curves may then be too narrow to touch each other. So `surest` has each curve as it
 // last looked with enough readings behind it, or else with the most.
+//
+// `ages` has about how many readings each identifier has been listed for.
 pub type Roster {
   pub readonly ids: List<Int> = [1],
   pub readonly last_id: Int = 1,
@@ -35,7 +44,9 @@ pub type Roster {
   later: List<Curve> = [],
   homes: List<Home?> = [],
   surest: List<Curve> = [],
+  ages: List<Int> = [0],
 }
+  claim @ages.size == @ids.size
   claim every id in @ids { id <= @last_id }
   claim every i in 0..@ids.size {
     every j in 0..i { @ids[i] != @ids[j] }
@@ -51,6 +62,7 @@ pub fn Roster.new() -> Roster { Roster {} }
 // Records how the curves look, given the readings since the last call. Calls have to be far enough
 // apart for a trial to win in between.
 pub fn Roster.remember(edit self, curves: [Curve], readings: [F64]) {
+  for edit age in @ages { age += readings.size }
   @homes = List.filled_by(@earlier.size, at => @home_after(at, curves, readings))
   @earlier = replace(edit @later, copy curves)
   @surest = List.filled_by(curves.size, at => {
@@ -127,17 +139,18 @@ pub fn Roster.hand_over(edit self, current: [Curve], successors: [Curve]) {
   claim every id in @ids { (old @ids).has(id) or id > old @last_id }
 
   matches = forerunners(@known(current), current, @surest, successors)
+  namesakes = @namesakes(matches, @known(current), successors)
   var ids = List<Int>()
-  for to, forerunner in matches {
+  for to, namesake in namesakes {
     invariant every i in 0..to {
-      if matches[i] is some(from) {
+      if namesakes[i] is some(from) {
         ids[i] == @ids[from]
       } else {
         old @last_id < ids[i] <= @last_id
       }
     }
 
-    if forerunner is some(at) {
+    if namesake is some(at) {
       ids.push(@ids[at])
     } else {
       @last_id += 1
@@ -146,10 +159,39 @@ pub fn Roster.hand_over(edit self, current: [Curve], successors: [Curve]) {
   }
 
   @ids = ids
+  @ages = namesakes.map(namesake => if namesake is some(at) { @ages[at] } else { 0 })
   @earlier = inherited(@earlier, matches, successors)
   @later = inherited(@later, matches, successors)
   @surest = inherited(@surest, matches, successors)
   @homes = matches.map(forerunner => @kept_home(try forerunner))
+}
+
+// For each successor, the position of the curve whose identifier it gets. That's its forerunner,
+// with one exception. A kind that gets narrower or wider is often given a second curve, and then
+// its first is dropped. So an identifier that would be retired goes to a much younger hump in the
+// same place, whose own is retired instead.
+fn Roster.namesakes(self, matches: [Int?], known: [Curve], successors: [Curve]) -> List<Int?> {
+  require known.size == @ids.size, successors.size == matches.size
+  require is_matching(matches, known.size)
+
+  claim result.size == matches.size and is_matching(result, known.size)
+
+  var namesakes = copy matches
+  for from, was in known {
+    invariant namesakes.size == matches.size and is_matching(namesakes, known.size)
+
+    if namesakes.has(from) { continue }
+    doubles = List.filled_by(successors.size, to => to).filter(to => {
+      namesakes[to] is some(at)
+        and @ages[at] < longest_doubling
+        and @ages[at] <= @ages[from] - least_seniority
+        and was.spreads_from(successors[to]) <= 2.0
+    })
+
+    if doubles.min_by(to => was.distance(successors[to])) is some(to) { namesakes[to] = from }
+  }
+
+  namesakes
 }
 
 // A successor keeps its forerunner's past, since it may be stretched too.
@@ -171,14 +213,7 @@ fn forerunners(
   surest: [Curve],
   successors: [Curve],
 ) -> List<Int?> {
-  claim result.size == successors.size
-  claim every found in result {
-    if found is some(from) { 0 <= from < current.size }
-  }
-
-  claim every i in 0..result.size {
-    every j in 0..i { result[i] is none or result[i] != result[j] }
-  }
+  claim result.size == successors.size and is_matching(result, current.size)
 
   var pairs = List<(Int, Int, Bool)>()
   for from, curve in current {
@@ -209,4 +244,12 @@ fn forerunners(
 fn twin_of(successor: Curve, current: [Curve]) -> Int? {
   at = try current.find_min_by(curve => curve.distance(successor))
   if current[at].distance(successor) < twin_distance { at } else { none }
+}
+
+// Each match is the position of one of `size` curves, and no two are the same.
+fn is_matching(matches: [Int?], size: Int) -> Bool {
+  every i in 0..matches.size {
+    (if matches[i] is some(from) { 0 <= from < size } else { true })
+      and every j in 0..i { matches[i] is none or matches[i] != matches[j] }
+  }
 }

@@ -163,3 +163,17 @@ test "a successor that touches a curve comes before one that only touches it at 
   roster.hand_over(current, [common(0.0), bell(19.6, 0.1), bell(6000.0, 2000.0)])
   expect roster.ids == [1, 3, 2]
 }
+
+test "a dropped hump's identifier goes to a much younger one in the same place" {
+  (seniority, age, center, id) =
+    each((1000, 4999, 20.0, 1), (999, 4999, 20.0, 2), (1000, 5000, 20.0, 2), (1000, 4999, 20.1, 2))
+
+  (wide, narrow) = (bell(0.0, 10.0), bell(center))
+  var roster = Roster.new()
+  roster.remember([wide], List.filled(seniority, 0.0))
+  roster.hand_over([wide], [narrow, wide])
+  roster.remember([narrow, wide], List.filled(age, 0.0))
+  expect roster.ids == [2, 1]
+  roster.hand_over([narrow, wide], [narrow])
+  expect roster.ids == [id]
+}
