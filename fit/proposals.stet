@@ -27,6 +27,9 @@ const neighbor_distance = 3.2
 // With fewer readings than this left to them, the known humps have stopped or moved.
 const fewest_to_refit = 32
 
+// A kind that gets ten times wider keeps its readings within this many of its old spreads.
+const widest_reach = 40.0
+
 // A new grouping has to do better by this many standard errors. It has a chance every round, so
 // this has to be rare even over hundreds of them.
 const regrouping_margin = 3.5
@@ -81,16 +84,16 @@ pub fn challengers(
     small.all(was => trial.mixture.curves.any(now => was.misfit(now.center) <= 4.0))
   })
 
-  var homecomings = List<Trial>()
+  var rivals = widenings(fit, known, recent)
   for at, left in homes {
-    if left is some(home) { homecomings.push(homecoming(fit, at, home, rare, recent)) }
+    if left is some(home) { rivals.push(homecoming(fit, at, home, rare, recent)) }
   }
 
-  // An extra curve that is fitted to so few readings is often wide enough to live on the newcomer's
-  // tails, and could win first. So it has to be worth its charge over the hump as it was.
+  // An extra curve that is fitted to so few readings is often wide enough to live on another's
+  // tails, and could win first. So it has to be worth its charge over the known humps.
   trials.retain(trial => {
     trial.mixture.size() <= fit.size()
-      or homecomings.all(rival => lead_over(rival.mixture, trial.mixture, recent) >= charge(recent))
+      or rivals.all(rival => lead_over(rival.mixture, trial.mixture, recent) >= charge(recent))
   })
 
   // Only long-tailed fitters promise to tell rare kinds apart soon. These trials would change an
@@ -104,7 +107,7 @@ pub fn challengers(
     trials.insert(0, trial)
   }
 
-  homecomings + trials
+  rivals + trials
 }
 
 // A trial of the known humps, with a first curve for a newcomer that is clear of them all. It's
@@ -173,6 +176,51 @@ fn homecoming(fit: Mixture, at: Int, home: Curve, rare: [Curve], recent: [F64]) 
   rivals = controls(refine(fit, recent), rare, recent)
   terms = with_roll_call(probations(mixture, rare, recent), mixture, rare)
   Trial(mixture, :challenger, rivals, terms)
+}
+
+// Trials of the known humps, with one of them wider. A refit would give its farther readings to
+// whichever neighbor is wider already, so here each goes to the nearest center.
+fn widenings(fit: Mixture, known: [Curve], recent: [F64]) -> List<Trial> {
+  require known.size == fit.size()
+
+  claim every trial in result {
+    trial.lead == 0.0
+      and trial.mixture.curves.size == fit.curves.size
+      and trial.mixture.scale == fit.scale
+  }
+
+  var offsets = List.filled(known.size, List<F64>())
+  for reading in recent {
+    at = known.find_min_by(hump => (reading - hump.center).abs()) else panic("there are humps")
+    offset = (reading - known[at].center) / known[at].spread
+    is_anothers = any other, near in known { other != at and near.misfit(reading) <= 9.0 }
+    if offset.abs() < widest_reach and not is_anothers { offsets[at].push(offset) }
+  }
+
+  positions = List.filled_by(fit.size(), at => at)
+  var trials = List<Trial>()
+  for at, own in offsets {
+    var curves = copy known
+    curves[at].spread *= growth(own) else continue
+    trials.push(Trial(fit.replacing(positions, curves), :widening))
+  }
+
+  trials
+}
+
+// How many times wider a hump has become, given its readings' offsets in spreads. It's none if
+// that is less than twice, or if the far ones are mostly on one side, as a newcomer's would be.
+fn growth(offsets: [F64]) -> F64? {
+  far = offsets.filter(offset => offset.abs() > 2.0)
+  if F64(far.size) < weight_for_a_spread or root_mean_square(offsets) < 2.0 { return none }
+
+  // The near ones may have come before the change.
+  factor = root_mean_square(far)
+  if far.sum().abs() / F64(far.size) > 0.6 * factor { none } else { factor }
+}
+
+fn root_mean_square(offsets: [F64]) -> F64 {
+  (offsets.sum(offset => offset * offset) / F64(offsets.size)).sqrt()
 }
 
 fn partings(fit: Mixture, rare: [Curve], recent: [F64]) -> List<Trial> {

@@ -16,8 +16,12 @@ pub const most_strays = 5
 // Two humps that are really one predict almost exactly as their merger does. So a patient merger
 // doesn't forget while it's on trial, and pulls ahead once the readings show that one precise curve
 // does better than two rough ones. The other merger is for streams that never hold that still.
+//
+// A widening is judged as a challenger is. It has a style of its own so that it isn't ended in
+// favor of a refit that once got ahead, but has since become the same as the fit.
 pub table Style  | gain_cap: F64 | forgets: Bool {
   challenger     | 4.0           | true
+  widening       | 4.0           | true
   merger         | 0.25          | true
   patient_merger | 0.25          | false
 }
@@ -86,7 +90,7 @@ pub fn Par.new(fit: Mixture, reading: F64) -> Par {
 pub fn Par.edge(self, rival: Mixture, style: Style) -> F64 {
   // A gain is never more than the rival really did better by, and never decides a trial alone.
   claim if result > 0.0 { result <= rival.score(@reading) - @score and result <= 4.0 }
-  claim style == :challenger or not result > 0.25
+  claim style == :challenger or style == :widening or not result > 0.25
 
   // A loss counts in full, unless the reading is wild to both.
   claim if not @is_reached and not rival.reaches(@reading) {
