@@ -1,7 +1,10 @@
 // Streams with many clear kinds, and room for them all.
 
 import humps { Fitter }
+import random
+import ./either { Either }
 import ./service { roll_hundreds }
+import ./streams { Kind, between, kind }
 
 test "the 25 kinds begin as reported" {
   var seed = 1
@@ -18,4 +21,21 @@ test "25 kinds are all listed after 30,000 readings" {
   for at, hump in fitter.humps() {
     expect hump.center.is_near(100.0 * F64(at + 1), 5.0) and hump.spread < 10.0
   }
+}
+
+// These streams are slow, so there are only a few, and each has to pass.
+test "every kind is listed, however many there are and however they are spaced" {
+  set_time_limit(480s)
+  count = each(25, 22, 15)
+  (least_gap, most_gap) = each((20.0, 20.0), (50.0, 50.0), (20.0, 100.0))
+  var rng = random.new(count + (most_gap.to_int() else 0)), kinds = List<Kind>(), center = 0.0
+  for _ in 0..count {
+    kinds.push(kind(center, 1.0, 1.0 / F64(count)))
+    center += between(edit rng, least_gap, most_gap)
+  }
+
+  limit = if rng.chance(0.5) { count } else { 40 }
+  var stream = Either(edit rng, limit)
+  stream.feed(edit rng, kinds, 30_000)
+  expect stream.ids_of(kinds) == stream.ids().map(id => some(id))
 }
