@@ -25,6 +25,7 @@ None.
 19. A full fitter doesn't keep changing which steady kinds share a hump. README.md gives the limit.
 20. A kind that becomes rarer, or pauses, stays listed under its identifier. README.md gives the limit.
 21. A kind that gets narrower or wider ends up as one hump, under its old identifier. README.md gives the limit.
+22. Many clear kinds are each listed, if my limit allows. README.md gives the limit.
 
 ## Other rules that a user would notice
 On a long-tailed fitter, the distances here are counted on its scale, ln(reading + floor).

@@ -6,6 +6,7 @@ import ./curve { Curve, is_own }
 import ./holds { awaited_by_challengers, awaited_by_mergers, fewest_to_judge, overdue, with_holds }
 import ./mixture { Mixture }
 import ./roster { small_share }
+import ./scale { Scale }
 import ./trial { Par, Probation, Trial, covers_another, is_controlled, lead_over, most_strays }
 
 // But a curve that has had none of this many readings is gone, or too rare to have been found.
@@ -83,6 +84,8 @@ pub fn challengers(
   trials.retain(trial => {
     small.all(was => trial.mixture.curves.any(now => was.misfit(now.center) <= 4.0))
   })
+
+  if peeling(fit, rare, recent) is some(trial) { trials.push(trial) }
 
   var rivals = widenings(fit, known, recent)
   for at, left in homes {
@@ -257,9 +260,48 @@ fn parting(fit: Mixture, at: Int, rare: [Curve], recent: [F64]) -> Trial? {
   parts = [Curve.around(lower, fit.scale), Curve.around(upper, fit.scale)]
   if parts[0].distance(parts[1]) < neighbor_distance { return none }
 
+  trial = split_trial(fit, at, parts, rare, recent)
+  if leaning(trial.mixture) > leaning(fit) { none } else { trial }
+}
+
+// A trial that gives a curve to the lowest of several clear groups that share one. Many kinds in a
+// row look like one flat kind, so cutting their curve in half gains too little to be chosen.
+fn peeling(fit: Mixture, rare: [Curve], recent: [F64]) -> Trial? {
+  require recent.size > most_strays
+
+  claim if result is some(trial) { adds_a_curve(trial, fit) }
+
+  var owned = List.filled(fit.size(), List<F64>())
+  for reading in recent.sorted() { owned[fit.likeliest(reading)].push(reading) }
+  for at, own in owned {
+    count = lowest_group(own, fit.scale) else continue
+    parts = [Curve.around(own[..count], fit.scale), Curve.around(own[count..], fit.scale)]
+    return split_trial(fit, at, parts, rare, recent)
+  }
+
+  none
+}
+
+// The number of sorted readings that come before the first clear gap, which is three times as wide
+// as they are. Either side has to have too many to be strays.
+fn lowest_group(sorted: [F64], scale: Scale) -> Int? {
+  for count in most_strays + 1..sorted.size - most_strays {
+    // A kind that is as narrow as the floor covers about four of them.
+    width = max(sorted[count - 1] - sorted[0], 4.0 * scale.least_spread(sorted[0]))
+    if sorted[count] - sorted[count - 1] > 3.0 * width { return count }
+  }
+
+  none
+}
+
+// A trial of a refit that starts with two parts in place of the curve at `at`.
+fn split_trial(fit: Mixture, at: Int, parts: [Curve; 2], rare: [Curve], recent: [F64]) -> Trial {
+  require 0 <= at < fit.size(), recent.size > most_strays
+
+  claim adds_a_curve(result, fit)
+
   refit = refine(fit, recent)
   mixture = refine(refit.replacing([at], parts), recent)
-  if leaning(mixture) > leaning(fit) { return none }
   terms = with_roll_call(probations(mixture, rare, recent), mixture, rare)
   Trial(mixture, :challenger, controls(refit, rare, recent), terms)
 }

@@ -1,5 +1,3 @@
-import ./scale { Scale }
-
 fn bell(center: F64, spread: F64, weight: F64) -> Curve { Curve { center, spread, weight } }
 
 // The floor is the step between these readings, or each value would be a hump.
@@ -165,7 +163,7 @@ test "a hump that was left behind isn't tried at the limit" {
 }
 
 test "another extra curve is only tried beside it if that explains clearly more" {
-  (extra, count): (List<F64>, Int) = each((around(40.0, 32), 1), (around(20.0, 32), 2))
+  (extra, count): (List<F64>, Int) = each((around(40.0, 32), 1), (around(20.0, 32), 3))
   recent = around(10.0, 128) + around(60.0, 96) + extra
   trials = challengers(swamped(), swamped().curves, recent, 5, [none, bell(40.0, 1.0, 20.0)])
   expect trials.size == count and trials.all(trial => trial.mixture.size() == 3)
@@ -347,4 +345,13 @@ test "a hump is tried wider if three readings that are nearest to it lie far out
   trials = widenings(fit, fit.curves, around(10.0, 240) + around(50.0, 2) + others)
   expect trials.map(trial => trial.mixture)
     == spreads.map(spread => mixture_of([fit.curves[0], bell(50.0, spread, 30.0)]))
+}
+
+test "the lowest of a curve's groups is peeled off, if it has six readings and a clear gap" {
+  (count, gap, is_peeled) = each((6, 17.0, true), (5, 17.0, false), (6, 16.0, false))
+  others = List.filled_by(7, at => around(gap + 10.0 * F64(at), 16)).flat_map(group => group)
+  recent = [-2.0, 2.0] + around(0.0, count - 2) + others
+  fit = mixture_of([Curve.around(recent, Scale(1.0))])
+  expect peeling(fit, [], recent).map(trial => shapes(trial)[0].0)
+    == if is_peeled { 0.0 } else { none }
 }
