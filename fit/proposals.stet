@@ -369,8 +369,11 @@ fn reduction(fit: Mixture, refit: Mixture, spared: [Curve], recent: [F64]) -> Mi
 
   // A challenger may win for some other reason, so it mustn't take a rare curve away with it.
   rare_weight = fewest_to_judge / F64(recent.size) * fit.weight()
-  smaller =
-    with_one_fewer(fit, curve => curve.weight >= rare_weight or curve.idle > longest_absence)
+  awaited = awaited_by_challengers(fit)
+  smaller = with_one_fewer(fit, curve => {
+    (curve.weight >= rare_weight or curve.idle > longest_absence) and not awaited.has(curve)
+  })
+
   if smaller.is_empty() { return none }
   start = best_of(smaller, refit, recent)
   reduced = refine(start, recent)
@@ -381,11 +384,7 @@ fn reduction(fit: Mixture, refit: Mixture, spared: [Curve], recent: [F64]) -> Mi
     curve.weight >= rare_weight or (now.weight < thin_weight and now.touches(curve))
   }
 
-  if keeps_rare and keeps_all(reduced, spared + awaited_by_challengers(fit)) {
-    reduced
-  } else {
-    none
-  }
+  if keeps_rare and keeps_all(reduced, spared + awaited) { reduced } else { none }
 }
 
 // The ways to have two humps share a curve, and use the other elsewhere. That costs an identifier.
