@@ -33,7 +33,7 @@ const widest_reach = 40.0
 
 // A new grouping has to do better by this many standard errors. It has a chance every round, so
 // this has to be rare even over hundreds of them.
-const regrouping_margin = 3.5
+const regrouping_margin = 3.75
 
 // The challengers for a round. `known` is how the roster knows the fit's curves. If the first adds
 // a curve and is on probation, it may never win, and would keep a real curve from being tried. So
