@@ -41,6 +41,7 @@ On a long-tailed fitter, the distances here are counted on its scale, ln(reading
 - A dropped hump's identifier can also go to a listed hump within two spreads, if that was first listed at least 1,000 readings after it, and less than 5,000 ago. That hump's own identifier is retired instead. So a newcomer that lies inside an older kind takes over its identifier, if the older kind soon stops.
 - A hump that has had none of the last 256 readings, and has missed about three of its own, may be taken to have moved if a small newcomer arrives. So one with 1% of the readings or less loses its identifier that way in up to 6 of 100 streams.
 - Humps that drift the same way keep their identifiers, unless they move so fast that they blur into one. For two that are six spreads apart, that takes about a spread in 100 readings.
+- A full fitter only makes two distinct humps share a curve for a clear gain. So a far newcomer with 5% of the readings or less may stretch a neighbor for thousands of readings before it gets a hump.
 - Setting the limit can end a trial. A lower one ends those that have too many humps, and giving a full fitter room ends its refits, which could trade an old hump for a new one. Setting it back doesn't revive them, so that change may show a little later.
 - A hump within 3.5 spreads of another isn't waited for, so a pause of about 100 readings can lose it. Nor is a hump whose curve follows readings that have appeared somewhere new, since it may have moved.
 - A hump's share never falls much below one reading's worth, so one whose readings have stopped stays faintly listed until a trial drops it. That can take over 10,000 readings for a 2% hump about four spreads from a common one, whose tail feeds it. About 1 in 100 small humps that move away from a close neighbor leave such a hump behind.

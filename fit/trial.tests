@@ -79,8 +79,9 @@ test "a trial needs a lead of 12 over each control, and nothing owed by any curv
   expect not behind.has_won(1) and not owing.has_won(1)
 }
 
-test "one reading gives a challenger at most 4, and a merger at most a quarter" {
-  (style, most): (Style, F64) = each((:challenger, 4.0), (:merger, 0.25), (:patient_merger, 0.25))
+test "one reading gives a challenger or a widening at most 4, and a merger at most a quarter" {
+  (style, most): (Style, F64) =
+    each((:challenger, 4.0), (:widening, 4.0), (:merger, 0.25), (:patient_merger, 0.25))
   expect Par(bells([0.0]), 9.0).edge(bells([9.0]), style) == most
   expect Par(bells([0.5]), 0.0).edge(bells([0.0]), style).is_near(0.125, 1e-12)
 }
