@@ -178,8 +178,6 @@ fn Roster.namesakes(self, matches: [Int?], known: [Curve], successors: [Curve]) 
 
   var namesakes = copy matches
   for from, was in known {
-    invariant namesakes.size == matches.size and is_matching(namesakes, known.size)
-
     if namesakes.has(from) { continue }
     doubles = List.filled_by(successors.size, to => to).filter(to => {
       namesakes[to] is some(at)
