@@ -2,6 +2,7 @@
 
 import humps { Fitter }
 import random
+import ./service { roll_kind_and_bell }
 import ./streams { Kind, between, draw, expect_humps, fast_and_slow, feed, ids, kind, lists_only }
 
 test "a fast path and a slow path are told apart" {
@@ -202,4 +203,26 @@ test "a rare kind comes into focus in the end, whatever the share and side of it
   }
 
   expect focused >= 198
+}
+
+fn roll_narrow_inside_wide(edit seed: Int) -> F64 {
+  (chosen, offset) = roll_kind_and_bell(edit seed)
+  if chosen < 50 { 200.0 + 30.0 * offset } else { 200.0 + 3.0 * offset }
+}
+
+test "the narrow kind inside a wide one begins as reported" {
+  var seed = 1
+  for first in [210.17, 225.05, 200.861] {
+    expect roll_narrow_inside_wide(edit seed).is_near(first, 1e-9)
+  }
+}
+
+test "a narrow kind inside a wide one is found, with a boundary on each side" {
+  var fitter = Fitter.new(1.0), seed = 1
+  for _ in 0..5000 { fitter.add(roll_narrow_inside_wide(edit seed)) }
+  [narrow, wide] = fitter.humps().sorted_by(hump => hump.spread) else panic("there are two humps")
+  expect 2.5 <= narrow.spread <= 3.5 and 27.0 <= wide.spread <= 33.0
+  [low, high] = fitter.boundaries() else panic("there are two boundaries")
+  expect 192.5 <= low.at <= 194.5 and (low.below, low.above) == (wide.id, narrow.id)
+  expect 205.5 <= high.at <= 207.5 and (high.below, high.above) == (narrow.id, wide.id)
 }

@@ -2,6 +2,7 @@
 
 import humps { Fitter }
 import random { Rng }
+import ./service { roll_kind_and_bell }
 import ./streams { Kind, between, count_passes, expect_humps, feed, id_of, ids, kind, settle }
 
 // Whether, 3,000 readings after the newcomer arrives, each old kind has the identifier that it had
@@ -136,4 +137,23 @@ test "a hump that is rarer than the limit usually keeps its identifier from a sm
   set_time_limit(120s)
   kinds = [kind(12.0, 2.0, 0.793), kind(90.0, 15.0, 0.2), kind(3000.0, 0.0, 0.007)]
   expect count_kept(5, _ => (kinds, kind(400.0, 30.0, 0.05))) >= 90
+}
+
+// Adds readings of a wide kind, and of a narrow one that lies inside it and has the rest.
+fn roll_inside(edit fitter: Fitter, edit seed: Int, count: Int, wide_percent: Int) {
+  for _ in 0..count {
+    (chosen, offset) = roll_kind_and_bell(edit seed)
+    fitter.add(if chosen < wide_percent { 200.0 + 30.0 * offset } else { 210.0 + 3.0 * offset })
+  }
+}
+
+test "a newcomer inside an older kind takes over its identifier, if that kind soon stops" {
+  var fitter = Fitter.new(1.0), seed = 1
+  roll_inside(edit fitter, edit seed, 3000, wide_percent: 100)
+  [older] = ids(fitter) else panic("there is one hump")
+  roll_inside(edit fitter, edit seed, 2000, wide_percent: 50)
+  expect fitter.humps().size == 2
+  roll_inside(edit fitter, edit seed, 3000, wide_percent: 0)
+  [hump] = fitter.humps() else panic("there is one hump")
+  expect hump.id == older and 209.0 <= hump.center <= 211.0 and 2.5 <= hump.spread <= 3.5
 }

@@ -43,6 +43,23 @@ test "a slow path that stops is dropped" {
   expect ids(fitter) == [fast]
 }
 
+test "two kinds that take turns in batches of 100 keep their identifiers" {
+  var fitter = Fitter.new(1.0), seed = 1
+  readings =
+    List.filled_by(10_000, at => rolled(edit seed, if at / 100 % 2 == 0 { 0 } else { 100 }))
+  for at, first in [12.678, 13.67, 12.574] { expect readings[at].is_near(first, 1e-9) }
+
+  for reading in readings[..2000] { fitter.add(reading) }
+  before = ids(fitter)
+  for reading in readings[2000..] {
+    fitter.add(reading)
+    expect ids(fitter) == before
+  }
+
+  [fast, slow] = fitter.humps() else panic("there are two humps")
+  expect 11.0 <= fast.center <= 13.0 and 87.0 <= slow.center <= 93.0
+}
+
 // The first kind has this share, and the second has the difference.
 fn with_share(kinds: [Kind], share: F64) -> List<Kind> {
   var changed = copy kinds
