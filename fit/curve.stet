@@ -70,6 +70,11 @@ pub fn Curve.misfit(self, reading: F64) -> F64 {
   distance * distance
 }
 
+// Whether the reading is within this many spreads of the center.
+pub fn Curve.spans(self, reading: F64, spreads: F64) -> Bool {
+  @misfit(reading) <= spreads * spreads
+}
+
 // How far from the center a reading is taken to be when the curve learns it.
 pub fn Curve.pull(self, reading: F64) -> F64 {
   min(max(reading - @center, -reach * @spread), reach * @spread)

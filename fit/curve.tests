@@ -24,6 +24,12 @@ test "a curve that gets no readings fades to the weight of one, and keeps its sh
   expect curve == Curve { center: 10.0, spread: 2.0, weight: 1.0, idle: 100 }
 }
 
+test "a curve spans a reading that is exactly that many spreads away, and no farther" {
+  curve = Curve { center: 10.0, spread: 2.0, weight: 1.0 }
+  (reading, is_spanned) = each((16.0, true), (4.0, true), (16.1, false), (3.9, false))
+  expect curve.spans(reading, spreads: 3.0) == is_spanned
+}
+
 test "a curve reaches five spreads, and touches one whose center either of them reaches" {
   wide = Curve { center: 10.0, spread: 2.0, weight: 1.0 }
   (center, is_reached) = each((20.0, true), (0.0, true), (20.1, false), (-0.1, false))

@@ -59,7 +59,7 @@ fn wanted_hold(fit: Mixture, at: Int, recent: [F64]) -> Hold {
   is_overdue = F64(curve.idle) * fit.share_of(curve) >= fewest_to_judge
   if is_overdue and F64(curve.idle) < longest_pause { return :shape_and_weight }
 
-  own = recent.count(reading => curve.misfit(reading) <= 9.0)
+  own = recent.count(reading => curve.spans(reading, spreads: 3.0))
   if F64(own) < thin_weight { :shape } else { :free }
 }
 

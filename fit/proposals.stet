@@ -82,7 +82,7 @@ pub fn challengers(
   // While there's room, a small hump needn't give up its curve to another kind's readings.
   small = spared.filter(curve => curve.weight <= small_share * fit.weight())
   trials.retain(trial => {
-    small.all(was => trial.mixture.curves.any(now => was.misfit(now.center) <= 4.0))
+    small.all(was => trial.mixture.curves.any(now => was.spans(now.center, spreads: 2.0)))
   })
 
   if peeling(fit, rare, recent) is some(trial) { trials.push(trial) }
@@ -130,12 +130,12 @@ fn arrival(fit: Mixture, known: [Curve], rare: [Curve], recent: [F64]) -> Trial?
 
   if not is_needed { return none }
 
-  fresh = recent.filter(reading => known.all(hump => hump.misfit(reading) > 16.0))
-  rest = recent.filter(reading => known.any(hump => hump.misfit(reading) <= 16.0))
+  fresh = recent.filter(reading => known.all(hump => not hump.spans(reading, spreads: 4.0)))
+  rest = recent.filter(reading => known.any(hump => hump.spans(reading, spreads: 4.0)))
   if F64(fresh.size) < weight_for_a_spread or rest.size < fewest_to_refit { return none }
 
   newcomer = Curve.around(fresh, fit.scale)
-  if known.any(hump => hump.reaches(newcomer.center) or newcomer.misfit(hump.center) <= 9.0) {
+  if known.any(hump => hump.reaches(newcomer.center) or newcomer.spans(hump.center, spreads: 3.0)) {
     return none
   }
 
@@ -144,7 +144,9 @@ fn arrival(fit: Mixture, known: [Curve], rare: [Curve], recent: [F64]) -> Trial?
   if not every at in 0..known.size { is_seen(known, at, recent) } { return none }
   positions = List.filled_by(fit.size(), at => at)
   refit = refine(fit.replacing(positions, known), rest)
-  if any at, curve in refit.curves { known[at].misfit(curve.center) > 4.0 } { return none }
+  if any at, curve in refit.curves { not known[at].spans(curve.center, spreads: 2.0) } {
+    return none
+  }
 
   // A thin curve has too few readings to find its shape, and some may be the newcomer's tail.
   kept = positions.map(at => {
@@ -169,9 +171,9 @@ fn homecoming(fit: Mixture, at: Int, home: Curve, rare: [Curve], recent: [F64]) 
   claim is_controlled(result, fit.curves.size)
 
   rest = recent.filter(reading => {
-    misfit = home.misfit(reading)
-    misfit > 9.0
-      or any other, curve in fit.curves { other != at and curve.misfit(reading) < misfit }
+    not home.spans(reading, spreads: 3.0) or any other, curve in fit.curves {
+      other != at and curve.misfit(reading) < home.misfit(reading)
+    }
   })
 
   weight = max(F64(recent.size - rest.size), weight_for_a_spread)
@@ -196,7 +198,7 @@ fn widenings(fit: Mixture, known: [Curve], recent: [F64]) -> List<Trial> {
   for reading in recent {
     at = known.find_min_by(hump => (reading - hump.center).abs()) else panic("there are humps")
     offset = (reading - known[at].center) / known[at].spread
-    is_anothers = any other, near in known { other != at and near.misfit(reading) <= 9.0 }
+    is_anothers = any other, near in known { other != at and near.spans(reading, spreads: 3.0) }
     if offset.abs() < widest_reach and not is_anothers { offsets[at].push(offset) }
   }
 
@@ -249,7 +251,7 @@ fn parting(fit: Mixture, at: Int, rare: [Curve], recent: [F64]) -> Trial? {
 
   own = recent.filter(reading => {
     fit.curves[at].reaches(reading)
-      and every other, curve in fit.curves { other == at or curve.misfit(reading) > 16.0 }
+      and every other, curve in fit.curves { other == at or not curve.spans(reading, spreads: 4.0) }
   })
 
   middle = ((try own.min()) + (try own.max())) / 2.0
@@ -548,14 +550,16 @@ fn is_distinct(curves: [Curve], at: Int) -> Bool {
 
 // Whether the hump at `at` has a reading of its own, within three spreads.
 fn is_seen(known: [Curve], at: Int, readings: [F64]) -> Bool {
-  readings.any(reading => known[at].misfit(reading) <= 9.0 and is_own(known, at, reading))
+  readings.any(reading => known[at].spans(reading, spreads: 3.0) and is_own(known, at, reading))
 }
 
 // Whether the mixture has a curve within two spreads of each of these, and at most half as wide
 // again. A curve that covers two equal humps, three spreads apart, is wider than that.
 fn keeps_all(mixture: Mixture, curves: [Curve]) -> Bool {
   curves.all(was => {
-    mixture.curves.any(now => was.misfit(now.center) <= 4.0 and now.spread <= 1.5 * was.spread)
+    mixture.curves.any(
+      now => was.spans(now.center, spreads: 2.0) and now.spread <= 1.5 * was.spread
+    )
   })
 }
 

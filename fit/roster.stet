@@ -80,7 +80,7 @@ fn Roster.home_after(self, at: Int, curves: [Curve], readings: [F64]) -> Home? {
   var at_home = copy curves
   at_home[at] = Curve { ..home.curve, weight: home.share * curves.sum(curve => curve.weight) }
   for reading in readings {
-    is_seen = home.curve.misfit(reading) <= 4.0 and is_own(at_home, at, reading)
+    is_seen = home.curve.spans(reading, spreads: 2.0) and is_own(at_home, at, reading)
     home.absence = if is_seen { 0 } else { home.absence + 1 }
   }
 
@@ -104,11 +104,11 @@ fn Roster.kept_home(self, at: Int) -> Home? { try @homes.get(at) }
 // A curve that takes in a newcomer gets wider, until the newcomer outweighs all else and it narrows
 // again far away.
 fn has_left(now: Curve, was: Curve) -> Bool {
-  is_stretched(now, was) or was.misfit(now.center) > 16.0
+  is_stretched(now, was) or not was.spans(now.center, spreads: 4.0)
 }
 
 fn has_drifted(now: Curve, was: Curve) -> Bool {
-  not is_stretched(now, was) and was.misfit(now.center) > 1.0
+  not is_stretched(now, was) and not was.spans(now.center, spreads: 1.0)
 }
 
 // Chance alone seldom widens even a rare hump's curve by this much.

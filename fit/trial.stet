@@ -71,7 +71,7 @@ pub fn lead_over(baseline: Mixture, challenger: Mixture, readings: [F64]) -> F64
 // Whether the curve at `at` has a narrower one within two spreads of its center.
 pub fn covers_another(mixture: Mixture, at: Int) -> Bool {
   wide = mixture.curves[at]
-  mixture.curves.any(other => other.spread < wide.spread and wide.misfit(other.center) <= 4.0)
+  mixture.curves.any(other => other.spread < wide.spread and wide.spans(other.center, spreads: 2.0))
 }
 
 // How the current fit did on a reading.
