@@ -110,6 +110,16 @@ pub fn Curve.touches(self, other: Curve) -> Bool {
   @reaches(other.center) or other.reaches(@center)
 }
 
+// Whether the curve at `at` is more than this many spreads from every other.
+pub fn is_apart(curves: [Curve], at: Int, spreads: F64) -> Bool {
+  every other, near in curves { other == at or near.spreads_from(curves[at]) > spreads }
+}
+
+// Whether the curve at `at` has a reading of its own, within three spreads.
+pub fn is_seen(curves: [Curve], at: Int, readings: [F64]) -> Bool {
+  readings.any(reading => curves[at].spans(reading, spreads: 3.0) and is_own(curves, at, reading))
+}
+
 // Whether a reading that is near the curve at `at` shows that its kind is still coming. Being near
 // isn't enough, since a neighbor's readings can be too. It has to be this curve's 9 times in 10.
 pub fn is_own(curves: [Curve], at: Int, reading: F64) -> Bool {

@@ -2,19 +2,15 @@
 // learned, so it only suggests. A poor suggestion loses its trial.
 
 import ./batch { charge, refine, thin_weight, weight_for_a_spread }
-import ./curve { Curve, is_own }
-import ./holds { awaited_by_challengers, awaited_by_mergers, fewest_to_judge, overdue, with_holds }
+import ./curve { Curve, is_apart, is_seen }
+import ./holds {
+  distinct_spreads, droppable_curves, drops_too_much, keeps_all, kept_by_mergers, may_move, overdue,
+  spared_curves, with_holds,
+}
 import ./mixture { Mixture }
 import ./roster { small_share }
 import ./scale { Scale }
 import ./trial { Par, Probation, Trial, covers_another, is_controlled, lead_over, most_strays }
-
-// But a curve that has had none of this many readings is gone, or too rare to have been found.
-const longest_absence = 2000
-
-// A curve may be moved once it has missed this many readings, going by its share. That asks less
-// than dropping it does, since it's only tried if a new place is also waiting.
-const fewest_to_move = 3.0
 
 // A hump with a smaller share than this often has five recent readings or fewer, as strays do.
 const rare_share = 1.0 / 32.0
@@ -369,24 +365,12 @@ fn reduction(fit: Mixture, refit: Mixture, spared: [Curve], recent: [F64]) -> Mi
     reduced.curves.size < fit.curves.size and reduced.scale == fit.scale
   }
 
-  // A challenger may win for some other reason, so it mustn't take a rare curve away with it.
-  rare_weight = fewest_to_judge / F64(recent.size) * fit.weight()
-  awaited = awaited_by_challengers(fit)
-  smaller = with_one_fewer(fit, curve => {
-    (curve.weight >= rare_weight or curve.idle > longest_absence) and not awaited.has(curve)
-  })
-
+  droppable = droppable_curves(fit, recent)
+  smaller = with_one_fewer(fit, curve => droppable.has(curve))
   if smaller.is_empty() { return none }
   start = best_of(smaller, refit, recent)
   reduced = refine(start, recent)
-
-  // A rare curve is also gone if the passes drew it off to stand in for the one that was removed.
-  keeps_rare = every at, curve in start.curves {
-    now = reduced.curves[at]
-    curve.weight >= rare_weight or (now.weight < thin_weight and now.touches(curve))
-  }
-
-  if keeps_rare and keeps_all(reduced, spared + awaited) { reduced } else { none }
+  if drops_too_much(fit, start, reduced, spared, recent) { none } else { reduced }
 }
 
 // The ways to have two humps share a curve, and use the other elsewhere. That costs an identifier.
@@ -417,18 +401,15 @@ fn moves(fit: Mixture, recent: [F64]) -> List<Mixture> {
   var options = List<Mixture>()
   if fit.size() == 1 { return options }
   for at, curve in fit.curves {
-    if curve.hold == :shape_and_weight { continue }
-    missed = F64(curve.idle) * curve.weight / fit.weight()
-    if curve.idle < recent.size or (missed < fewest_to_move and curve.idle <= longest_absence) {
-      continue
-    }
-
+    if not may_move(fit, curve, recent) { continue }
     options.push(with_reborn(fit, at, recent))
     options.append(with_extra_curve(refine(fit.replacing([at], []), recent), recent))
   }
 
   // A place that another curve already covers isn't new.
-  options.filter(option => option.curves[0].weight < thin_weight and is_distinct(option.curves, 0))
+  options.filter(option => {
+    option.curves[0].weight < thin_weight and is_apart(option.curves, 0, distinct_spreads)
+  })
 }
 
 // What a trial with an extra curve has to beat. Strays stretch the refit, and then even a needless
@@ -520,47 +501,9 @@ pub fn merger(fit: Mixture, known: [Curve], latest: [F64]) -> Mixture? {
     smaller.curves.size < fit.curves.size and smaller.scale == fit.scale
   }
 
-  spared = spared_curves(fit, known, latest) + awaited_by_mergers(fit)
-  options = with_one_fewer(fit, _ => true).filter(option => keeps_all(option, spared))
+  kept = kept_by_mergers(fit, known, latest)
+  options = with_one_fewer(fit, _ => true).filter(option => keeps_all(option, kept))
   if options.is_empty() { none } else { best_of(options, fit, latest) }
-}
-
-// The curves of the humps that are distinct from all others, and still have readings of their own.
-// Merging one can cost little, and that trial would win as soon as a newcomer put the fit out of
-// date.
-fn spared_curves(fit: Mixture, known: [Curve], readings: [F64]) -> List<Curve> {
-  var spared = List<Curve>()
-  for at in 0..known.size {
-    // A common hump is seen to have stopped long before its last reading is out of date.
-    curve = fit.curves[at]
-    share = curve.weight / fit.weight()
-    has_stopped = share > small_share and F64(curve.idle) * share >= fewest_to_judge
-    if is_distinct(known, at) and not has_stopped and is_seen(known, at, readings) {
-      spared.push(curve)
-    }
-  }
-
-  spared
-}
-
-// Whether the curve at `at` is more than two spreads from every other.
-fn is_distinct(curves: [Curve], at: Int) -> Bool {
-  every other, near in curves { other == at or near.spreads_from(curves[at]) > 2.0 }
-}
-
-// Whether the hump at `at` has a reading of its own, within three spreads.
-fn is_seen(known: [Curve], at: Int, readings: [F64]) -> Bool {
-  readings.any(reading => known[at].spans(reading, spreads: 3.0) and is_own(known, at, reading))
-}
-
-// Whether the mixture has a curve within two spreads of each of these, and at most half as wide
-// again. A curve that covers two equal humps, three spreads apart, is wider than that.
-fn keeps_all(mixture: Mixture, curves: [Curve]) -> Bool {
-  curves.all(was => {
-    mixture.curves.any(
-      now => was.spans(now.center, spreads: 2.0) and now.spread <= 1.5 * was.spread
-    )
-  })
 }
 
 // The ways to drop a curve or merge it with the one most like it.

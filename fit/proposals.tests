@@ -90,13 +90,13 @@ test "while the first challenger is on probation for strays, a second tries a re
   expect last.mixture.curves.map(curve => curve.center.round()).sorted() == [10.0, 14.0]
 }
 
-test "a challenger drops a rare curve only once it has missed 2,000 readings" {
+test "a challenger drops a scarce curve only once it has missed 2,000 readings" {
   (idle, size) = each((2000, 2), (2001, 1))
   fit = mixture_of([bell(10.0, 1.0, 990.0), Curve { ..bell(500.0, 1.0, 10.0), idle }])
   expect challenger_for(fit, around(10.0, 256)).mixture.size() == size
 }
 
-test "a curve is only rare to a challenger if it expects fewer than 8 of the readings" {
+test "a curve is only scarce if it expects fewer than 8 of the readings" {
   (weight, size) = each((7.9, 2), (8.0, 1))
   fit = mixture_of([bell(10.0, 1.0, 256.0 - weight), stopped(bell(500.0, 1.0, weight))])
   expect challenger_for(fit, around(10.0, 256)).mixture.size() == size
@@ -321,7 +321,7 @@ test "a full fit is only regrouped if that does better than chance could explain
   expect (wide else panic("there are curves")).center.is_near(widest, 7.0)
 }
 
-test "a rare curve isn't drawn off to stand in for a small one that is dropped" {
+test "a scarce curve isn't drawn off to stand in for a small one that is dropped" {
   fit = mixture_of([bell(10.0, 1.0, 947.0), bell(30.0, 1.0, 3.0), bell(60.0, 1.0, 50.0)])
   expect challenger_for(fit, around(10.0, 244) + around(60.0, 12)).mixture.size() == 3
 }
