@@ -1,7 +1,6 @@
 import random
 import ./scale { Scale }
-
-fn bell(center: F64, spread: F64, weight: F64) -> Curve { Curve { center, spread, weight } }
+import /tests/helpers/curves { bell }
 
 fn crossings_of(curves: [Curve]) -> List<Crossing> { crossings(Mixture(curves, Scale(0.001))) }
 

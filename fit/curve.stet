@@ -14,6 +14,9 @@ pub const least_weight = 1.0
 // if it had at least this much.
 const held_weight = 12.0
 
+// This is about the distance between equal curves that are five spreads apart.
+pub const neighbor_distance = 3.2
+
 // What a refit has to leave as it is.
 pub type Hold = free | shape | shape_and_weight
 

@@ -2,7 +2,7 @@
 // learned, so it only suggests. A poor suggestion loses its trial.
 
 import ./batch { charge, refine, thin_weight, weight_for_a_spread }
-import ./curve { Curve, is_apart, is_seen }
+import ./curve { Curve, is_apart, is_seen, neighbor_distance }
 import ./holds {
   distinct_spreads, droppable_curves, drops_too_much, keeps_all, kept_by_mergers, may_move, overdue,
   spared_curves, with_holds,
@@ -10,16 +10,8 @@ import ./holds {
 import ./mixture { Mixture }
 import ./roster { small_share }
 import ./scale { Scale }
-import ./trial { Par, Probation, Trial, covers_another, is_controlled, lead_over, most_strays }
-
-// A hump with a smaller share than this often has five recent readings or fewer, as strays do.
-const rare_share = 1.0 / 32.0
-
-// A curve earns this on one clear reading of its own, but seldom on the tail of a neighbor.
-const one_sighting = 3.0
-
-// This is about the distance between equal curves that are five spreads apart.
-const neighbor_distance = 3.2
+import ./terms { adds_a_curve, extra_curve_trial, plain_trial, rare_curves, without_strays }
+import ./trial { Par, Trial, covers_another, is_controlled, lead_over, most_strays }
 
 // With fewer readings than this left to them, the known humps have stopped or moved.
 const fewest_to_refit = 32
@@ -152,8 +144,7 @@ fn arrival(fit: Mixture, known: [Curve], rare: [Curve], recent: [F64]) -> Trial?
   })
 
   mixture = fit.replacing(positions, [newcomer] + kept)
-  terms = with_roll_call(probations(mixture, known, recent), mixture, rare)
-  Trial(mixture, :challenger, controls(refit, rare, rest), terms)
+  extra_curve_trial(mixture, refit, rare, recent, excused: known, control_readings: rest)
 }
 
 // A trial that gives a small hump a curve in its old shape, and refits the rest without its
@@ -162,9 +153,7 @@ fn arrival(fit: Mixture, known: [Curve], rare: [Curve], recent: [F64]) -> Trial?
 fn homecoming(fit: Mixture, at: Int, home: Curve, rare: [Curve], recent: [F64]) -> Trial {
   require recent.size > most_strays
 
-  claim result.lead == 0.0
-  claim result.mixture.curves.size == fit.curves.size + 1 and result.mixture.scale == fit.scale
-  claim is_controlled(result, fit.curves.size)
+  claim adds_a_curve(result, fit)
 
   rest = recent.filter(reading => {
     not home.spans(reading, spreads: 3.0) or any other, curve in fit.curves {
@@ -174,9 +163,7 @@ fn homecoming(fit: Mixture, at: Int, home: Curve, rare: [Curve], recent: [F64]) 
 
   weight = max(F64(recent.size - rest.size), weight_for_a_spread)
   mixture = refine(fit, rest).replacing([], [Curve { ..home, weight }])
-  rivals = controls(refine(fit, recent), rare, recent)
-  terms = with_roll_call(probations(mixture, rare, recent), mixture, rare)
-  Trial(mixture, :challenger, rivals, terms)
+  extra_curve_trial(mixture, refine(fit, recent), rare, recent)
 }
 
 // Trials of the known humps, with one of them wider. A refit would give its farther readings to
@@ -299,9 +286,7 @@ fn split_trial(fit: Mixture, at: Int, parts: [Curve; 2], rare: [Curve], recent: 
   claim adds_a_curve(result, fit)
 
   refit = refine(fit, recent)
-  mixture = refine(refit.replacing([at], parts), recent)
-  terms = with_roll_call(probations(mixture, rare, recent), mixture, rare)
-  Trial(mixture, :challenger, controls(refit, rare, recent), terms)
+  extra_curve_trial(refine(refit.replacing([at], parts), recent), refit, rare, recent)
 }
 
 // A trial of the mixture that best explains the recent readings, with one curve more or fewer than
@@ -318,9 +303,8 @@ fn challenger(fit: Mixture, rare: [Curve], spared: [Curve], recent: [F64], limit
   var best = best_of(candidates(fit, refit, spared, recent, limit), refit, recent)
   if best.size() > fit.size() { best = best_of([best] + moves(fit, recent), refit, recent) }
 
-  terms = probations(best, rare, recent)
-  if best.size() <= fit.size() { return Trial(best, :challenger, probations: terms) }
-  Trial(best, :challenger, controls(refit, rare, recent), with_roll_call(terms, best, rare))
+  if best.size() <= fit.size() { return plain_trial(best, rare, recent) }
+  extra_curve_trial(best, refit, rare, recent)
 }
 
 // What a challenger is chosen from.
@@ -410,86 +394,6 @@ fn moves(fit: Mixture, recent: [F64]) -> List<Mixture> {
   options.filter(option => {
     option.curves[0].weight < thin_weight and is_apart(option.curves, 0, distinct_spreads)
   })
-}
-
-// What a trial with an extra curve has to beat. Strays stretch the refit, and then even a needless
-// split beats it. So there's a second control, which is fitted without them.
-fn controls(refit: Mixture, rare: [Curve], recent: [F64]) -> List<Mixture> {
-  require recent.size > most_strays
-
-  claim result.size == 2 and every control in result { control.curves.size == refit.curves.size }
-
-  [refit, refine(refit, without_strays(recent, rare))]
-}
-
-// Leaves out the readings that are likeliest to be strays. Those are the farthest from the median
-// that no rare hump accounts for.
-fn without_strays(readings: [F64], rare: [Curve]) -> List<F64> {
-  require readings.size > most_strays
-
-  claim result.size == readings.size - 5
-
-  var ranked = readings.sorted()
-  median = ranked[ranked.size / 2]
-  ranked.sort_by(reading => (not rare.any(hump => hump.reaches(reading)), (reading - median).abs()))
-  ranked.truncate(ranked.size - most_strays)
-  ranked
-}
-
-// Each thin curve is put on probation, unless it carries on one of the `excused` humps. That has
-// already won its place, and waiting for its readings would hold up whatever else the trial has
-// found.
-fn probations(mixture: Mixture, excused: [Curve], recent: [F64]) -> List<Probation> {
-  if mixture.size() == 1 { return [] }
-  carried = carriers(mixture, excused)
-  var found = List<Probation>()
-  for at, curve in mixture.curves {
-    if curve.weight < thin_weight and not carried.has(at) {
-      found.push(Probation(mixture, at, recent))
-    }
-  }
-
-  found
-}
-
-// Adds to the probations of a trial that adds a curve. That curve may be a hump that has moved, and
-// then the trial mustn't win with the old curve empty, if no later trial could drop it.
-fn with_roll_call(terms: [Probation], mixture: Mixture, rare: [Curve]) -> List<Probation> {
-  carried = carriers(mixture, rare)
-  var all = copy terms
-  for at, curve in mixture.curves {
-    if terms.any(term => term.at == at) { continue }
-    if carried.has(at) {
-      // A rare hump can only have moved to a thin curve, so a common newcomer isn't held up.
-      if not terms.is_empty() { all.push(Probation.light(at, one_sighting)) }
-    } else if curve.weight < thin_weight {
-      all.push(Probation.light(at, one_sighting))
-    } else if is_beside_common(mixture, at) {
-      // An empty curve would slide into its neighbor's tail, and cost nothing there.
-      all.push(Probation.light(at, 0.0))
-    }
-  }
-
-  all
-}
-
-// Whether the curve at `at` has a neighbor that isn't thin, and doesn't cover it.
-fn is_beside_common(mixture: Mixture, at: Int) -> Bool {
-  not covers_another(mixture, at) and any other, near in mixture.curves {
-    other != at
-      and near.weight >= thin_weight
-      and near.distance(mixture.curves[at]) < neighbor_distance
-  }
-}
-
-// The position of the curve that carries on each of the humps.
-fn carriers(mixture: Mixture, humps: [Curve]) -> List<Int> {
-  humps.filter_map(hump => mixture.curves.find_min_by(curve => curve.distance(hump)))
-}
-
-fn rare_curves(curves: [Curve]) -> List<Curve> {
-  total = curves.sum(curve => curve.weight)
-  curves.filter(curve => curve.weight < rare_share * total)
 }
 
 // The fit with one curve dropped or two merged, whichever suits the latest readings best. It keeps
@@ -639,12 +543,4 @@ fn best_of(options: [Mixture], baseline: Mixture, readings: [F64]) -> Mixture {
   })
 
   options[merits.find_max_by(merit => merit) else panic("there are options")]
-}
-
-// A new trial with one curve more than the fit, and the controls that go with that.
-spec fn adds_a_curve(trial: Trial, fit: Mixture) -> Bool {
-  trial.lead == 0.0
-    and trial.mixture.curves.size == fit.curves.size + 1
-    and trial.mixture.scale == fit.scale
-    and is_controlled(trial, fit.curves.size)
 }

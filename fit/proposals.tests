@@ -1,13 +1,7 @@
-fn bell(center: F64, spread: F64, weight: F64) -> Curve { Curve { center, spread, weight } }
+import /tests/helpers/curves { around, bell }
 
 // The floor is the step between these readings, or each value would be a hump.
 fn mixture_of(curves: [Curve]) -> Mixture { Mixture(curves, Scale(1.0)) }
-
-// Readings from 2 below the center to 2 above it, with a standard deviation of 1.
-fn around(center: F64, count: Int) -> List<F64> {
-  offsets = [0.0, -1.0, 1.0, 0.0, -2.0, 1.0, 0.0, -1.0, 0.0, 1.0, -1.0, 0.0, 2.0, -1.0, 1.0, 0.0]
-  List.filled_by(count, at => center + offsets[at % offsets.size])
-}
 
 // The curve, once it has missed too many readings to be waited for.
 fn stopped(curve: Curve) -> Curve { Curve { ..curve, idle: 500 } }
@@ -28,16 +22,6 @@ test "a trial that adds a curve has a control with the strays, and then one with
   expect clean.weight == 240.0
     and clean.center.is_near(10.0, 1e-9)
     and clean.spread.is_near(1.0, 1e-9)
-}
-
-test "the strays are the five readings farthest from the median, on either side" {
-  readings = [900.0, 11.0, -70.0, 10.0, 40.0, 9.0, 50.0, 12.0, -30.0, 25.0, 8.0]
-  expect without_strays(readings, []).sorted() == [8.0, 9.0, 10.0, 11.0, 12.0, 25.0]
-}
-
-test "a rare hump's readings aren't strays" {
-  kept = without_strays(around(10.0, 32) + [500.0, 501.0, 90.0], [bell(500.0, 5.0, 10.0)])
-  expect kept.has(500.0) and kept.has(501.0) and not kept.has(90.0)
 }
 
 test "it takes three similar readings to suggest a curve" {
@@ -100,11 +84,6 @@ test "a curve is only scarce if it expects fewer than 8 of the readings" {
   (weight, size) = each((7.9, 2), (8.0, 1))
   fit = mixture_of([bell(10.0, 1.0, 256.0 - weight), stopped(bell(500.0, 1.0, weight))])
   expect challenger_for(fit, around(10.0, 256)).mixture.size() == size
-}
-
-test "a hump is only spared probation if its share is under 1 in 32" {
-  expect rare_curves([bell(0.0, 1.0, 937.0), bell(9.0, 1.0, 32.0), bell(20.0, 1.0, 31.0)])
-    == [bell(20.0, 1.0, 31.0)]
 }
 
 test "what is fitted without the strays still has a rare hump's readings" {

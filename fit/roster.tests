@@ -1,4 +1,4 @@
-fn bell(center: F64, spread: F64 = 1.0) -> Curve { Curve { center, spread, weight: 10.0 } }
+import /tests/helpers/curves { bell }
 
 test "identifiers follow the curves and not their positions" {
   var roster = Roster.new()
@@ -58,7 +58,7 @@ test "a hump gets its identifier back from a curve that a newcomer has drawn far
   expect roster.ids == [3, 1, 2]
 }
 
-fn common(center: F64, spread: F64 = 1.0) -> Curve { Curve { center, spread, weight: 190.0 } }
+fn common(center: F64, spread: F64 = 1.0) -> Curve { bell(center, spread, 190.0) }
 
 // A roster that has long known a common hump at 0, and one at 20 with 5% of the readings.
 fn settled(small: Curve = bell(20.0)) -> Roster {
