@@ -1,7 +1,7 @@
-import /tests/helpers/curves { around, bell }
-
-// The floor is the step between these readings, or each value would be a hump.
-fn mixture_of(curves: [Curve]) -> Mixture { Mixture(curves, Scale(1.0)) }
+import ./scale { Scale }
+import /tests/helpers/curves {
+  around, bell, debts, long_tailed, mixture_of, neighbors, shapes, tightly_around,
+}
 
 // The curve, once it has missed too many readings to be waited for.
 fn stopped(curve: Curve) -> Curve { Curve { ..curve, idle: 500 } }
@@ -42,11 +42,6 @@ test "a new curve is on probation if it rests on fewer than 16 readings" {
   trial = challenger_for(mixture_of([bell(10.0, 1.0, 1000.0)]), recent)
   expect trial.mixture.size() == 2 and trial.probations.map(probation => probation.owed) == owed
   expect trial.probations.all(probation => trial.mixture.curves[probation.at].center > 290.0)
-}
-
-// The center of each curve that is on probation, and what it owes.
-fn debts(trial: Trial) -> List<(F64, F64)> {
-  trial.probations.map(term => (trial.mixture.curves[term.at].center.round(), term.owed)).sorted()
 }
 
 test "a rare hump owes one reading beside a thin newcomer, and nothing beside a common one" {
@@ -111,21 +106,8 @@ test "a merger drops the curve that the latest readings don't need, and leaves t
   expect merger(mixture_of(kept[..1]), kept[..1], around(10.0, 64)) is none
 }
 
-test "merging two curves keeps their weight, mean and variance" {
-  low = around(10.0, 48)
-  high = around(0.0, 16).map(offset => 20.0 + 3.0 * offset)
-  both = Curve.around(low + high, Scale(1.0))
-  curve = merged(Curve.around(low, Scale(1.0)), Curve.around(high, Scale(1.0)))
-  expect curve.center.is_near(both.center, 1e-12) and curve.spread.is_near(both.spread, 1e-12)
-  expect curve.weight == 64.0
-}
-
 // A newcomer at 60 has the curve of a small hump at 40, whose readings still come now and then.
 fn swamped() -> Mixture { mixture_of([bell(10.0, 1.0, 500.0), bell(59.0, 4.0, 500.0)]) }
-
-fn shapes(trial: Trial) -> List<(F64, F64)> {
-  trial.mixture.curves.map(curve => (curve.center.round(), curve.spread.round())).sorted()
-}
 
 test "a hump that was left behind is tried in its old shape, however few its recent readings" {
   home = bell(40.0, 3.0, 20.0)
@@ -193,8 +175,6 @@ test "a challenger neither drops an overdue hump nor makes it faint, until 500 r
   expect trial.mixture.curves.map(curve => curve.weight).sorted() == weights
 }
 
-fn neighbors() -> Mixture { mixture_of([bell(10.0, 1.0, 500.0), bell(14.0, 1.0, 500.0)]) }
-
 test "a newcomer to two neighbors is tried against controls that keep both of them" {
   (count, is_alone) = each((5, false), (6, true), (96, true))
   recent = around(10.0, 80) + around(14.0, 80) + around(60.0, count)
@@ -205,26 +185,6 @@ test "a newcomer to two neighbors is tried against controls that keep both of th
   for control in trials[0].controls {
     expect control.mixture.curves.map(curve => curve.center.round()) == [10.0, 14.0]
   }
-}
-
-test "nothing has arrived if the readings are too few or too close, or the humps have moved" {
-  recent = each(
-    around(10.0, 80) + around(14.0, 80) + around(60.0, 2),
-    around(10.0, 80) + around(14.0, 80) + List.filled(40, 18.5),
-    around(13.0, 80) + around(17.0, 80) + around(60.0, 40),
-    around(9.0, 200) + around(60.0, 40),
-    around(10.0, 15) + around(14.0, 16) + around(60.0, 200),
-  )
-
-  expect arrival(neighbors(), neighbors().curves, [], recent) is none
-}
-
-test "humps that aren't neighbors leave a newcomer to the other trials" {
-  // The wide one reaches the narrow one, but no curve could cover both.
-  (center, spread) = each((16.0, 1.0), (50.0, 8.5))
-  fit = mixture_of([bell(10.0, 1.0, 500.0), bell(center, spread, 500.0)])
-  recent = around(10.0, 80) + around(center, 80) + around(200.0, 40)
-  expect arrival(fit, fit.curves, [], recent) is none
 }
 
 test "a refit doesn't stretch a hump over five wild readings, but it does over six" {
@@ -255,33 +215,11 @@ test "a curve isn't moved until it has missed three of its own readings, or 2,00
   expect challenger_for(fit, around(10.0, 248) + around(300.0, 8)).mixture.size() == size
 }
 
-// Readings like those of `around`, but a quarter as far apart, as places on a logarithmic scale.
-fn tightly_around(center: F64, count: Int) -> List<F64> {
-  around(0.0, count).map(offset => center + offset / 4.0)
-}
-
-fn long_tailed(curves: [Curve]) -> Mixture { Mixture(curves, Scale(1.0, is_logarithmic: true)) }
-
 test "a close pair of curves needs twice its charge, if it's within ten floors of zero" {
   (center, gap, size) = each((2.0, 0.75, 1), (2.5, 0.75, 2), (2.0, 0.8, 2))
   recent = tightly_around(center, 128) + tightly_around(center + gap, 128)
   fit = long_tailed([Curve.around(recent, Scale(1.0, is_logarithmic: true))])
   expect challenger_for(fit, recent).mixture.size() == size
-}
-
-test "a curve is parted, on probation, if its own readings are two clear groups of three or more" {
-  (others, is_parted) = each(
-    (tightly_around(12.0, 3), true),
-    (tightly_around(12.0, 2), false),
-    (tightly_around(7.0, 5), false),
-  )
-
-  // The wide curve covers the common one, whose readings aren't its own.
-  fit = long_tailed([bell(9.0, 0.25, 960.0), bell(9.0, 3.0, 40.0)])
-  recent = tightly_around(9.0, 240) + tightly_around(6.5, 5) + others
-  expect parting(fit, 0, [], recent) is none
-  expect parting(fit, 1, [], recent).map(trial => debts(trial).map(((center, _)) => center))
-    == if is_parted { [6.0, 12.0] } else { none }
 }
 
 test "only a long-tailed fit is parted" {
@@ -303,34 +241,4 @@ test "a full fit is only regrouped if that does better than chance could explain
 test "a scarce curve isn't drawn off to stand in for a small one that is dropped" {
   fit = mixture_of([bell(10.0, 1.0, 947.0), bell(30.0, 1.0, 3.0), bell(60.0, 1.0, 50.0)])
   expect challenger_for(fit, around(10.0, 244) + around(60.0, 12)).mixture.size() == 3
-}
-
-test "a curve isn't moved to a place that another one covers" {
-  fit = mixture_of([bell(10.0, 1.0, 980.0), Curve { ..bell(-500.0, 1.0, 20.0), idle: 256 }])
-  expect moves(fit, around(10.0, 256)) == []
-}
-
-test "a hump is tried wider if three readings that are nearest to it lie far out on both sides" {
-  (others, spreads): (List<F64>, List<F64>) = each(
-    ([40.0, 60.0, 60.0], [10.0]),
-    ([40.0, 60.0], []),
-    ([60.0, 60.0, 60.0], []),
-    ([40.0, 60.0, 90.0], []),
-    ([25.0, 60.0, 60.0], []),
-    ([47.5, 52.5, 52.5], []),
-  )
-
-  fit = mixture_of([bell(10.0, 1.0, 970.0), bell(50.0, 1.0, 30.0)])
-  trials = widenings(fit, fit.curves, around(10.0, 240) + around(50.0, 2) + others)
-  expect trials.map(trial => trial.mixture)
-    == spreads.map(spread => mixture_of([fit.curves[0], bell(50.0, spread, 30.0)]))
-}
-
-test "the lowest of a curve's groups is peeled off, if it has six readings and a clear gap" {
-  (count, gap, is_peeled) = each((6, 17.0, true), (5, 17.0, false), (6, 16.0, false))
-  others = List.filled_by(7, at => around(gap + 10.0 * F64(at), 16)).flat_map(group => group)
-  recent = [-2.0, 2.0] + around(0.0, count - 2) + others
-  fit = mixture_of([Curve.around(recent, Scale(1.0))])
-  expect peeling(fit, [], recent).map(trial => shapes(trial)[0].0)
-    == if is_peeled { 0.0 } else { none }
 }
