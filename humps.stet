@@ -212,6 +212,7 @@ fn Fitter.run_trials(edit self, reading: F64) {
   prove has_winner(old self, reading)
     == any trial in @trials { is_clear_win(trial, old @fit.curves.size) }
 
+  // Of two winners, the earlier is adopted. Survivors come first, then challengers, then mergers.
   winner = @trials.first_where(trial => trial.has_won(@fit.size())) else return
   @roster.hand_over(@fit.curves, winner.mixture.curves)
   @fit = winner.mixture

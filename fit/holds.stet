@@ -164,6 +164,15 @@ pub fn keeps_all(mixture: Mixture, curves: [Curve]) -> Bool {
   }))
 }
 
+// Whether the mixture has a curve within two spreads of each spared one that is small. While
+// there's room, a small hump needn't give up its curve to another kind's readings.
+pub fn keeps_small(fit: Mixture, mixture: Mixture, spared: [Curve]) -> Bool {
+  spared.all(was => {
+    was.weight > small_share * fit.weight()
+      or mixture.curves.any(now => was.spans(now.center, spreads: 2.0))
+  })
+}
+
 fn curves_where(fit: Mixture, is_wanted: fn(Int) -> Bool) -> List<Curve> {
   var curves = List<Curve>()
   for at, curve in fit.curves {

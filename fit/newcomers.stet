@@ -56,10 +56,29 @@ pub fn arrival(fit: Mixture, known: [Curve], rare: [Curve], recent: [F64]) -> Tr
   extra_curve_trial(mixture, refit, rare, recent, excused: known, control_readings: rest)
 }
 
+// Whether an arrival's newcomer has too many readings to be strays. It's then tried alone, since a
+// refit that gave it a neighbor's curve could win as fast. But the fit needs the other trials to
+// recover from strays.
+pub fn is_clear_arrival(trial: Trial) -> Bool { trial.mixture.curves[0].weight > F64(most_strays) }
+
+// A trial for each of the `homes`, which are the small humps that the curves have left behind.
+pub fn homecomings(fit: Mixture, homes: [Curve?], rare: [Curve], recent: [F64]) -> List<Trial> {
+  require recent.size > most_strays
+
+  claim every trial in result { adds_a_curve(trial, fit) }
+
+  var trials = List<Trial>()
+  for at, left in homes {
+    if left is some(home) { trials.push(homecoming(fit, at, home, rare, recent)) }
+  }
+
+  trials
+}
+
 // A trial that gives a small hump a curve in its old shape, and refits the rest without its
 // readings. The curve at `at` has left it. The recent readings hold too few of the hump's to find
 // that shape again.
-pub fn homecoming(fit: Mixture, at: Int, home: Curve, rare: [Curve], recent: [F64]) -> Trial {
+fn homecoming(fit: Mixture, at: Int, home: Curve, rare: [Curve], recent: [F64]) -> Trial {
   require recent.size > most_strays
 
   claim adds_a_curve(result, fit)

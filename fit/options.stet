@@ -19,8 +19,8 @@ pub fn best_of(options: [Mixture], baseline: Mixture, readings: [F64]) -> Mixtur
   options[merits.find_max_by(merit => merit) else panic("there are options")]
 }
 
-// The ways to drop a curve or merge it with the one most like it.
-pub fn with_one_fewer(mixture: Mixture, may_remove: fn(Curve) -> Bool) -> List<Mixture> {
+// The ways to drop a removable curve, or to merge it with the one most like it if that is too.
+pub fn with_one_fewer(mixture: Mixture, removable: [Curve]) -> List<Mixture> {
   claim every option in result {
     option.curves.size < mixture.curves.size and option.scale == mixture.scale
   }
@@ -29,11 +29,11 @@ pub fn with_one_fewer(mixture: Mixture, may_remove: fn(Curve) -> Bool) -> List<M
   for at, curve in mixture.curves {
     others = List.filled_by(mixture.size(), other => other).filter(other => other != at)
     closest = others.min_by(other => curve.distance(mixture.curves[other])) else continue
-    if not may_remove(curve) { continue }
+    if not removable.has(curve) { continue }
     options.push(mixture.replacing([at], []))
 
     partner = mixture.curves[closest]
-    if not may_remove(partner) { continue }
+    if not removable.has(partner) { continue }
     options.push(mixture.replacing([at, closest], [merged(curve, partner)]))
   }
 

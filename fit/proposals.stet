@@ -1,25 +1,30 @@
-// Chooses which mixtures are worth a trial. Everything here is judged on readings that it has
-// learned, so it only suggests. A poor suggestion loses its trial.
+// Chooses which trials a round starts. Everything here is judged on readings that it has learned,
+// so it only suggests. A poor suggestion loses its trial.
 
 import ./batch { charge }
 import ./curve { Curve }
-import ./holds { keeps_all, kept_by_mergers, spared_curves, with_holds }
+import ./holds { keeps_all, keeps_small, kept_by_mergers, spared_curves, with_holds }
 import ./mixture { Mixture }
-import ./newcomers { arrival, homecoming }
+import ./newcomers { arrival, homecomings, is_clear_arrival }
 import ./options { best_of, with_one_fewer }
-import ./refits { challenger }
-import ./roster { small_share }
+import ./refits { refits }
 import ./splits { partings, peeling }
-import ./terms { rare_curves, without_strays }
+import ./terms { rare_curves }
 import ./trial { Trial, is_controlled, lead_over, most_strays }
 import ./widenings { widenings }
 
-// The challengers for a round. `known` is how the roster knows the fit's curves. If the first adds
-// a curve and is on probation, it may never win, and would keep a real curve from being tried. So
-// another is built without the readings that may be strays.
+// The trials that a round starts, apart from its mergers. `known` is how the roster knows the fit's
+// curves, and `homes` has the small hump that each has left behind, if any.
 //
-// `homes` has the small hump that each curve has left behind, if any, and each of those gets a
-// trial too.
+// Their order matters, since the earlier of two that win on the same reading is adopted:
+// 1. Widenings make a known hump wider.
+// 2. Homecomings give a small hump its old shape back.
+// 3. An arrival gives a curve to a newcomer, beside the known humps.
+// 4. Refits explain the recent readings as well as they can, in any way.
+// 5. A peeling gives a curve to the lowest of several groups that share one.
+// 6. Partings give two curves to two groups that share one.
+//
+// A full fit gets only refits, and a clear arrival is tried alone.
 pub fn challengers(
   current: Mixture,
   known: [Curve],
@@ -40,56 +45,30 @@ pub fn challengers(
   fit = with_holds(current, recent)
   rare = rare_curves(known)
   spared = spared_curves(fit, known, recent)
-  var first = challenger(fit, rare, spared, recent, limit)
+  if fit.size() == limit { return refits(current, fit, rare, spared, recent, limit) }
 
-  // A refit that stretches a hump over a few wild readings could win on the next few. They may have
-  // a curve of their own, but otherwise they're left out.
-  if first.mixture.size() <= fit.size() and not keeps_all(first.mixture, spared) {
-    tame = recent.filter(reading => fit.reaches(reading))
-    if 0 < recent.size - tame.size <= most_strays {
-      first = challenger(with_holds(current, tame), rare, spared, tame, limit)
-    }
-  }
+  arrivals = as_list(arrival(fit, known, rare, recent))
+  if arrivals.any(is_clear_arrival) { return arrivals }
 
-  var trials: List<Trial> = [first]
-  if first.mixture.size() > fit.size() and first.is_on_probation() {
-    trials.push(challenger(fit, rare, spared, without_strays(recent, rare), limit))
-  }
+  // Restorations rest on how the humps are known, and guesses only on the recent readings.
+  restorations = widenings(fit, known, recent) + homecomings(fit, homes, rare, recent)
+  var guesses = refits(current, fit, rare, spared, recent, limit)
+  guesses.retain(refit => keeps_small(fit, refit.mixture, spared))
+  guesses.append(as_list(peeling(fit, rare, recent)))
+  guesses.retain(guess => is_worth_its_curves(guess, fit, restorations, recent))
 
-  if fit.size() == limit { return trials }
+  restorations + arrivals + guesses + partings(fit, rare, recent)
+}
 
-  // While there's room, a small hump needn't give up its curve to another kind's readings.
-  small = spared.filter(curve => curve.weight <= small_share * fit.weight())
-  trials.retain(trial => {
-    small.all(was => trial.mixture.curves.any(now => was.spans(now.center, spreads: 2.0)))
-  })
+// An extra curve that is fitted to so few readings is often wide enough to live on another's tails,
+// and could win first. So it has to be worth its charge over each restoration of the known humps.
+fn is_worth_its_curves(guess: Trial, fit: Mixture, restorations: [Trial], recent: [F64]) -> Bool {
+  guess.mixture.size() <= fit.size()
+    or restorations.all(other => lead_over(other.mixture, guess.mixture, recent) >= charge(recent))
+}
 
-  if peeling(fit, rare, recent) is some(trial) { trials.push(trial) }
-
-  var rivals = widenings(fit, known, recent)
-  for at, left in homes {
-    if left is some(home) { rivals.push(homecoming(fit, at, home, rare, recent)) }
-  }
-
-  // An extra curve that is fitted to so few readings is often wide enough to live on another's
-  // tails, and could win first. So it has to be worth its charge over the known humps.
-  trials.retain(trial => {
-    trial.mixture.size() <= fit.size()
-      or rivals.all(rival => lead_over(rival.mixture, trial.mixture, recent) >= charge(recent))
-  })
-
-  // Only long-tailed fitters promise to tell rare kinds apart soon. These trials would change an
-  // ordinary one's answers.
-  if fit.scale.is_logarithmic { trials.append(partings(fit, rare, recent)) }
-
-  // A refit that gave the newcomer a neighbor's curve could win as fast as its arrival. But if it
-  // may only be strays, the fit needs the other trials to recover from them.
-  if arrival(fit, known, rare, recent) is some(trial) {
-    if trial.mixture.curves[0].weight > F64(most_strays) { return [trial] }
-    trials.insert(0, trial)
-  }
-
-  rivals + trials
+fn as_list(take trial: Trial?) -> List<Trial> {
+  if take trial is some(one) { [one] } else { [] }
 }
 
 // The fit with one curve dropped or two merged, whichever suits the latest readings best. It keeps
@@ -102,6 +81,6 @@ pub fn merger(fit: Mixture, known: [Curve], latest: [F64]) -> Mixture? {
   }
 
   kept = kept_by_mergers(fit, known, latest)
-  options = with_one_fewer(fit, _ => true).filter(option => keeps_all(option, kept))
+  options = with_one_fewer(fit, fit.curves).filter(option => keeps_all(option, kept))
   if options.is_empty() { none } else { best_of(options, fit, latest) }
 }

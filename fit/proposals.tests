@@ -242,3 +242,13 @@ test "a scarce curve isn't drawn off to stand in for a small one that is dropped
   fit = mixture_of([bell(10.0, 1.0, 947.0), bell(30.0, 1.0, 3.0), bell(60.0, 1.0, 50.0)])
   expect challenger_for(fit, around(10.0, 244) + around(60.0, 12)).mixture.size() == 3
 }
+
+test "a widening comes before a homecoming, and that before an arrival" {
+  fit = mixture_of([bell(10.0, 1.0, 940.0), bell(50.0, 1.0, 30.0), bell(209.0, 9.0, 30.0)])
+  home = bell(200.0, 1.0, 30.0)
+  recent = around(10.0, 240) + [50.0, 47.0, 53.0, 53.0] + around(200.0, 4) + around(900.0, 3)
+  known = fit.curves[..2] + [home]
+  trials = challengers(fit, known, recent, 5, [none, none, home])
+  expect trials[0].style == :widening
+  expect trials[1..3].map(trial => trial.mixture.curves[0].center) == [200.0, 900.0]
+}

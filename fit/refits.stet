@@ -2,27 +2,62 @@
 
 import ./batch { charge, refine, thin_weight }
 import ./curve { Curve, is_apart }
-import ./holds { distinct_spreads, droppable_curves, drops_too_much, may_move, overdue }
+import ./holds {
+  distinct_spreads, droppable_curves, drops_too_much, keeps_all, may_move, overdue, with_holds,
+}
 import ./mixture { Mixture }
 import ./options { best_of, with_extra_curve, with_neighbors_merged, with_one_fewer, with_reborn }
 import ./roster { small_share }
-import ./terms { extra_curve_trial, plain_trial }
+import ./terms { extra_curve_trial, plain_trial, without_strays }
 import ./trial { Par, Trial, covers_another, is_controlled, most_strays }
 
 // A new grouping has to do better by this many standard errors. It has a chance every round, so
 // this has to be rare even over hundreds of them.
 const regrouping_margin = 3.75
 
-// A trial of the mixture that best explains the recent readings, with one curve more or fewer than
-// `fit`, or the same number. The refit of the same size matters: without it, a hump that has only
-// moved would be caught up with by adding another.
-pub fn challenger(
+// One or two trials of a refit. `fit` is the `current` one with its holds.
+pub fn refits(
+  current: Mixture,
   fit: Mixture,
   rare: [Curve],
   spared: [Curve],
   recent: [F64],
   limit: Int,
-) -> Trial {
+) -> List<Trial> {
+  require recent.size > 2 * most_strays, fit.size() <= limit
+  require fit.size() == current.size(), fit.scale == current.scale
+
+  claim every trial in result {
+    trial.lead == 0.0
+      and trial.mixture.curves.size <= limit
+      and trial.mixture.scale == fit.scale
+      and is_controlled(trial, fit.curves.size)
+  }
+
+  var first = refit_trial(fit, rare, spared, recent, limit)
+
+  // A refit that stretches a hump over a few wild readings could win on the next few. They may have
+  // a curve of their own, but otherwise they're left out.
+  if first.mixture.size() <= fit.size() and not keeps_all(first.mixture, spared) {
+    tame = recent.filter(reading => fit.reaches(reading))
+    if 0 < recent.size - tame.size <= most_strays {
+      first = refit_trial(with_holds(current, tame), rare, spared, tame, limit)
+    }
+  }
+
+  // A new curve that is on probation may never win, and would keep a real one from being tried. So
+  // a second refit is built without the readings that may be strays.
+  if first.mixture.size() > fit.size() and first.is_on_probation() {
+    [first, refit_trial(fit, rare, spared, without_strays(recent, rare), limit)]
+  } else {
+    [first]
+  }
+}
+
+// A trial of the mixture that best explains the recent readings, with one curve more or fewer than
+// `fit`, or the same number. The refit of the same size matters: without it, a hump that has only
+// moved would be caught up with by adding another.
+fn refit_trial(fit: Mixture, rare: [Curve], spared: [Curve], recent: [F64], limit: Int) -> Trial {
   require recent.size > most_strays, fit.size() <= limit
 
   claim result.lead == 0.0
@@ -37,7 +72,7 @@ pub fn challenger(
   extra_curve_trial(best, refit, rare, recent)
 }
 
-// What a challenger is chosen from.
+// What a refit's trial is chosen from.
 fn candidates(
   fit: Mixture,
   refit: Mixture,
@@ -79,8 +114,7 @@ fn reduction(fit: Mixture, refit: Mixture, spared: [Curve], recent: [F64]) -> Mi
     reduced.curves.size < fit.curves.size and reduced.scale == fit.scale
   }
 
-  droppable = droppable_curves(fit, recent)
-  smaller = with_one_fewer(fit, curve => droppable.has(curve))
+  smaller = with_one_fewer(fit, droppable_curves(fit, recent))
   if smaller.is_empty() { return none }
   start = best_of(smaller, refit, recent)
   reduced = refine(start, recent)

@@ -8,11 +8,14 @@ import ./scale { Scale }
 import ./terms { adds_a_curve, extra_curve_trial }
 import ./trial { Trial, most_strays }
 
+// A parting for each curve that has one. Only a long-tailed fitter promises to tell rare kinds
+// apart soon, so an ordinary one gets none.
 pub fn partings(fit: Mixture, rare: [Curve], recent: [F64]) -> List<Trial> {
   require recent.size > most_strays
 
   claim every trial in result { adds_a_curve(trial, fit) }
 
+  if not fit.scale.is_logarithmic { return [] }
   var trials = List<Trial>()
   for at in 0..fit.size() {
     if parting(fit, at, rare, recent) is some(trial) { trials.push(trial) }
