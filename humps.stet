@@ -89,7 +89,7 @@ pub type Fitter {
     trial.mixture.curves.size <= @limit and trial.mixture.scale == @fit.scale
   }
   claim every trial in @trials { is_controlled(trial, @fit.curves.size) }
-  claim @roster.ids.size == @fit.curves.size
+  claim @roster.entries.size == @fit.curves.size
   claim @count >= 0 and if @count < opening_size { @fit.curves.size == 1 and @trials.is_empty() }
   claim every method {
     @floor == old @floor and @memory == old @memory and @long_tailed == old @long_tailed
@@ -148,7 +148,7 @@ pub fn Fitter.add(edit self, value: F64) fails BadReading {
     if has_winner(old self, place) {
       is_winner(@fit, old self, place) and every trial in @trials { trial.lead == 0.0 }
     } else {
-      identical(@fit, (old @fit).after(place, @memory)) and @roster.ids == old @roster.ids
+      identical(@fit, (old @fit).after(place, @memory)) and @roster.ids() == (old @roster).ids()
     }
   }
 
@@ -166,7 +166,7 @@ pub fn Fitter.add(edit self, value: F64) fails BadReading {
   claim if succeeds and has_window(old self) { has_window(self) }
 
   // An identifier is either carried on or has never been used.
-  claim every id in @roster.ids { (old @roster.ids).has(id) or id > old @roster.last_id }
+  claim every id in @roster.ids() { (old @roster).ids().has(id) or id > old @roster.last_id }
   claim @roster.last_id >= old @roster.last_id
 
   reading = @checked_place(value)
@@ -200,7 +200,7 @@ fn Fitter.run_trials(edit self, reading: F64) {
       and every at, trial in old @trials { identical(@trials[at], faced(trial, old self, reading)) }
   }
 
-  claim every id in @roster.ids { (old @roster.ids).has(id) or id > old @roster.last_id }
+  claim every id in @roster.ids() { (old @roster).ids().has(id) or id > old @roster.last_id }
   claim @roster.last_id >= old @roster.last_id
 
   par = Par(@fit, reading)
@@ -226,7 +226,7 @@ fn Fitter.end_round(edit self) {
 
   claim @count == old @count and identical(@fit, old @fit)
   claim identical(@recent, if old @recent.size == 256 { (old @recent)[128..] } else { old @recent })
-  claim @roster.ids == old @roster.ids and @roster.last_id == old @roster.last_id
+  claim @roster.ids() == (old @roster).ids() and @roster.last_id == old @roster.last_id
   claim every trial in @trials {
     trial.lead == 0.0 or any before in old @trials { identical(trial, before) }
   }
@@ -281,7 +281,7 @@ pub fn Fitter.set_limit(edit self, limit: Int) fails BadLimit {
 pub fn Fitter.humps(self) -> List<Hump> {
   claim result.size == if @count == 0 { 0 } else { @fit.curves.size }
   claim result.size <= @limit and (result.size == 0) == (@count == 0)
-  claim every hump in result { hump.spread >= @floor and @roster.ids.has(hump.id) }
+  claim every hump in result { hump.spread >= @floor and @roster.ids().has(hump.id) }
   claim if @long_tailed {
     every hump in result { is_accepted(hump.center, true) and hump.spread.is_finite() }
   }
@@ -295,7 +295,7 @@ pub fn Fitter.humps(self) -> List<Hump> {
   // An identifier is listed with its own curve.
   claim every hump in result {
     any at, curve in @fit.curves {
-      hump.id == @roster.ids[at]
+      hump.id == @roster.entries[at].id
         and identical(hump.center, @fit.scale.listed_center(curve.center))
         and identical(hump.spread, @fit.scale.listed_spread(curve.center, curve.spread))
     }
@@ -305,7 +305,7 @@ pub fn Fitter.humps(self) -> List<Hump> {
   @by_center().map(at => {
     curve = @fit.curves[at]
     Hump {
-      id: @roster.ids[at],
+      id: @roster.entries[at].id,
       center: @fit.scale.listed_center(curve.center),
       spread: @fit.scale.listed_spread(curve.center, curve.spread),
       share: curve.weight / total,
@@ -322,18 +322,18 @@ pub fn Fitter.memberships(self, value: F64) -> List<Membership> fails BadReading
   }
 
   portions = @fit.portions(@checked_place(value))
-  @by_center().map(at => Membership { id: @roster.ids[at], probability: portions[at] })
+  @by_center().map(at => Membership { id: @roster.entries[at].id, probability: portions[at] })
 }
 
 // The id of the hump that a reading most probably belongs to, or none before the first reading.
 pub fn Fitter.likeliest(self, value: F64) -> Int? fails BadReading {
   claim fails == not is_accepted(value, @long_tailed)
   claim if succeeds {
-    if result is some(id) { @count > 0 and @roster.ids.has(id) } else { @count == 0 }
+    if result is some(id) { @count > 0 and @roster.ids().has(id) } else { @count == 0 }
   }
 
   reading = @checked_place(value)
-  if @count == 0 { none } else { @roster.ids[@fit.likeliest(reading)] }
+  if @count == 0 { none } else { @roster.entries[@fit.likeliest(reading)].id }
 }
 
 // The places where the likeliest hump changes, from lowest to highest, out to three spreads beyond
@@ -347,8 +347,8 @@ pub fn Fitter.boundaries(self) -> List<Boundary> {
 
   all = crossings(@fit).map(crossing => Boundary {
     at: @fit.scale.reading_at(crossing.at),
-    below: @roster.ids[crossing.below],
-    above: @roster.ids[crossing.above],
+    below: @roster.entries[crossing.below].id,
+    above: @roster.entries[crossing.above].id,
   })
 
   if @long_tailed { all.filter(boundary => @fit.scale.accepts(boundary.at)) } else { all }
@@ -358,12 +358,15 @@ pub fn Fitter.boundaries(self) -> List<Boundary> {
 // percentile, or else the nearest one that the fitter accepts. It's none if the id isn't listed.
 pub fn Fitter.percentile(self, id: Int, fraction: F64) -> F64? fails BadFraction {
   claim fails == not (0.0 < fraction < 1.0)
-  claim if succeeds { (result is not none) == (@count > 0 and @roster.ids.has(id)) }
+  claim if succeeds {
+    (result is not none) == (@count > 0 and @roster.ids().has(id))
+  }
+
   claim if succeeds and result is some(reading) { is_accepted(reading, @long_tailed) }
 
   if not (0.0 < fraction < 1.0) { fail BadFraction { fraction } }
   if @count == 0 { return none }
-  curve = @fit.curves[try @roster.ids.find(id)]
+  curve = @fit.curves[try @roster.entries.find_where(entry => entry.id == id)]
   @fit.scale.reading_beside(curve.center, standard_score(fraction) * curve.spread)
 }
 

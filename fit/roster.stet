@@ -24,33 +24,35 @@ const longest_doubling = 5000
 // are kinds that a new fitter has told apart.
 const least_seniority = 1000
 
-// `ids` has an identifier for each curve, by position.
-//
+// There's an entry for each curve, by position.
+pub type Roster {
+  pub readonly entries: List<Entry> = [Entry { id: 1, history: :blank }],
+  pub readonly last_id: Int = 1,
+}
+  claim every entry in @entries { entry.id <= @last_id }
+  claim every i in 0..@entries.size {
+    every j in 0..i { @entries[i].id != @entries[j].id }
+  }
+
+// `age` is about how many readings the identifier has been listed for.
+pub type Entry { pub readonly id: Int, age: Int = 0, history: History }
+
+// The first hump has no past until it has been remembered twice, or a trial has won.
+type History = blank | remembered_once(Curve) | full(Past)
+
 // When a new kind of reading appears, it stretches the nearest curve until a trial gives it a curve
 // of its own. By then the stretched curve may look more like the newcomer than like itself. So the
-// roster knows each curve by how it looked the time before last that it was shown them, in
-// `earlier`. A small hump can take much longer than that to get a curve back, so `homes` goes on
-// knowing it for as long as its readings keep coming.
-//
-// While a common hump drifts, refits keep winning, and each rebuilds a rare hump from two or three
-// readings. Its curves may then be too narrow to touch each other. So `surest` has each curve as it
-// last looked with enough readings behind it, or else with the most.
-//
-// `ages` has about how many readings each identifier has been listed for.
-pub type Roster {
-  pub readonly ids: List<Int> = [1],
-  pub readonly last_id: Int = 1,
-  earlier: List<Curve> = [],
-  later: List<Curve> = [],
-  homes: List<Home?> = [],
-  surest: List<Curve> = [],
-  ages: List<Int> = [0],
+// roster keeps how it looked the last two times that it was remembered, and goes by the earlier.
+type Past {
+  earlier: Curve,
+  later: Curve,
+  // How it last looked with enough readings behind it, or else with the most. A refit that doesn't
+  // hold a rare hump's shape can rebuild it from a few readings, too narrow to touch its successor.
+  surest: Curve,
+  // A small hump can take much longer to get a curve back, so it's known by its home for as long as
+  // its readings keep coming.
+  home: Home? = none,
 }
-  claim @ages.size == @ids.size
-  claim every id in @ids { id <= @last_id }
-  claim every i in 0..@ids.size {
-    every j in 0..i { @ids[i] != @ids[j] }
-  }
 
 // How a small hump looked before its curve left it. `absence` is the number of readings since the
 // last one that was its own, and within two spreads of it.
@@ -59,23 +61,79 @@ type Home { curve: Curve, share: F64, absence: Int = 0 }
 // A roster for one curve.
 pub fn Roster.new() -> Roster { Roster {} }
 
+// The identifier of each curve, by position.
+pub fn Roster.ids(self) -> List<Int> { @entries.map(entry => entry.id) }
+
+// The past of a curve that has always looked like this.
+fn Past.new(curve: Curve) -> Past { Past { earlier: curve, later: curve, surest: curve } }
+
+// How a hump looks `now` stands in for any part of its past that it doesn't have yet.
+fn Entry.past(self, now: Curve) -> Past {
+  match @history {
+    :blank => Past(now)
+    :remembered_once(curve) => Past { ..Past(curve), earlier: now }
+    :full(past) => past
+  }
+}
+
+fn Roster.pasts(self, current: [Curve]) -> List<Past> {
+  List.filled_by(current.size, at => @entries[at].past(current[at]))
+}
+
+// A home gives only its shape, so that the weights can still be compared.
+fn Past.known(self) -> Curve {
+  if @home is some(home) { Curve { ..home.curve, weight: @earlier.weight } } else { @earlier }
+}
+
+// How each current curve looked before anything recent could stretch it, if it's that old.
+pub fn Roster.known(self, current: [Curve]) -> List<Curve> {
+  List.filled_by(current.size, at => @entries[at].past(current[at]).known())
+}
+
+// For each current curve that has left a small hump behind, how that hump looked.
+pub fn Roster.left_behind(self, current: [Curve]) -> List<Curve?> {
+  pasts = @pasts(current)
+  List.filled_by(current.size, at => {
+    home = try home_of(pasts, at, current)
+    if has_left(current[at], home.curve) { home.curve } else { none }
+  })
+}
+
 // Records how the curves look, given the readings since the last call. Calls have to be far enough
 // apart for a trial to win in between.
 pub fn Roster.remember(edit self, curves: [Curve], readings: [F64]) {
-  for edit age in @ages { age += readings.size }
-  @homes = List.filled_by(@earlier.size, at => @home_after(at, curves, readings))
-  @earlier = replace(edit @later, copy curves)
-  @surest = List.filled_by(curves.size, at => {
-    was = @surest.get(at) else curves[at]
-    if curves[at].weight >= min(was.weight, sure_weight) { curves[at] } else { was }
-  })
+  require curves.size == @entries.size
+
+  claim @ids() == (old self).ids() and @last_id == old @last_id
+
+  pasts = @pasts(curves)
+  for at, edit entry in @entries {
+    entry.age += readings.size
+    entry.history = if entry.history is :blank {
+      :remembered_once(curves[at])
+    } else {
+      :full(past_after(pasts, at, curves, readings))
+    }
+  }
+}
+
+fn past_after(pasts: [Past], at: Int, curves: [Curve], readings: [F64]) -> Past {
+  (past, now) = (pasts[at], curves[at])
+  Past {
+    earlier: past.later,
+    later: now,
+    surest: if now.weight >= min(past.surest.weight, sure_weight) { now } else { past.surest },
+    home: home_after(pasts, at, curves, readings),
+  }
 }
 
 // A home is kept until the curve is back, and until `earlier` will show that too. If its readings
 // have stopped, the hump itself has moved.
-fn Roster.home_after(self, at: Int, curves: [Curve], readings: [F64]) -> Home? {
-  var home = try @home(at, curves)
-  if not has_left(curves[at], home.curve) and not has_left(@later[at], home.curve) { return none }
+fn home_after(pasts: [Past], at: Int, curves: [Curve], readings: [F64]) -> Home? {
+  var home = try home_of(pasts, at, curves)
+  if not has_left(curves[at], home.curve) and not has_left(pasts[at].later, home.curve) {
+    return none
+  }
 
   var at_home = copy curves
   at_home[at] = Curve { ..home.curve, weight: home.share * curves.sum(curve => curve.weight) }
@@ -89,17 +147,18 @@ fn Roster.home_after(self, at: Int, curves: [Curve], readings: [F64]) -> Home? {
 
 // The home that the curve at `at` has, or would have if it left now. There is none where another
 // hump is drifting in, since the readings there would be that one's.
-fn Roster.home(self, at: Int, current: [Curve]) -> Home? {
-  curve = try @earlier.get(at)
-  home = @kept_home(at) else Home { curve, share: curve.weight / @earlier.sum(one => one.weight) }
-  is_taken = any other, was in @earlier {
-    other != at and has_drifted(current[other], was) and current[other].reaches(home.curve.center)
+fn home_of(pasts: [Past], at: Int, current: [Curve]) -> Home? {
+  curve = pasts[at].earlier
+  home = pasts[at].home
+    else Home { curve, share: curve.weight / pasts.sum(past => past.earlier.weight) }
+  is_taken = any other, past in pasts {
+    other != at
+      and has_drifted(current[other], past.earlier)
+      and current[other].reaches(home.curve.center)
   }
 
   if is_taken or home.share > small_share { none } else { home }
 }
-
-fn Roster.kept_home(self, at: Int) -> Home? { try @homes.get(at) }
 
 // A curve that takes in a newcomer gets wider, until the newcomer outweighs all else and it narrows
 // again far away.
@@ -114,75 +173,57 @@ fn has_drifted(now: Curve, was: Curve) -> Bool {
 // Chance alone seldom widens even a rare hump's curve by this much.
 fn is_stretched(now: Curve, was: Curve) -> Bool { now.spread > 1.6 * was.spread }
 
-// How each current curve looked before anything recent could stretch it, if it's that old. A home
-// gives only its shape, so that the weights can still be compared.
-pub fn Roster.known(self, current: [Curve]) -> List<Curve> {
-  List.filled_by(current.size, at => {
-    curve = @earlier.get(at) else current[at]
-    if @kept_home(at) is some(home) { Curve { ..home.curve, weight: curve.weight } } else { curve }
-  })
-}
-
-// For each current curve that has left a small hump behind, how that hump looked.
-pub fn Roster.left_behind(self, current: [Curve]) -> List<Curve?> {
-  List.filled_by(current.size, at => {
-    home = try @home(at, current)
-    if has_left(current[at], home.curve) { home.curve } else { none }
-  })
-}
-
 // Gives each successor the identifier of the current curve that it's most like, or else a new one.
 pub fn Roster.hand_over(edit self, current: [Curve], successors: [Curve]) {
-  require current.size == @ids.size
+  require current.size == @entries.size
 
-  claim @ids.size == successors.size and @last_id >= old @last_id
-  claim every id in @ids { (old @ids).has(id) or id > old @last_id }
+  claim @entries.size == successors.size and @last_id >= old @last_id
+  claim every id in @ids() { (old self).ids().has(id) or id > old @last_id }
 
-  matches = forerunners(@known(current), current, @surest, successors)
-  namesakes = @namesakes(matches, @known(current), successors)
-  var ids = List<Int>()
-  for to, namesake in namesakes {
+  pasts = @pasts(current)
+  matches = forerunners(pasts, current, successors)
+  namesakes = @namesakes(matches, pasts, successors)
+  var entries = List<Entry>()
+  for to, successor in successors {
     invariant every i in 0..to {
       if namesakes[i] is some(from) {
-        ids[i] == @ids[from]
+        entries[i].id == @entries[from].id
       } else {
-        old @last_id < ids[i] <= @last_id
+        old @last_id < entries[i].id <= @last_id
       }
     }
 
-    if namesake is some(at) {
-      ids.push(@ids[at])
+    // A successor keeps its forerunner's past, since it may be stretched too.
+    past = if matches[to] is some(from) { @entries[from].past(successor) } else { Past(successor) }
+    if namesakes[to] is some(from) {
+      entries.push(Entry { ..@entries[from], history: :full(past) })
     } else {
       @last_id += 1
-      ids.push(@last_id)
+      entries.push(Entry { id: @last_id, history: :full(past) })
     }
   }
 
-  @ids = ids
-  @ages = namesakes.map(namesake => if namesake is some(at) { @ages[at] } else { 0 })
-  @earlier = inherited(@earlier, matches, successors)
-  @later = inherited(@later, matches, successors)
-  @surest = inherited(@surest, matches, successors)
-  @homes = matches.map(forerunner => @kept_home(try forerunner))
+  @entries = entries
 }
 
 // For each successor, the position of the curve whose identifier it gets. That's its forerunner,
 // with one exception. A kind that gets narrower or wider is often given a second curve, and then
 // its first is dropped. So an identifier that would be retired goes to a much younger hump in the
 // same place, whose own is retired instead.
-fn Roster.namesakes(self, matches: [Int?], known: [Curve], successors: [Curve]) -> List<Int?> {
-  require known.size == @ids.size, successors.size == matches.size
-  require is_matching(matches, known.size)
+fn Roster.namesakes(self, matches: [Int?], pasts: [Past], successors: [Curve]) -> List<Int?> {
+  require pasts.size == @entries.size, successors.size == matches.size
+  require is_matching(matches, pasts.size)
 
-  claim result.size == matches.size and is_matching(result, known.size)
+  claim result.size == matches.size and is_matching(result, pasts.size)
 
   var namesakes = copy matches
-  for from, was in known {
+  for from, past in pasts {
     if namesakes.has(from) { continue }
+    was = past.known()
     doubles = List.filled_by(successors.size, to => to).filter(to => {
       namesakes[to] is some(at)
-        and @ages[at] < longest_doubling
-        and @ages[at] <= @ages[from] - least_seniority
+        and @entries[at].age < longest_doubling
+        and @entries[at].age <= @entries[from].age - least_seniority
         and was.spreads_from(successors[to]) <= 2.0
     })
 
@@ -192,36 +233,23 @@ fn Roster.namesakes(self, matches: [Int?], known: [Curve], successors: [Curve]) 
   namesakes
 }
 
-// A successor keeps its forerunner's past, since it may be stretched too.
-fn inherited(past: [Curve], matches: [Int?], successors: [Curve]) -> List<Curve> {
-  List.filled_by(successors.size, to => {
-    if matches[to] is some(from) and from < past.size { past[from] } else { successors[to] }
-  })
-}
-
 // For each successor, the position of the curve that it continues. The closest pairs are matched
 // first. A successor that is clear of a curve, both as it's known and as it is, only matches it as
 // a last resort, and only if it touches that curve at its surest.
 //
 // A drifting curve can reach the place where its neighbor is known to be. So a successor that is
 // the twin of one current curve only gets another's identifier if nothing else wants that.
-fn forerunners(
-  known: [Curve],
-  current: [Curve],
-  surest: [Curve],
-  successors: [Curve],
-) -> List<Int?> {
+fn forerunners(pasts: [Past], current: [Curve], successors: [Curve]) -> List<Int?> {
   claim result.size == successors.size and is_matching(result, current.size)
 
+  known = pasts.map(past => past.known())
   var pairs = List<(Int, Int, Bool)>()
   for from, curve in current {
     invariant every pair in pairs { 0 <= pair.0 < current.size }
 
     for to, successor in successors {
       is_clear = not successor.touches(known[from]) and not successor.touches(curve)
-      if not is_clear or successor.touches(surest.get(from) else curve) {
-        pairs.push((from, to, is_clear))
-      }
+      if not is_clear or successor.touches(pasts[from].surest) { pairs.push((from, to, is_clear)) }
     }
   }
 

@@ -3,16 +3,16 @@ import /tests/helpers/curves { bell }
 test "identifiers follow the curves and not their positions" {
   var roster = Roster.new()
   roster.hand_over([bell(10.0)], [bell(-50.0), bell(10.5)])
-  expect roster.ids == [2, 1]
+  expect roster.ids() == [2, 1]
   roster.hand_over([bell(-50.0), bell(10.5)], [bell(10.0), bell(-51.0)])
-  expect roster.ids == [1, 2]
+  expect roster.ids() == [1, 2]
 }
 
 test "a curve somewhere new doesn't get a retired identifier" {
   var roster = Roster.new()
   roster.hand_over([bell(10.0)], [bell(10.0), bell(50.0)])
   roster.hand_over([bell(10.0), bell(50.0)], [bell(10.0), bell(90.0)])
-  expect roster.ids == [1, 3]
+  expect roster.ids() == [1, 3]
 }
 
 test "a newcomer doesn't take the identifier of the curve that it stretched" {
@@ -22,7 +22,7 @@ test "a newcomer doesn't take the identifier of the curve that it stretched" {
   roster.remember(stretched, [])
   if each(false, true) { roster.hand_over(stretched, stretched) }
   roster.hand_over(stretched, [bell(100.0, 10.0), bell(10.0)])
-  expect roster.ids == [2, 1]
+  expect roster.ids() == [2, 1]
 }
 
 test "a curve that has drifted to where its neighbor was keeps its own identifier" {
@@ -32,7 +32,7 @@ test "a curve that has drifted to where its neighbor was keeps its own identifie
   roster.remember(start, [])
   roster.remember(start, [])
   roster.hand_over([bell(4.0), bell(10.0)], [bell(5.5), bell(11.5)])
-  expect roster.ids == [1, 2]
+  expect roster.ids() == [1, 2]
 }
 
 test "a curve's past follows it to a new position" {
@@ -42,10 +42,21 @@ test "a curve's past follows it to a new position" {
   roster.remember([bell(12.0), bell(92.0)], [])
   successors = [bell(500.0), bell(93.0), bell(13.0)]
   roster.hand_over([bell(13.0), bell(93.0)], successors)
-  expect roster.ids == [3, 2, 1]
+  expect roster.ids() == [3, 2, 1]
   expect roster.known(successors) == [bell(500.0), bell(91.0), bell(11.0)]
   roster.remember(successors, [])
   expect roster.known(successors) == [bell(500.0), bell(92.0), bell(12.0)]
+}
+
+test "the first hump is known as it is now, until it has been remembered twice" {
+  (times, center) = each((0, 10.0), (1, 10.0), (2, 1.0), (3, 2.0))
+  var roster = Roster.new()
+  for time in 1..=times { roster.remember([bell(F64(time))], []) }
+  expect roster.known([bell(10.0)]) == [bell(center)]
+
+  // A successor then starts its own past.
+  roster.hand_over([bell(10.0)], [bell(11.0)])
+  expect roster.known([bell(12.0)]) == [bell(if times < 2 { 11.0 } else { center })]
 }
 
 test "a hump gets its identifier back from a curve that a newcomer has drawn far away" {
@@ -55,7 +66,7 @@ test "a hump gets its identifier back from a curve that a newcomer has drawn far
   roster.remember(start, [])
   roster.remember(start, [])
   roster.hand_over([bell(10.0), bell(400.0, 20.0)], [bell(400.0, 5.0), bell(10.0), bell(22.0, 2.0)])
-  expect roster.ids == [3, 1, 2]
+  expect roster.ids() == [3, 1, 2]
 }
 
 fn common(center: F64, spread: F64 = 1.0) -> Curve { bell(center, spread, 190.0) }
@@ -83,7 +94,7 @@ test "a small hump gets its identifier back, however long a newcomer has had its
   roster.hand_over(shared, shared.reversed())
   roster.remember(shared.reversed(), [20.0])
   roster.hand_over(shared.reversed(), shared + [bell(20.0)])
-  expect roster.ids == [1, 3, 2]
+  expect roster.ids() == [1, 3, 2]
 }
 
 test "a curve leaves its home by getting 1.6 times as wide, or by moving four spreads" {
@@ -154,14 +165,14 @@ test "a curve that is narrow by chance passes its identifier on as far as it use
   // A refit puts the curves in another order.
   roster.hand_over(current, current.reversed())
   roster.hand_over(current.reversed(), [common(0.0), bell(center, 0.1)])
-  expect roster.ids == [1, id]
+  expect roster.ids() == [1, id]
 }
 
 test "a successor that touches a curve comes before one that only touches it at its surest" {
   current = [common(0.0), Curve { center: 19.0, spread: 0.1, weight: 3.0 }]
   var roster = narrowed(current)
   roster.hand_over(current, [common(0.0), bell(19.6, 0.1), bell(6000.0, 2000.0)])
-  expect roster.ids == [1, 3, 2]
+  expect roster.ids() == [1, 3, 2]
 }
 
 test "a dropped hump's identifier goes to a much younger one in the same place" {
@@ -173,7 +184,7 @@ test "a dropped hump's identifier goes to a much younger one in the same place" 
   roster.remember([wide], List.filled(seniority, 0.0))
   roster.hand_over([wide], [narrow, wide])
   roster.remember([narrow, wide], List.filled(age, 0.0))
-  expect roster.ids == [2, 1]
+  expect roster.ids() == [2, 1]
   roster.hand_over([narrow, wide], [narrow])
-  expect roster.ids == [id]
+  expect roster.ids() == [id]
 }
