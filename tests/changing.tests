@@ -2,7 +2,8 @@
 
 import humps { Fitter }
 import random
-import ./streams { Kind, between, expect_humps, feed, ids, kind }
+import ./helpers/kinds { Kind, between, kind }
+import ./helpers/streams { expect_humps, feed, ids }
 
 test "a hump whose readings stop is dropped, and its identifier isn't used again" {
   var fitter = Fitter.new(0.1), rng = random.new(each(0..3))

@@ -2,8 +2,9 @@
 
 import humps { Fitter }
 import random
-import ./paths { draw_stream }
-import ./streams { count_passes, draw_apart, feed, ids, kind, lists_only, settle }
+import ./helpers/kinds { draw_apart, kind }
+import ./helpers/paths { draw_paths }
+import ./helpers/streams { count_passes, feed, ids, lists_only, settle }
 
 fn shares_a_hump(fitter: Fitter, a: F64, b: F64) -> Bool {
   fitter.likeliest(a) == fitter.likeliest(b)
@@ -50,15 +51,15 @@ test "once there's room, kinds that shared a hump are told apart, and no identif
 test "once there's room, long-tailed kinds are told apart too, and no identifier is lost" {
   set_time_limit(120s)
   parted = count_passes(1, (edit rng) => {
-    var stream = draw_stream(edit rng, 3, 6.0)
-    while stream.paths.size == 1 { stream = draw_stream(edit rng, 3, 6.0) }
-    stream.fitter.set_limit(1 + rng.below(stream.paths.size - 1))
-    stream.run(edit rng, 2000 + rng.below(256))
-    before = ids(stream.fitter)
-    stream.fitter.set_limit(5)
-    stream.run(edit rng, 5000)
-    expect before.all(id => ids(stream.fitter).has(id))
-    stream.lists_only_its_paths()
+    var fitter = Fitter.new(1.0, long_tailed: true), paths = draw_paths(edit rng, 3, 6.0)
+    while paths.size == 1 { paths = draw_paths(edit rng, 3, 6.0) }
+    fitter.set_limit(1 + rng.below(paths.size - 1))
+    feed(edit fitter, edit rng, paths, 2000 + rng.below(256))
+    before = ids(fitter)
+    fitter.set_limit(5)
+    feed(edit fitter, edit rng, paths, 5000)
+    expect before.all(id => ids(fitter).has(id))
+    lists_only(fitter, paths)
   })
 
   expect parted >= 95

@@ -1,8 +1,10 @@
 // The promises on cold starts, timeouts, moves and newcomers, for a long-tailed fitter.
 
+import humps { Fitter }
 import random { Rng }
-import ./paths { Path, draw_stream, spreads_apart }
-import ./streams { Kind, between, count_passes, ids }
+import ./helpers/kinds { Kind, between }
+import ./helpers/paths { Path, draw_paths, spreads_apart }
+import ./helpers/streams { count_passes, feed, ids, ids_of, lists_only, settle }
 
 // A reading that is from 10 to 100 spreads from one of the kinds on the scale, and 10 from all.
 fn draw_wild(edit rng: Rng, kinds: [Kind]) -> F64 {
@@ -19,19 +21,19 @@ fn draw_wild(edit rng: Rng, kinds: [Kind]) -> F64 {
 test "a few slow readings at the start leave no hump" {
   set_time_limit(120s)
   recovered = count_passes(1, (edit rng) => {
-    var stream = draw_stream(edit rng, 3, 6.0)
+    var fitter = Fitter.new(1.0, long_tailed: true), paths = draw_paths(edit rng, 3, 6.0)
 
     // Rare kinds may take longer than this to come into focus.
-    for edit one in stream.paths { one.share += 0.2 }
-    top = stream.paths.map(one => one.on_scale()).max_by(one => one.center) else panic("a path")
+    for edit one in paths { one.share += 0.2 }
+    top = paths.map(one => one.on_scale()).max_by(one => one.center) else panic("a path")
     for _ in 0..1 + rng.below(5) {
       gap = if rng.chance(0.5) { 0 } else { rng.below(100) }
-      stream.run(edit rng, gap)
-      stream.fitter.add((top.center + between(edit rng, 4.0, 40.0) * top.spread).exp())
+      feed(edit fitter, edit rng, paths, gap)
+      fitter.add((top.center + between(edit rng, 4.0, 40.0) * top.spread).exp())
     }
 
-    stream.run(edit rng, 1000)
-    stream.lists_only_its_paths()
+    feed(edit fitter, edit rng, paths, 1000)
+    lists_only(fitter, paths)
   })
 
   expect recovered >= 95
@@ -40,14 +42,14 @@ test "a few slow readings at the start leave no hump" {
 test "five wild readings in every 1,000 blur no hump" {
   set_time_limit(120s)
   sharp = count_passes(2, (edit rng) => {
-    var stream = draw_stream(edit rng, 3, 6.0)
-    before = try stream.settle(edit rng)
-    kinds = stream.paths.map(one => one.on_scale())
+    var fitter = Fitter.new(1.0, long_tailed: true), paths = draw_paths(edit rng, 3, 6.0)
+    before = (try settle(edit fitter, edit rng, paths, :close)).ids
+    kinds = paths.map(one => one.on_scale())
     step = [1, 40, 200][rng.below(3)]
     for number in 1..=15 {
-      stream.fitter.add(draw_wild(edit rng, kinds))
-      if kinds.map(one => stream.id_of(one, widest: 1.5)) != before { return false }
-      stream.run(edit rng, if number % 5 == 0 { 999 - 4 * step } else { step - 1 })
+      fitter.add(draw_wild(edit rng, kinds))
+      if ids_of(fitter, paths, :sharp) != before { return false }
+      feed(edit fitter, edit rng, paths, if number % 5 == 0 { 999 - 4 * step } else { step - 1 })
     }
 
     true
@@ -70,12 +72,12 @@ fn draw_move(edit rng: Rng, paths: [Path]) -> Path {
 test "a path that moves leaves no hump behind" {
   set_time_limit(120s)
   followed = count_passes(3, (edit rng) => {
-    var stream = draw_stream(edit rng, 3, 5.0)
-    rng.shuffle(edit stream.paths)
-    stream.run(edit rng, 4000 + rng.below(256))
-    stream.paths[0] = draw_move(edit rng, stream.paths)
-    stream.run(edit rng, 5000)
-    stream.lists_only_its_paths()
+    var fitter = Fitter.new(1.0, long_tailed: true), paths = draw_paths(edit rng, 3, 5.0)
+    rng.shuffle(edit paths)
+    feed(edit fitter, edit rng, paths, 4000 + rng.below(256))
+    paths[0] = draw_move(edit rng, paths)
+    feed(edit fitter, edit rng, paths, 5000)
+    lists_only(fitter, paths)
   })
 
   expect followed >= 95
@@ -84,17 +86,17 @@ test "a path that moves leaves no hump behind" {
 test "every hump keeps its identifier from a newcomer, which gets a fresh one" {
   set_time_limit(120s)
   kept = count_passes(4, (edit rng) => {
-    var stream = draw_stream(edit rng, 4, 6.0)
-    while stream.paths.size == 1 { stream = draw_stream(edit rng, 4, 6.0) }
-    newcomer = Path { ..stream.paths.remove(1), share: between(edit rng, 0.02, 0.5) }
-    stream.paths[0].share = 1.0 - stream.paths[1..].sum(one => one.share)
-    before = try stream.settle(edit rng)
-    highest = ids(stream.fitter).max() else panic("there are humps")
+    var fitter = Fitter.new(1.0, long_tailed: true), paths = draw_paths(edit rng, 4, 6.0)
+    while paths.size == 1 { paths = draw_paths(edit rng, 4, 6.0) }
+    newcomer = Path { ..paths.remove(1), share: between(edit rng, 0.02, 0.5) }
+    paths[0].share = 1.0 - paths[1..].sum(one => one.share)
+    before = (try settle(edit fitter, edit rng, paths, :close)).ids
+    highest = ids(fitter).max() else panic("there are humps")
 
-    for edit one in stream.paths { one.share *= 1.0 - newcomer.share }
-    stream.paths.push(newcomer)
-    stream.run(edit rng, 3000)
-    after = stream.paths.map(one => stream.id_of(one.on_scale()))
+    for edit one in paths { one.share *= 1.0 - newcomer.share }
+    paths.push(newcomer)
+    feed(edit fitter, edit rng, paths, 3000)
+    after = ids_of(fitter, paths, :close)
     after[..before.size] == before and (after[before.size] else 0) > highest
   })
 

@@ -2,7 +2,8 @@
 
 import humps { Fitter }
 import random { Rng }
-import ./streams { Kind, fast_and_slow, feed, kind, lists_only }
+import ./helpers/kinds { Kind, fast_and_slow, kind }
+import ./helpers/streams { feed, lists_only }
 
 // Four fast readings and then a slow one, over and over.
 fn steady(at: Int) -> F64 {

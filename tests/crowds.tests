@@ -2,9 +2,9 @@
 
 import humps { Fitter }
 import random
-import ./either { Either }
-import ./service { roll_hundreds }
-import ./streams { Kind, between, kind }
+import ./helpers/kinds { Kind, between, kind }
+import ./helpers/rolls { roll_hundreds }
+import ./helpers/streams { either_fitter, feed, ids, ids_of }
 
 test "the 25 kinds begin as reported" {
   var seed = 1
@@ -35,7 +35,7 @@ test "every kind is listed, however many there are and however they are spaced" 
   }
 
   limit = if rng.chance(0.5) { count } else { 40 }
-  var stream = Either(edit rng, limit)
-  stream.feed(edit rng, kinds, 30_000)
-  expect stream.ids_of(kinds) == stream.ids().map(id => some(id))
+  var fitter = either_fitter(edit rng, limit)
+  feed(edit fitter, edit rng, kinds, 30_000)
+  expect ids_of(fitter, kinds) == ids(fitter).map(id => some(id))
 }

@@ -2,9 +2,9 @@
 
 import humps { Fitter }
 import random { Rng }
-import ./either { Either }
-import ./service { roll_kind_and_bell }
-import ./streams { Kind, between, count_passes, feed, ids, kind, settle }
+import ./helpers/kinds { Kind, between, kind, reading_at }
+import ./helpers/rolls { roll_kind_and_bell }
+import ./helpers/streams { count_passes, either_fitter, feed, ids, ids_of, lists, settle }
 
 fn rolled(edit seed: Int, count: Int) -> F64 {
   (chosen, offset) = roll_kind_and_bell(edit seed)
@@ -94,23 +94,23 @@ fn survives_drift(edit rng: Rng, company: [Company]) -> Bool? {
     kinds[0].share -= kinds[2].share
   }
 
-  var stream = Either(edit rng, if company.has(:full_fitter) { kinds.size } else { 5 })
-  before = try stream.settle(edit rng, kinds)
+  var fitter = either_fitter(edit rng, if company.has(:full_fitter) { kinds.size } else { 5 })
+  before = (try settle(edit fitter, edit rng, kinds)).ids
   period = [500, 500, 700, 2000][rng.below(4)]
   timeout = between(edit rng, 400.0, 4000.0)
   for count in 1..=20_000 {
     kinds[0].center += side / pace
     if company.has(:timeouts) and count % period == 0 {
-      stream.add(timeout)
+      fitter.add(reading_at(fitter, timeout))
     } else {
-      stream.feed(edit rng, kinds, 1)
+      feed(edit fitter, edit rng, kinds, 1)
     }
 
-    if count % 100 == 0 and not stream.lists(before) { return false }
+    if count % 100 == 0 and not lists(fitter, before) { return false }
   }
 
   // A drifting curve lags, and is wider than its kind.
-  stream.ids_of(kinds.map(one => Kind { ..one, spread: 2.0 })) == before
+  ids_of(fitter, kinds.map(one => Kind { ..one, spread: 2.0 })) == before
 }
 
 test "every kind keeps its identifier through a long drift, whatever company it has" {

@@ -2,8 +2,9 @@
 
 import humps { Fitter }
 import random
-import ./service { roll_kind_and_bell }
-import ./streams { Kind, between, draw, expect_humps, fast_and_slow, feed, ids, kind, lists_only }
+import ./helpers/kinds { Kind, between, fast_and_slow, kind }
+import ./helpers/rolls { roll_kind_and_bell }
+import ./helpers/streams { expect_humps, feed, ids, lists_only }
 
 test "a fast path and a slow path are told apart" {
   var fitter = Fitter.new(0.1), rng = random.new(each(0..5))
@@ -54,7 +55,7 @@ test "there are no more humps than the limit, however many kinds there are" {
   kinds = List.filled_by(5, i => kind(10.0.powi(i), 0.1, 0.2))
   var fitter = Fitter.new(0.01, limit), rng = random.new(1)
   for _ in 0..3000 {
-    fitter.add(draw(edit rng, kinds))
+    feed(edit fitter, edit rng, kinds, 1)
     expect fitter.humps().size <= limit
   }
 
@@ -76,7 +77,7 @@ test "a wild reading makes no hump and spoils none, even if it comes first" {
   wild_at = each(0, 20, 2900)
   var fitter = Fitter.new(0.1), rng = random.new(1)
   for at in 0..3000 {
-    fitter.add(if at == wild_at { 1e9 } else { draw(edit rng, fast_and_slow()) })
+    if at == wild_at { fitter.add(1e9) } else { feed(edit fitter, edit rng, fast_and_slow(), 1) }
   }
 
   expect_humps(fitter, fast_and_slow())

@@ -1,7 +1,7 @@
 // Streams in which an incident adds a new kind of reading, while the old kinds keep coming.
 
-import ./service { Incident, Service }
-import ./streams { ids }
+import ./helpers/rolls { Incident, Service }
+import ./helpers/streams { ids }
 
 test "the rolled readings are the ones that were reported" {
   var service = Service { seed: 3, slow_percent: 5 }

@@ -1,8 +1,8 @@
 // Setting a running fitter's limit, on the streams that were reported.
 
 import humps { BadLimit, Fitter }
-import ./service { roll_kind_and_bell }
-import ./streams { ids }
+import ./helpers/rolls { roll_kind_and_bell }
+import ./helpers/streams { ids }
 
 type Mix = two_kinds | three_kinds | four_kinds
 

@@ -1,9 +1,10 @@
 // Long-tailed fitters, on the streams that were reported.
 
 import humps { BadFraction, BadReading, Fitter, Hump }
-import ./paths { Path, hump_on_scale, path }
-import ./service { roll_kind_and_bell }
-import ./streams { Kind, ids }
+import ./helpers/kinds { Kind }
+import ./helpers/paths { Path, path }
+import ./helpers/rolls { roll_kind_and_bell }
+import ./helpers/streams { ids, shape_of }
 
 fn given(readings: [F64], floor: F64 = 1.0) -> Fitter {
   var fitter = Fitter.new(floor, long_tailed: true)
@@ -90,7 +91,7 @@ test "memberships and the likeliest hump follow the curves on the scale" {
   fitter = given(rolled(2000, (_, roll) => with_slow_path(path(2.0, 0.4), 20, roll)))
   reading = each(0.0, 3.0, 9.0, 12.0, 120.0)
   heights = fitter.humps().map(hump => {
-    Kind { center, spread, share } = hump_on_scale(hump)
+    Kind { center, spread, share } = shape_of(fitter, hump)
     share / spread * (-(((reading + 1.0).ln() - center) / spread).powi(2) / 2.0).exp()
   })
 

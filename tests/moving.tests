@@ -2,10 +2,9 @@
 
 import humps { Fitter }
 import random { Rng }
-import ./service { Service }
-import ./streams {
-  Kind, between, count_passes, draw_apart, feed, id_of, ids, kind, lists_only, settle,
-}
+import ./helpers/kinds { Kind, between, draw_apart, kind }
+import ./helpers/rolls { Service }
+import ./helpers/streams { count_passes, feed, id_of, ids, lists_only, settle }
 
 test "a small slow path that moves leaves no hump where it was" {
   (slow_percent, rise) = each((2, 310.0), (3, 105.0))
@@ -25,7 +24,7 @@ fn follows(edit rng: Rng, take kinds: List<Kind>, center: F64) -> Bool {
   feed(edit fitter, edit rng, kinds, 4000 + rng.below(256))
   kinds[kinds.size - 1].center = center
   feed(edit fitter, edit rng, kinds, 5000)
-  lists_only(fitter, kinds.sorted_by(one => one.center))
+  lists_only(fitter, kinds)
 }
 
 // A place from 1 to 1,000 spreads from the last kind, where it would be five from all the others.

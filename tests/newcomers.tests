@@ -2,17 +2,17 @@
 
 import humps { Fitter }
 import random { Rng }
-import ./service { roll_kind_and_bell }
-import ./streams { Kind, between, count_passes, expect_humps, feed, id_of, ids, kind, settle }
+import ./helpers/kinds { Kind, between, kind }
+import ./helpers/rolls { roll_kind_and_bell }
+import ./helpers/streams { count_passes, expect_humps, feed, id_of, ids, ids_of, settle }
 
 // Whether, 3,000 readings after the newcomer arrives, each old kind has the identifier that it had
 // and the newcomer has a fresh one. It's none if the old kinds never had identifiers to keep.
 fn keeps_identifiers(take fitter: Fitter, edit rng: Rng, kinds: [Kind], newcomer: Kind) -> Bool? {
-  highest = try settle(edit fitter, edit rng, kinds)
-  before = kinds.map(one => id_of(fitter, one))
+  before = try settle(edit fitter, edit rng, kinds)
   thinned = kinds.map(one => Kind { ..one, share: one.share * (1.0 - newcomer.share) })
   feed(edit fitter, edit rng, thinned + [newcomer], 3000)
-  kinds.map(one => id_of(fitter, one)) == before and (id_of(fitter, newcomer) else 0) > highest
+  ids_of(fitter, kinds) == before.ids and (id_of(fitter, newcomer) else 0) > before.highest_id
 }
 
 // Of 100 streams whose old kinds were listed, how many keep their identifiers.

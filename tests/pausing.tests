@@ -2,9 +2,9 @@
 
 import humps { Fitter }
 import random { Rng }
-import ./either { Either, draw_around }
-import ./service { roll_kind_and_bell }
-import ./streams { Kind, between, count_passes, ids }
+import ./helpers/kinds { Kind, between, draw_around }
+import ./helpers/rolls { roll_kind_and_bell }
+import ./helpers/streams { count_passes, either_fitter, feed, ids, ids_of, lists, settle }
 
 fn rolled(edit seed: Int, slow_percent: Int) -> F64 {
   (chosen, offset) = roll_kind_and_bell(edit seed)
@@ -70,25 +70,25 @@ fn with_share(kinds: [Kind], share: F64) -> List<Kind> {
 
 // Two to four settled kinds, of which the first has from `least` to 90% of the readings. The
 // fitter may be full. It's none if they were never listed.
-fn settled(edit rng: Rng, least: F64) -> (Either, List<Kind>, List<Int?>)? {
+fn settled(edit rng: Rng, least: F64) -> (Fitter, List<Kind>, List<Int?>)? {
   share = between(edit rng, least, 0.9)
   count = 2 + rng.below(3)
   kinds = draw_around(edit rng, share, count)
-  var stream = Either(edit rng, if rng.chance(0.5) { count } else { 5 })
-  before = try stream.settle(edit rng, kinds)
-  (stream, kinds, before)
+  var fitter = either_fitter(edit rng, if rng.chance(0.5) { count } else { 5 })
+  before = (try settle(edit fitter, edit rng, kinds)).ids
+  (fitter, kinds, before)
 }
 
 fn stays_listed(
-  edit stream: Either,
+  edit fitter: Fitter,
   edit rng: Rng,
   kinds: [Kind],
-  ids: [Int?],
+  wanted: [Int?],
   count: Int,
 ) -> Bool {
   for _ in 0..count / 10 {
-    stream.feed(edit rng, kinds, 10)
-    if not stream.lists(ids) { return false }
+    feed(edit fitter, edit rng, kinds, 10)
+    if not lists(fitter, wanted) { return false }
   }
 
   true
@@ -97,9 +97,9 @@ fn stays_listed(
 test "every kind keeps its identifier when one falls to 2%, whatever it had and wherever it is" {
   set_time_limit(120s)
   kept = count_passes(1, (edit rng) => {
-    var (stream, kinds, before) = try settled(edit rng, 0.1)
-    stays_listed(edit stream, edit rng, with_share(kinds, 0.02), before, 5000)
-      and stream.ids_of(kinds) == before
+    var (fitter, kinds, before) = try settled(edit rng, 0.1)
+    stays_listed(edit fitter, edit rng, with_share(kinds, 0.02), before, 5000)
+      and ids_of(fitter, kinds) == before
   })
 
   expect kept >= 95
@@ -108,10 +108,10 @@ test "every kind keeps its identifier when one falls to 2%, whatever it had and 
 test "a pause of 400 readings is safe, whatever the kind's share" {
   set_time_limit(120s)
   kept = count_passes(2, (edit rng) => {
-    var (stream, kinds, before) = try settled(edit rng, 0.02)
-    stays_listed(edit stream, edit rng, with_share(kinds, 0.0), before, 400)
-      and stays_listed(edit stream, edit rng, kinds, before, 1000)
-      and stream.ids_of(kinds) == before
+    var (fitter, kinds, before) = try settled(edit rng, 0.02)
+    stays_listed(edit fitter, edit rng, with_share(kinds, 0.0), before, 400)
+      and stays_listed(edit fitter, edit rng, kinds, before, 1000)
+      and ids_of(fitter, kinds) == before
   })
 
   expect kept >= 95
@@ -120,9 +120,9 @@ test "a pause of 400 readings is safe, whatever the kind's share" {
 test "a common kind that stops has usually gone 1,000 readings later, and only that kind" {
   set_time_limit(120s)
   gone = count_passes(3, (edit rng) => {
-    var (stream, kinds, before) = try settled(edit rng, 0.1)
-    stays_listed(edit stream, edit rng, with_share(kinds, 0.0), before[1..], 1000)
-      and stream.ids().size == kinds.size - 1
+    var (fitter, kinds, before) = try settled(edit rng, 0.1)
+    stays_listed(edit fitter, edit rng, with_share(kinds, 0.0), before[1..], 1000)
+      and ids(fitter).size == kinds.size - 1
   })
 
   expect gone >= 80

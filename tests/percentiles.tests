@@ -2,7 +2,8 @@
 
 import humps { BadFraction, Fitter }
 import random
-import ./streams { fast_and_slow, feed }
+import ./helpers/kinds { fast_and_slow }
+import ./helpers/streams { feed }
 
 fn given(take fitter: Fitter, readings: [F64]) -> Fitter {
   for reading in readings { fitter.add(reading) }

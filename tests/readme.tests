@@ -2,7 +2,8 @@
 
 import humps { Fitter }
 import random
-import ./streams { Kind, draw, fast_and_slow, feed, kind }
+import ./helpers/kinds { Kind, fast_and_slow, kind }
+import ./helpers/streams { feed }
 
 test "the example prints what README.md shows" {
   var fitter = Fitter.new(floor: 0.1), rng = random.new(1)
@@ -42,7 +43,7 @@ test "most streams show a change within half as long again as README.md calls ty
     feed(edit fitter, edit rng, before, 2000)
     if fitter.humps().size != before.size { continue }
     for _ in 0..typical * 3 / 2 {
-      fitter.add(draw(edit rng, after))
+      feed(edit fitter, edit rng, after, 1)
       if fitter.humps().size == after.size {
         shown += 1
         break

@@ -2,9 +2,9 @@
 
 import humps { Fitter }
 import random
-import ./either { Either }
-import ./service { roll_hundreds }
-import ./streams { between, count_passes, ids, kind }
+import ./helpers/kinds { between, kind }
+import ./helpers/rolls { roll_hundreds }
+import ./helpers/streams { count_passes, either_fitter, feed, ids, ids_of }
 
 test "the six kinds begin as reported" {
   var seed = 2
@@ -30,12 +30,12 @@ test "identifiers stay with their kinds, whatever the limit and the spacing" {
     limit = 2 + rng.below(4)
     gap = if rng.chance(0.5) { 20.0 } else { between(edit rng, 20.0, 500.0) }
     kinds = List.filled_by(limit + 1, at => kind(gap * F64(at), 1.0, 1.0 / F64(limit + 1)))
-    var stream = Either(edit rng, limit)
-    stream.feed(edit rng, kinds, 10_000)
-    before = (stream.ids(), stream.ids_of(kinds))
+    var fitter = either_fitter(edit rng, limit)
+    feed(edit fitter, edit rng, kinds, 10_000)
+    before = (ids(fitter), ids_of(fitter, kinds))
     for _ in 0..200 {
-      stream.feed(edit rng, kinds, 100)
-      if (stream.ids(), stream.ids_of(kinds)) != before { return false }
+      feed(edit fitter, edit rng, kinds, 100)
+      if (ids(fitter), ids_of(fitter, kinds)) != before { return false }
     }
 
     true
@@ -47,7 +47,7 @@ test "identifiers stay with their kinds, whatever the limit and the spacing" {
 test "a grouping that is much better still wins" {
   set_time_limit(120s)
   limit = each(2..=5)
-  var rng = random.new(each(0..3)), stream = Either(edit rng, limit)
+  var rng = random.new(each(0..3)), fitter = either_fitter(edit rng, limit)
 
   // The rare kind is the one to share a hump, so first it's the lowest and then the highest.
   for rare in [0, limit] {
@@ -55,7 +55,7 @@ test "a grouping that is much better still wins" {
       kind(20.0 * F64(at), 1.0, (if at == rare { 0.1 } else { 1.0 }) / (F64(limit) + 0.1))
     })
 
-    stream.feed(edit rng, kinds, 6000)
-    expect stream.ids_of(kinds)[limit - rare] is not none
+    feed(edit fitter, edit rng, kinds, 6000)
+    expect ids_of(fitter, kinds)[limit - rare] is not none
   }
 }

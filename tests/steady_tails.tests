@@ -1,14 +1,15 @@
 // Steady long-tailed streams, at the edges of the limit that README.md gives.
 
-import ./paths { Path, Stream, draw_stream, path, path_above }
-import ./streams { count_passes }
+import humps { Fitter }
+import ./helpers/paths { Path, draw_paths, path, path_above }
+import ./helpers/streams { count_passes, feed, lists_only }
 
 // Of 100 streams, how many list just their paths after `count` readings.
 fn count_listed(paths: [Path], is_rounded: Bool, count: Int) -> Int {
   count_passes(1, (edit rng) => {
-    var stream = Stream { paths, is_rounded }
-    stream.run(edit rng, count)
-    stream.lists_only_its_paths()
+    var fitter = Fitter.new(1.0, long_tailed: true)
+    feed(edit fitter, edit rng, paths.map(one => Path { ..one, is_rounded }), count)
+    lists_only(fitter, paths)
   })
 }
 
@@ -35,11 +36,11 @@ test "two rare paths are told apart, whichever side of the common one they lie" 
 test "just the real paths are listed after 5,000 readings and after 20,000, whatever they are" {
   set_time_limit(120s)
   listed = count_passes(2, (edit rng) => {
-    var stream = draw_stream(edit rng, 3, 6.0)
-    stream.run(edit rng, 5000)
-    was_listed = stream.lists_only_its_paths()
-    stream.run(edit rng, 15_000)
-    was_listed and stream.lists_only_its_paths()
+    var fitter = Fitter.new(1.0, long_tailed: true), paths = draw_paths(edit rng, 3, 6.0)
+    feed(edit fitter, edit rng, paths, 5000)
+    was_listed = lists_only(fitter, paths)
+    feed(edit fitter, edit rng, paths, 15_000)
+    was_listed and lists_only(fitter, paths)
   })
 
   expect listed >= 95

@@ -2,8 +2,9 @@
 
 import humps { Fitter }
 import random { Rng }
-import ./service { Service }
-import ./streams { Kind, between, count_passes, draw, draw_apart, id_of, ids, kind, settle }
+import ./helpers/kinds { Kind, between, draw_apart, kind }
+import ./helpers/rolls { Service }
+import ./helpers/streams { count_passes, feed, ids, ids_of, settle }
 
 fn settled(seed: Int, slow_percent: Int) -> Service {
   var service = Service { seed, slow_percent }
@@ -75,19 +76,6 @@ test "timeouts that keep coming get a hump of their own" {
   expect not used.has(timeouts.id)
 }
 
-// Whether each kind is listed under its identifier, within one spread of its center, and at most
-// half as wide again.
-fn are_sharp(fitter: Fitter, kinds: [Kind], listed_as: [Int?]) -> Bool {
-  humps = fitter.humps()
-  every at, one in kinds {
-    humps.any(hump => {
-      hump.id == listed_as[at]
-        and hump.center.is_near(one.center, one.spread)
-        and hump.spread <= 1.5 * one.spread
-    })
-  }
-}
-
 // A reading that is from 10 to `most` spreads from one of the kinds, and at least 10 from all.
 fn draw_wild(edit rng: Rng, kinds: [Kind], most: F64) -> F64 {
   loop {
@@ -102,15 +90,14 @@ fn draw_wild(edit rng: Rng, kinds: [Kind], most: F64) -> F64 {
 // Five come in every 1,000, `step` apart, and they're either all alike or each drawn afresh.
 fn withstands(edit rng: Rng, kinds: [Kind], limit: Int, most: F64, step: Int, count: Int) -> Bool? {
   var fitter = Fitter.new(1.0, limit)
-  _ = try settle(edit fitter, edit rng, kinds)
-  listed_as = kinds.map(one => id_of(fitter, one))
+  before = (try settle(edit fitter, edit rng, kinds)).ids
   is_repeated = rng.chance(0.3)
   var wild = draw_wild(edit rng, kinds, most)
   for at in 0..count {
     is_wild = at % 1000 % step == 0 and at % 1000 < 5 * step
     if is_wild and not is_repeated { wild = draw_wild(edit rng, kinds, most) }
-    fitter.add(if is_wild { wild } else { draw(edit rng, kinds) })
-    if (is_wild or at % 100 == 0) and not are_sharp(fitter, kinds, listed_as) { return false }
+    if is_wild { fitter.add(wild) } else { feed(edit fitter, edit rng, kinds, 1) }
+    if (is_wild or at % 100 == 0) and ids_of(fitter, kinds, :sharp) != before { return false }
   }
 
   true

@@ -2,7 +2,7 @@
 // should do, so a change that mends one should change its test and README.md too.
 
 import humps { Fitter }
-import ./service { roll_kind_and_bell }
+import ./helpers/rolls { roll_kind_and_bell }
 
 fn on_a_schedule(period: Int) -> Fitter {
   var fitter = Fitter.new(1.0), seed = 1

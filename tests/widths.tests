@@ -2,9 +2,9 @@
 
 import humps { Fitter }
 import random { Rng }
-import ./either { Either, draw_around }
-import ./service { roll_kind_and_bell }
-import ./streams { Kind, between, count_passes, ids, kind }
+import ./helpers/kinds { Kind, between, draw_around, kind }
+import ./helpers/rolls { roll_kind_and_bell }
+import ./helpers/streams { count_passes, either_fitter, feed, ids, ids_of, settle }
 
 fn rolled(edit seed: Int, spread: F64) -> F64 { 200.0 + spread * roll_kind_and_bell(edit seed).1 }
 
@@ -25,12 +25,12 @@ test "a kind whose jitter is fixed keeps its identifier" {
 // Whether just the same kinds are listed, under the same identifiers, 5,000 readings after the
 // first one's spread changes. It's none if they were never listed.
 fn keeps_identifiers(edit rng: Rng, take kinds: List<Kind>, from: F64, to: F64) -> Bool? {
-  var stream = Either(edit rng)
+  var fitter = either_fitter(edit rng)
   kinds[0].spread = from
-  before = try stream.settle(edit rng, kinds)
+  before = (try settle(edit fitter, edit rng, kinds)).ids
   kinds[0].spread = to
-  stream.feed(edit rng, kinds, 5000)
-  stream.ids().size == kinds.size and stream.ids_of(kinds) == before
+  feed(edit fitter, edit rng, kinds, 5000)
+  ids(fitter).size == kinds.size and ids_of(fitter, kinds) == before
 }
 
 test "a kind that gets narrower or wider keeps its identifier, whatever its share and company" {
