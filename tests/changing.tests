@@ -3,7 +3,7 @@
 import humps { Fitter }
 import random
 import ./helpers/kinds { Kind, between, kind }
-import ./helpers/streams { expect_humps, feed, ids }
+import ./helpers/streams { count_passes, expect_humps, feed, ids }
 
 test "a hump whose readings stop is dropped, and its identifier isn't used again" {
   var fitter = Fitter.new(0.1), rng = random.new(each(0..3))
@@ -65,14 +65,13 @@ test "a rare hump isn't dropped while others drift, even if it's wide enough to 
 test "a rare hump usually keeps its identifier, and doesn't hold up a common newcomer" {
   before = [kind(12.0, 2.0, 0.99), kind(500.0, 20.0, 0.01)]
   after = [kind(-40.0, 3.0, 0.23), kind(12.0, 2.0, 0.762), kind(500.0, 20.0, 0.008)]
-  var rng = random.new(1), kept = 0
-  for _ in 0..40 {
+  kept = count_passes(1, streams: 40, (edit rng) => {
     var fitter = Fitter.new(0.1)
     feed(edit fitter, edit rng, before, 4000)
     rare = ids(fitter).last()
     feed(edit fitter, edit rng, after, 400)
-    if fitter.humps().size == 3 and ids(fitter).last() == rare { kept += 1 }
-  }
+    fitter.humps().size == 3 and ids(fitter).last() == rare
+  })
 
   expect kept >= 30
 }
@@ -150,8 +149,7 @@ test "a small hump that stops is dropped, even if its neighbor's readings are wi
 
 test "a hump that stops is dropped within 3,000 readings, whatever its share, width and place" {
   set_time_limit(120s)
-  var rng = random.new(each(0..2)), dropped = 0
-  for _ in 0..100 {
+  dropped = count_passes(each(0..2), (edit rng) => {
     // It's at least two of its own spreads from the hump that goes on, and six of that one's.
     spread = between(edit rng, 1.0, 40.0)
     gap = max(6.0, between(edit rng, 2.0, 8.0) * spread)
@@ -163,8 +161,8 @@ test "a hump that stops is dropped within 3,000 readings, whatever its share, wi
     expect fitter.humps().size >= 2
     lasting = fitter.likeliest(0.0)
     feed(edit fitter, edit rng, [kind(0.0, 1.0)], 3000)
-    if fitter.humps().size == 1 and ids(fitter)[0] == lasting { dropped += 1 }
-  }
+    fitter.humps().size == 1 and ids(fitter)[0] == lasting
+  })
 
   expect dropped >= 95
 }
@@ -172,23 +170,22 @@ test "a hump that stops is dropped within 3,000 readings, whatever its share, wi
 test "a rare hump that moves away from a close neighbor leaves no hump behind" {
   set_time_limit(120s)
   moving = List.filled_by(10, step => (70.0 + 30.0 * F64(step), 100))
-  var followed = 0
-  for seed in 0..100 {
+  seeds = List.filled_by(100, seed => seed)
+  followed = seeds.count(seed => {
     var fitter = Fitter.new(1.0), rng = random.new(seed)
     for (center, count) in [(40.0, 3000)] + moving + [(340.0, 5000)] {
       feed(edit fitter, edit rng, [kind(12.0, 2.0, 0.975), kind(center, 15.0, 0.025)], count)
     }
 
-    if fitter.humps().size == 2 and fitter.humps()[1].center.is_near(340.0, 15.0) { followed += 1 }
-  }
+    fitter.humps().size == 2 and fitter.humps()[1].center.is_near(340.0, 15.0)
+  })
 
   expect followed >= 95
 }
 
 test "a small hump that moves leaves no hump behind, whatever its width, its place and its speed" {
   set_time_limit(120s)
-  var rng = random.new(each(0..2)), followed = 0
-  for _ in 0..100 {
+  followed = count_passes(each(0..2), (edit rng) => {
     share = between(edit rng, 0.02, 0.06)
     spread = between(edit rng, 1.0, 20.0)
     start = max(6.0, between(edit rng, 1.0, 8.0) * spread)
@@ -203,8 +200,8 @@ test "a small hump that moves leaves no hump behind, whatever its width, its pla
     }
 
     feed(edit fitter, edit rng, kinds, 3000)
-    if fitter.humps().size == 2 { followed += 1 }
-  }
+    fitter.humps().size == 2
+  })
 
   expect followed >= 95
 }

@@ -4,7 +4,7 @@ import humps { Fitter }
 import random
 import ./helpers/kinds { draw_apart, kind }
 import ./helpers/paths { draw_paths }
-import ./helpers/streams { count_passes, feed, ids, lists_only, settle }
+import ./helpers/streams { count_passes, feed, ids, lists_only, long_tailed_fitter, settle }
 
 fn shares_a_hump(fitter: Fitter, a: F64, b: F64) -> Bool {
   fitter.likeliest(a) == fitter.likeliest(b)
@@ -51,7 +51,7 @@ test "once there's room, kinds that shared a hump are told apart, and no identif
 test "once there's room, long-tailed kinds are told apart too, and no identifier is lost" {
   set_time_limit(120s)
   parted = count_passes(1, (edit rng) => {
-    var fitter = Fitter.new(1.0, long_tailed: true), paths = draw_paths(edit rng, 3, 6.0)
+    var fitter = long_tailed_fitter(), paths = draw_paths(edit rng, 3, 6.0)
     while paths.size == 1 { paths = draw_paths(edit rng, 3, 6.0) }
     fitter.set_limit(1 + rng.below(paths.size - 1))
     feed(edit fitter, edit rng, paths, 2000 + rng.below(256))

@@ -1,27 +1,14 @@
 // The promises on cold starts, timeouts, moves and newcomers, for a long-tailed fitter.
 
-import humps { Fitter }
 import random { Rng }
-import ./helpers/kinds { Kind, between }
+import ./helpers/kinds { between, draw_wild }
 import ./helpers/paths { Path, draw_paths, spreads_apart }
-import ./helpers/streams { count_passes, feed, ids, ids_of, lists_only, settle }
-
-// A reading that is from 10 to 100 spreads from one of the kinds on the scale, and 10 from all.
-fn draw_wild(edit rng: Rng, kinds: [Kind]) -> F64 {
-  loop {
-    from = kinds[rng.below(kinds.size)]
-    gap = between(edit rng, 10.0, 100.0) * from.spread
-    place = if rng.chance(0.5) { from.center + gap } else { from.center - gap }
-    if place >= 0.0 and kinds.all(one => (place - one.center).abs() >= 10.0 * one.spread) {
-      return place.exp() - 1.0
-    }
-  }
-}
+import ./helpers/streams { count_passes, feed, ids, ids_of, lists_only, long_tailed_fitter, settle }
 
 test "a few slow readings at the start leave no hump" {
   set_time_limit(120s)
   recovered = count_passes(1, (edit rng) => {
-    var fitter = Fitter.new(1.0, long_tailed: true), paths = draw_paths(edit rng, 3, 6.0)
+    var fitter = long_tailed_fitter(), paths = draw_paths(edit rng, 3, 6.0)
 
     // Rare kinds may take longer than this to come into focus.
     for edit one in paths { one.share += 0.2 }
@@ -42,12 +29,12 @@ test "a few slow readings at the start leave no hump" {
 test "five wild readings in every 1,000 blur no hump" {
   set_time_limit(120s)
   sharp = count_passes(2, (edit rng) => {
-    var fitter = Fitter.new(1.0, long_tailed: true), paths = draw_paths(edit rng, 3, 6.0)
+    var fitter = long_tailed_fitter(), paths = draw_paths(edit rng, 3, 6.0)
     before = (try settle(edit fitter, edit rng, paths, :close)).ids
     kinds = paths.map(one => one.on_scale())
     step = [1, 40, 200][rng.below(3)]
     for number in 1..=15 {
-      fitter.add(draw_wild(edit rng, kinds))
+      fitter.add(draw_wild(edit rng, kinds, 100.0, lowest: 0.0).exp() - 1.0)
       if ids_of(fitter, paths, :sharp) != before { return false }
       feed(edit fitter, edit rng, paths, if number % 5 == 0 { 999 - 4 * step } else { step - 1 })
     }
@@ -72,7 +59,7 @@ fn draw_move(edit rng: Rng, paths: [Path]) -> Path {
 test "a path that moves leaves no hump behind" {
   set_time_limit(120s)
   followed = count_passes(3, (edit rng) => {
-    var fitter = Fitter.new(1.0, long_tailed: true), paths = draw_paths(edit rng, 3, 5.0)
+    var fitter = long_tailed_fitter(), paths = draw_paths(edit rng, 3, 5.0)
     rng.shuffle(edit paths)
     feed(edit fitter, edit rng, paths, 4000 + rng.below(256))
     paths[0] = draw_move(edit rng, paths)
@@ -86,7 +73,7 @@ test "a path that moves leaves no hump behind" {
 test "every hump keeps its identifier from a newcomer, which gets a fresh one" {
   set_time_limit(120s)
   kept = count_passes(4, (edit rng) => {
-    var fitter = Fitter.new(1.0, long_tailed: true), paths = draw_paths(edit rng, 4, 6.0)
+    var fitter = long_tailed_fitter(), paths = draw_paths(edit rng, 4, 6.0)
     while paths.size == 1 { paths = draw_paths(edit rng, 4, 6.0) }
     newcomer = Path { ..paths.remove(1), share: between(edit rng, 0.02, 0.5) }
     paths[0].share = 1.0 - paths[1..].sum(one => one.share)

@@ -3,7 +3,7 @@
 import humps { Fitter }
 import random { Rng }
 import ./helpers/kinds { Kind, fast_and_slow, kind }
-import ./helpers/streams { feed, lists_only }
+import ./helpers/streams { count_passes, feed, lists_only }
 
 // Four fast readings and then a slow one, over and over.
 fn steady(at: Int) -> F64 {
@@ -116,12 +116,9 @@ test "at least 95 of 100 streams list only their real kinds, from 1,000 readings
   set_time_limit(120s)
   slow: List<F64> = each([300.0], [3000.0, 800.0, 400.0], [900.0, 500.0, 300.0, 200.0, 150.0])
   before = each(0, 100, 1000)
-  var rng = random.new(1), recovered = 0
-  for _ in 0..100 {
-    if recovers(Fitter.new(0.1), edit rng, fast_and_slow(), before, slow, checks: 21) {
-      recovered += 1
-    }
-  }
+  recovered = count_passes(1, (edit rng) => {
+    recovers(Fitter.new(0.1), edit rng, fast_and_slow(), before, slow, checks: 21)
+  })
 
   expect recovered >= 95
 }
@@ -137,14 +134,11 @@ test "a few slow readings leave no hump, whatever their size, their place and th
   )
 
   most_between = each(0, 100)
-  var rng = random.new(2), recovered = 0
-  for _ in 0..100 {
+  recovered = count_passes(2, (edit rng) => {
     slow = draw_slow(edit rng, 1, [210.0, 3000.0, 1e9][rng.below(3)])
     before = rng.below(300)
-    if recovers(Fitter.new(0.1, limit), edit rng, kinds, before, slow, most_between) {
-      recovered += 1
-    }
-  }
+    recovers(Fitter.new(0.1, limit), edit rng, kinds, before, slow, most_between)
+  })
 
   expect recovered >= 95
 }
@@ -152,31 +146,25 @@ test "a few slow readings leave no hump, whatever their size, their place and th
 test "five barely slow readings leave no hump, even if a trial meets most of them fresh" {
   set_time_limit(120s)
   most_between = each(30, 100, 250)
-  var rng = random.new(3), recovered = 0
-  for _ in 0..100 {
+  recovered = count_passes(3, (edit rng) => {
     slow = draw_slow(edit rng, 5, 210.0)
-    if recovers(Fitter.new(0.1), edit rng, fast_and_slow(), 0, slow, most_between) {
-      recovered += 1
-    }
-  }
+    recovers(Fitter.new(0.1), edit rng, fast_and_slow(), 0, slow, most_between)
+  })
 
   expect recovered >= 95
 }
 
 // Of 100 streams that begin with five equal slow readings, evenly spaced, how many recover.
 fn recoveries(kinds: [Kind], slow: F64, between: Int) -> Int {
-  var rng = random.new(5), recovered = 0
-  for _ in 0..100 {
+  count_passes(5, (edit rng) => {
     var fitter = Fitter.new(0.1)
     for _ in 0..4 {
       fitter.add(slow)
       feed(edit fitter, edit rng, kinds, between)
     }
 
-    if recovers(fitter, edit rng, kinds, 0, [slow]) { recovered += 1 }
-  }
-
-  recovered
+    recovers(fitter, edit rng, kinds, 0, [slow])
+  })
 }
 
 test "five enormous readings leave no hump stretched" {
@@ -193,10 +181,9 @@ test "five barely slow readings leave no wide curve that lives on a real hump's 
 
 test "a cold start doesn't hold up finding many kinds, which takes a round for each" {
   kinds = List.filled_by(5, i => kind(10.0 + 20.0 * F64(i), 2.0, 0.2))
-  var rng = random.new(4), recovered = 0
-  for _ in 0..40 {
-    if recovers(Fitter.new(0.1), edit rng, kinds, 0, [3000.0, 800.0, 400.0]) { recovered += 1 }
-  }
+  recovered = count_passes(4, streams: 40, (edit rng) => {
+    recovers(Fitter.new(0.1), edit rng, kinds, 0, [3000.0, 800.0, 400.0])
+  })
 
   expect recovered >= 34
 }
@@ -204,12 +191,11 @@ test "a cold start doesn't hold up finding many kinds, which takes a round for e
 test "slow readings that stretch a small hump aren't taken for a newcomer" {
   set_time_limit(120s)
   kinds = [kind(12.0, 2.0, 0.95), kind(90.0, 15.0, 0.05)]
-  var rng = random.new(6), recovered = 0
-  for _ in 0..100 {
+  recovered = count_passes(6, (edit rng) => {
     slow = draw_slow(edit rng, 5, 3000.0)
     before = 200 + rng.below(100)
-    if recovers(Fitter.new(0.1), edit rng, kinds, before, slow, 120) { recovered += 1 }
-  }
+    recovers(Fitter.new(0.1), edit rng, kinds, before, slow, 120)
+  })
 
   expect recovered >= 95
 }

@@ -6,8 +6,12 @@ import ./helpers/kinds { Kind, between, kind, reading_at }
 import ./helpers/rolls { roll_kind_and_bell }
 import ./helpers/streams { count_passes, either_fitter, feed, ids, ids_of, lists, settle }
 
-fn rolled(edit seed: Int, count: Int) -> F64 {
+type Company = third_kind | full_fitter | timeouts
+
+fn rolled(edit seed: Int, count: Int, company: Company? = none) -> F64 {
   (chosen, offset) = roll_kind_and_bell(edit seed)
+  if company == :timeouts and count > 6000 and count % 500 == 0 { return 30_000.0 }
+  if company == :third_kind and 1 <= chosen <= 5 { return 100.0 + offset }
   if chosen == 0 { 65.0 + offset } else { 50.0 + offset - F64(max(count - 6000, 0)) / 150.0 }
 }
 
@@ -45,19 +49,10 @@ test "a 1% hump keeps its identifier in 98 of 100 streams, at that pace or slowe
   expect kept >= 98
 }
 
-type Company = third_kind | full_fitter | timeouts
-
-fn rolled_with(edit seed: Int, count: Int, company: Company) -> F64 {
-  (chosen, offset) = roll_kind_and_bell(edit seed)
-  if company == :timeouts and count > 6000 and count % 500 == 0 { return 30_000.0 }
-  if company == :third_kind and 1 <= chosen <= 5 { return 100.0 + offset }
-  if chosen == 0 { 65.0 + offset } else { 50.0 + offset - F64(max(count - 6000, 0)) / 150.0 }
-}
-
 test "the rolled readings with timeouts are the ones that were reported" {
   var seed = 55
   for reading in [50.576, 49.972, 51.778] {
-    expect rolled_with(edit seed, 1, :timeouts).is_near(reading, 1e-9)
+    expect rolled(edit seed, 1, :timeouts).is_near(reading, 1e-9)
   }
 }
 
@@ -66,11 +61,11 @@ test "every kind keeps its identifier beside a third kind, on a full fitter, or 
     each((:third_kind, 1, 5, 3), (:full_fitter, 1, 2, 2), (:timeouts, 55, 5, 2))
 
   var fitter = Fitter.new(0.1, limit), seed = first_seed
-  for count in 1..=6000 { fitter.add(rolled_with(edit seed, count, company)) }
+  for count in 1..=6000 { fitter.add(rolled(edit seed, count, company)) }
   before = ids(fitter)
   expect before.size == kinds
   for count in 6001..=26_000 {
-    fitter.add(rolled_with(edit seed, count, company))
+    fitter.add(rolled(edit seed, count, company))
     expect before.all(id => ids(fitter).has(id))
   }
 

@@ -4,7 +4,7 @@ import humps { Fitter }
 import random
 import ./helpers/kinds { Kind, between, fast_and_slow, kind }
 import ./helpers/rolls { roll_kind_and_bell }
-import ./helpers/streams { expect_humps, feed, ids, lists_only }
+import ./helpers/streams { count_passes, expect_humps, feed, ids, lists_only }
 
 test "a fast path and a slow path are told apart" {
   var fitter = Fitter.new(0.1), rng = random.new(each(0..5))
@@ -120,8 +120,7 @@ test "a rare kind close to a common one gets a hump of its own shape" {
 
 test "a close, rare kind is in focus after 3,000 readings, whatever its width, side and start" {
   set_time_limit(120s)
-  var rng = random.new(each(0..2)), found = 0
-  for _ in 0..100 {
+  found = count_passes(each(0..2), (edit rng) => {
     share = between(edit rng, 0.02, 0.04)
     spread = between(edit rng, 0.3, 1.2)
     gap = between(edit rng, 5.0, 7.0)
@@ -134,8 +133,8 @@ test "a close, rare kind is in focus after 3,000 readings, whatever its width, s
     }
 
     feed(edit fitter, edit rng, kinds, 3000)
-    if lists_only(fitter, kinds) { found += 1 }
-  }
+    lists_only(fitter, kinds)
+  })
 
   expect found >= 95
 }
@@ -149,8 +148,7 @@ test "small kinds that begin as one wide hump are told apart" {
 
 test "every kind is listed in the end, however many small ones there are and wherever they lie" {
   set_time_limit(120s)
-  var rng = random.new(each(0..2)), listed = 0
-  for _ in 0..100 {
+  listed = count_passes(each(0..2), (edit rng) => {
     var kinds = List<Kind>(), center = 0.0
     for _ in 0..4 + rng.below(2) {
       center += between(edit rng, 6.0, 15.0) * 20.0
@@ -165,8 +163,8 @@ test "every kind is listed in the end, however many small ones there are and whe
       feed(edit fitter, edit rng, kinds, 500)
     }
 
-    if lists_only(fitter, kinds) { listed += 1 }
-  }
+    lists_only(fitter, kinds)
+  })
 
   expect listed >= 99
 }
@@ -187,8 +185,7 @@ test "a rare kind beside a larger one doesn't stay listed wide enough to cover i
 
 test "a rare kind comes into focus in the end, whatever the share and side of its neighbor" {
   set_time_limit(120s)
-  var rng = random.new(1), focused = 0
-  for _ in 0..200 {
+  focused = count_passes(1, streams: 200, (edit rng) => {
     share = between(edit rng, 0.1, 0.4)
     gap = between(edit rng, 5.0, 5.5)
     rare = kind(if rng.chance(0.5) { gap } else { -gap }, 1.0, 0.02)
@@ -200,8 +197,8 @@ test "a rare kind comes into focus in the end, whatever the share and side of it
       feed(edit fitter, edit rng, kinds, 2500)
     }
 
-    if lists_only(fitter, kinds) { focused += 1 }
-  }
+    lists_only(fitter, kinds)
+  })
 
   expect focused >= 198
 }

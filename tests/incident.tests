@@ -1,7 +1,7 @@
 // Streams in which an incident adds a new kind of reading, while the old kinds keep coming.
 
 import ./helpers/rolls { Incident, Service }
-import ./helpers/streams { ids }
+import ./helpers/streams { expect_centers, ids }
 
 test "the rolled readings are the ones that were reported" {
   var service = Service { seed: 3, slow_percent: 5 }
@@ -9,11 +9,11 @@ test "the rolled readings are the ones that were reported" {
 }
 
 test "the slow path keeps its identifier through an incident, which gets a fresh one" {
-  (seed, slow_percent, incident, center) = each(
-    (3, 5, Incident { base: 350.0, scale: 3.0 }, (500.0, 15.0)),
-    (3, 2, Incident { base: 350.0, scale: 3.0 }, (500.0, 15.0)),
-    (6, 2, Incident { base: 3000.0, scale: 0.0 }, (3000.0, 1.0)),
-    (3, 5, Incident { base: 150.0, scale: 1.0 }, (200.0, 10.0)),
+  (seed, slow_percent, incident, range) = each(
+    (3, 5, Incident { base: 350.0, scale: 3.0 }, (485.0, 515.0)),
+    (3, 2, Incident { base: 350.0, scale: 3.0 }, (485.0, 515.0)),
+    (6, 2, Incident { base: 3000.0, scale: 0.0 }, (2999.0, 3001.0)),
+    (3, 5, Incident { base: 150.0, scale: 1.0 }, (190.0, 210.0)),
   )
 
   var service = Service { seed, slow_percent }
@@ -23,7 +23,7 @@ test "the slow path keeps its identifier through an incident, which gets a fresh
   expect before.size == 2
 
   service.run_until(9000, incident)
-  service.expect_centers([(12.0, 0.5), (90.0, 10.0), center])
+  expect_centers(service.fitter, [(11.5, 12.5), (80.0, 100.0), range])
   expect ids(service.fitter)[..2] == before and not used.has(ids(service.fitter)[2])
 }
 
@@ -33,7 +33,7 @@ test "the slow path still has its identifier when the incident is over" {
   before = ids(service.fitter)
   service.run_until(9000, Incident { base: 350.0, scale: 3.0 })
   service.run_until(12_000)
-  service.expect_centers([(12.0, 0.5), (90.0, 10.0)])
+  expect_centers(service.fitter, [(11.5, 12.5), (80.0, 100.0)])
   expect ids(service.fitter) == before
 }
 
@@ -49,7 +49,7 @@ test "an incident where the slow path used to be doesn't get its identifier" {
   service.run_until(30_000)
   used = service.ever_listed
   service.run_until(33_000, Incident { base: 40.0, scale: 1.0 })
-  service.expect_centers([(12.0, 0.5), (90.0, 10.0), (290.0, 10.0)])
+  expect_centers(service.fitter, [(11.5, 12.5), (80.0, 100.0), (280.0, 300.0)])
   after = ids(service.fitter)
   expect [after[0], after[2]] == before and not used.has(after[1])
 }

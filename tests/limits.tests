@@ -2,7 +2,7 @@
 
 import humps { BadLimit, Fitter }
 import ./helpers/rolls { roll_kind_and_bell }
-import ./helpers/streams { ids }
+import ./helpers/streams { expect_centers, ids }
 
 type Mix = two_kinds | three_kinds | four_kinds
 
@@ -15,12 +15,6 @@ fn roll_reading(edit seed: Int, mix: Mix = :three_kinds) -> F64 {
 
 fn run(edit fitter: Fitter, edit seed: Int, count: Int, mix: Mix = :three_kinds) {
   for _ in 0..count { fitter.add(roll_reading(edit seed, mix)) }
-}
-
-// Each pair is the lowest and the highest that a hump's center may be.
-fn expect_centers(fitter: Fitter, ranges: [(F64, F64)]) {
-  expect fitter.humps().size == ranges.size
-  for at, hump in fitter.humps() { expect ranges[at].0 <= hump.center <= ranges[at].1 }
 }
 
 test "the three-kind stream begins as reported" {

@@ -4,20 +4,14 @@ import humps { BadFraction, BadReading, Fitter, Hump }
 import ./helpers/kinds { Kind }
 import ./helpers/paths { Path, path }
 import ./helpers/rolls { roll_kind_and_bell }
-import ./helpers/streams { ids, shape_of }
-
-fn given(readings: [F64], floor: F64 = 1.0) -> Fitter {
-  var fitter = Fitter.new(floor, long_tailed: true)
-  for reading in readings { fitter.add(reading) }
-  fitter
-}
+import ./helpers/streams { given, ids, long_tailed_fitter, shape_of }
 
 fn percentile(fitter: Fitter, hump: Hump, fraction: F64) -> F64 {
   fitter.percentile(hump.id, fraction) else panic("the hump is listed")
 }
 
 test "two readings make a bell curve in ln(reading + floor)" {
-  fitter = given([1.0, 7.0])
+  fitter = given(long_tailed_fitter(), [1.0, 7.0])
   [hump] = fitter.humps() else panic("there is one hump")
   expect hump.center.is_near(3.0, 1e-9) and hump.spread.is_near(4.0, 1e-9)
   expect percentile(fitter, hump, 0.01) == 0.0 and percentile(fitter, hump, 0.5) == hump.center
@@ -28,7 +22,8 @@ test "two readings make a bell curve in ln(reading + floor)" {
 
 test "a value that repeats endlessly is one hump, as narrow as the floor" {
   (value, tolerance) = each((0.0, 0.0), (-0.0, 0.0), (1000.0, 1e-6))
-  [hump] = given(List.filled(5000, value)).humps() else panic("there is one hump")
+  [hump] =
+    given(long_tailed_fitter(), List.filled(5000, value)).humps() else panic("there is one hump")
   expect hump.center.is_near(value, tolerance) and 1.0 <= hump.spread <= 1.000001
   expect 1.0.copysign(hump.center) == 1.0
 }
@@ -36,14 +31,15 @@ test "a value that repeats endlessly is one hump, as narrow as the floor" {
 test "the floor is the least spread in the readings' units, wherever the hump is" {
   value = each(0.0, 1e-50, 0.1, 3000.0, 1e17, 1e100)
   floor = each(1e-50, 0.25, 1e100)
-  [hump] = given(List.filled(600, value), floor).humps() else panic("there is one hump")
+  [hump] = given(long_tailed_fitter(floor), List.filled(600, value)).humps()
+    else panic("there is one hump")
   expect hump.center.is_near(value, 1e-13 * value) and hump.center <= 1e100
   expect floor <= hump.spread <= 1.000001 * floor
 }
 
 test "a negative value is refused wherever NaN is, and changes nothing" {
   value = each(-1.0, -5e-324, -F64.infinity(), F64.nan(), 1.1e100)
-  var fitter = given(List.filled(5000, 0.0))
+  var fitter = given(long_tailed_fitter(), List.filled(5000, 0.0))
   before = copy fitter
   expect fitter.add(value) fails BadReading { .. }
   expect fitter.memberships(value) fails BadReading { .. }
@@ -57,8 +53,10 @@ fn refusal(take fitter: Fitter, value: F64) -> Text {
 }
 
 test "a refusal gives the range of the fitter that made it" {
-  expect refusal(given([]), -1.0) == "a reading must be a number from 0 to 1e100, but got -1"
-  expect refusal(given([]), F64.nan()) == "a reading must be a number from 0 to 1e100, but got NaN"
+  expect refusal(long_tailed_fitter(), -1.0)
+    == "a reading must be a number from 0 to 1e100, but got -1"
+  expect refusal(long_tailed_fitter(), F64.nan())
+    == "a reading must be a number from 0 to 1e100, but got NaN"
   expect refusal(Fitter.new(1.0), F64.nan())
     == "a reading must be a number from -1e100 to 1e100, but got NaN"
 }
@@ -72,7 +70,7 @@ test "percentiles are right to a millionth of a standard deviation, however wide
     (1.0 - 1e-9, 5.997807019602),
   )
 
-  fitter = given([low, high])
+  fitter = given(long_tailed_fitter(), [low, high])
   [hump] = fitter.humps() else panic("there is one hump")
   deviation = (hump.spread / (hump.center + 1.0)).log1p()
   expect deviation.is_near(((high + 1.0) / (low + 1.0)).ln() / 2.0, 1e-5 * deviation)
@@ -81,14 +79,15 @@ test "percentiles are right to a millionth of a standard deviation, however wide
 }
 
 test "the widest hump has a finite spread, and percentiles that the fitter would accept" {
-  fitter = given([0.0, 1e100, 1e100], each(1e-50, 1.0))
+  fitter = given(long_tailed_fitter(each(1e-50, 1.0)), [0.0, 1e100, 1e100])
   [hump] = fitter.humps() else panic("there is one hump")
   expect hump.spread.is_finite() and hump.spread > 1e100
   expect percentile(fitter, hump, 1e-9) == 0.0 and percentile(fitter, hump, 0.99) == 1e100
 }
 
 test "memberships and the likeliest hump follow the curves on the scale" {
-  fitter = given(rolled(2000, (_, roll) => with_slow_path(path(2.0, 0.4), 20, roll)))
+  fitter =
+    given(long_tailed_fitter(), rolled(2000, (_, roll) => with_slow_path(path(2.0, 0.4), 20, roll)))
   reading = each(0.0, 3.0, 9.0, 12.0, 120.0)
   heights = fitter.humps().map(hump => {
     Kind { center, spread, share } = shape_of(fitter, hump)
@@ -123,14 +122,12 @@ fn with_slow_path(fast: Path, slow_percent: Int, roll: Int) -> Path {
 test "one long-tailed path is one hump, where an ordinary fitter lists three" {
   readings = rolled(6000, (_, _) => path(20.0, 0.5))
   expect readings[..4] == [24.0, 30.0, 23.0, 10.0]
-  fitter = given(readings)
+  fitter = given(long_tailed_fitter(), readings)
   [hump] = fitter.humps() else panic("there is one hump")
   expect 19.0 <= hump.center <= 21.5 and 12.0 <= hump.spread <= 14.0
   expect 43.0 <= percentile(fitter, hump, 0.95) <= 48.0 and fitter.boundaries() == []
 
-  var ordinary = Fitter.new(1.0)
-  for reading in readings { ordinary.add(reading) }
-  expect ordinary.humps().size == 3
+  expect given(Fitter.new(1.0), readings).humps().size == 3
 }
 
 fn expect_slow_path(fitter: Fitter, slow: Hump) {
@@ -141,7 +138,7 @@ fn expect_slow_path(fitter: Fitter, slow: Hump) {
 test "a fast path of 1, 2 and 3 ms is one hump" {
   readings = rolled(6000, (_, roll) => with_slow_path(path(2.0, 0.4), 20, roll))
   expect readings[..4] == [147.0, 3.0, 2.0, 1.0]
-  fitter = given(readings)
+  fitter = given(long_tailed_fitter(), readings)
   [fast, slow] = fitter.humps() else panic("there are two humps")
   expect 1.9 <= fast.center <= 2.2 and 1.0 <= fast.spread <= 1.2
   expect_slow_path(fitter, slow)
@@ -149,7 +146,8 @@ test "a fast path of 1, 2 and 3 ms is one hump" {
 }
 
 test "a fast path that is mostly 0 is one hump" {
-  fitter = given(rolled(6000, (_, roll) => with_slow_path(path(0.3, 0.4), 20, roll)))
+  fitter =
+    given(long_tailed_fitter(), rolled(6000, (_, roll) => with_slow_path(path(0.3, 0.4), 20, roll)))
   [fast, slow] = fitter.humps() else panic("there are two humps")
   expect 0.0 <= fast.center <= 0.2 and 1.0 <= fast.spread <= 1.1
   for reading in [0.0, 1.0, 2.0] { expect fitter.likeliest(reading) == fast.id }
@@ -166,7 +164,7 @@ test "five timeouts leave a long-tailed slow path sharp" {
     }
   })
 
-  var fitter = given(readings[..5999]), before = List<Int>()
+  var fitter = given(long_tailed_fitter(), readings[..5999]), before = List<Int>()
   for reading in readings[5999..] {
     fitter.add(reading)
     if fitter.count == 6000 { before = ids(fitter) }
@@ -184,7 +182,7 @@ test "long-tailed paths keep their identifiers from a newcomer, which gets a fre
     }
   })
 
-  var fitter = given([]), used = Set<Int>()
+  var fitter = long_tailed_fitter(), used = Set<Int>()
   for reading in readings[..6000] {
     fitter.add(reading)
     used.extend(ids(fitter))

@@ -4,7 +4,7 @@ import humps { Fitter }
 import random { Rng }
 import ./helpers/kinds { Kind, between, draw_apart, kind }
 import ./helpers/rolls { Service }
-import ./helpers/streams { count_passes, feed, id_of, ids, lists_only, settle }
+import ./helpers/streams { count_passes, expect_centers, feed, id_of, ids, lists_only, settle }
 
 test "a small slow path that moves leaves no hump where it was" {
   (slow_percent, rise) = each((2, 310.0), (3, 105.0))
@@ -14,7 +14,7 @@ test "a small slow path that moves leaves no hump where it was" {
 
   service.drift = rise
   service.run_until(11_000)
-  service.expect_centers([(12.0, 0.5), (90.0 + rise, 15.0)])
+  expect_centers(service.fitter, [(11.5, 12.5), (75.0 + rise, 105.0 + rise)])
   expect ids(service.fitter)[0] == fast
 }
 

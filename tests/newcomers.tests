@@ -2,7 +2,7 @@
 
 import humps { Fitter }
 import random { Rng }
-import ./helpers/kinds { Kind, between, kind }
+import ./helpers/kinds { Kind, between, fast_and, kind }
 import ./helpers/rolls { roll_kind_and_bell }
 import ./helpers/streams { count_passes, expect_humps, feed, id_of, ids, ids_of, settle }
 
@@ -23,19 +23,17 @@ fn count_kept(seed: Int, stream: fn(edit Rng) -> (List<Kind>, Kind)) -> Int {
   })
 }
 
-fn fast_and(share: F64) -> List<Kind> { [kind(12.0, 2.0, 1.0 - share), kind(90.0, 15.0, share)] }
-
 test "a slow path keeps its identifier when a newcomer takes half of the readings" {
   set_time_limit(120s)
   newcomer = each(kind(200.0, 15.0, 0.5), kind(500.0, 50.0, 0.5), kind(3000.0, 0.0, 0.5))
-  kinds = fast_and(each(0.05, 0.02))
+  kinds = fast_and(90.0, 15.0, each(0.05, 0.02))
   expect count_kept(1, _ => (kinds, newcomer)) >= 95
 }
 
 test "the rarest hump keeps its identifier from the closest newcomer, whatever its share" {
   set_time_limit(120s)
   newcomer = kind(180.0, 15.0, each(0.5, 0.1, 0.02))
-  expect count_kept(2, _ => (fast_and(0.02), newcomer)) >= 95
+  expect count_kept(2, _ => (fast_and(90.0, 15.0, 0.02), newcomer)) >= 95
 }
 
 test "small humps aren't merged to make a curve for the newcomer, while there's room" {
@@ -91,8 +89,7 @@ test "a slow path that moved long ago keeps its identifier from a newcomer in it
 
 test "a hump keeps its identifier from a newcomer, wherever it used to be and however it left" {
   set_time_limit(120s)
-  var rng = random.new(1), kept = 0
-  for _ in 0..100 {
+  kept = count_passes(1, (edit rng) => {
     share = between(edit rng, 0.02, 0.2)
     spread = between(edit rng, 4.0, 40.0)
     start = max(12.0, between(edit rng, 1.0, 8.0) * spread)
@@ -108,8 +105,8 @@ test "a hump keeps its identifier from a newcomer, wherever it used to be and ho
 
     feed(edit fitter, edit rng, kinds, 2000)
     newcomer = kind(start, 2.0, between(edit rng, 0.02, 0.5))
-    if keeps_identifiers(fitter, edit rng, kinds, newcomer) == true { kept += 1 }
-  }
+    keeps_identifiers(fitter, edit rng, kinds, newcomer) == true
+  })
 
   expect kept >= 95
 }

@@ -3,12 +3,7 @@
 import humps { BadFraction, Fitter }
 import random
 import ./helpers/kinds { fast_and_slow }
-import ./helpers/streams { feed }
-
-fn given(take fitter: Fitter, readings: [F64]) -> Fitter {
-  for reading in readings { fitter.add(reading) }
-  fitter
-}
+import ./helpers/streams { feed, given }
 
 fn expect_percentile(fitter: Fitter, id: Int, fraction: F64, expected: F64, tolerance: F64) {
   expect fitter.percentile(id, fraction) is some(found) and found.is_near(expected, tolerance)

@@ -2,8 +2,8 @@
 
 import humps { Fitter }
 import random
-import ./helpers/kinds { Kind, fast_and_slow, kind }
-import ./helpers/streams { feed }
+import ./helpers/kinds { Kind, fast_and, fast_and_slow, kind }
+import ./helpers/streams { count_passes, feed }
 
 test "the example prints what README.md shows" {
   var fitter = Fitter.new(floor: 0.1), rng = random.new(1)
@@ -20,10 +20,6 @@ test "the example prints what README.md shows" {
   expect fitter.boundaries().map(boundary => boundary.at.to_fixed(0)) == ["22"]
 }
 
-fn fast_and(center: F64, spread: F64, share: F64) -> List<Kind> {
-  [kind(12.0, 2.0, 1.0 - share), kind(center, spread, share)]
-}
-
 test "most streams show a change within half as long again as README.md calls typical" {
   set_time_limit(120s)
   fast = [kind(12.0, 2.0)]
@@ -37,19 +33,17 @@ test "most streams show a change within half as long again as README.md calls ty
     (fast_and(90.0, 15.0, 0.02), fast, 1400),
   )
 
-  var rng = random.new(1), shown = 0
-  for _ in 0..30 {
+  shown = count_passes(1, streams: 30, (edit rng) => {
     var fitter = Fitter.new(0.1)
     feed(edit fitter, edit rng, before, 2000)
-    if fitter.humps().size != before.size { continue }
+    if fitter.humps().size != before.size { return false }
     for _ in 0..typical * 3 / 2 {
       feed(edit fitter, edit rng, after, 1)
-      if fitter.humps().size == after.size {
-        shown += 1
-        break
-      }
+      if fitter.humps().size == after.size { return true }
     }
-  }
+
+    false
+  })
 
   expect shown > 15
 }

@@ -1,13 +1,12 @@
 // Steady long-tailed streams, at the edges of the limit that README.md gives.
 
-import humps { Fitter }
 import ./helpers/paths { Path, draw_paths, path, path_above }
-import ./helpers/streams { count_passes, feed, lists_only }
+import ./helpers/streams { count_passes, feed, lists_only, long_tailed_fitter }
 
 // Of 100 streams, how many list just their paths after `count` readings.
 fn count_listed(paths: [Path], is_rounded: Bool, count: Int) -> Int {
   count_passes(1, (edit rng) => {
-    var fitter = Fitter.new(1.0, long_tailed: true)
+    var fitter = long_tailed_fitter()
     feed(edit fitter, edit rng, paths.map(one => Path { ..one, is_rounded }), count)
     lists_only(fitter, paths)
   })
@@ -36,7 +35,7 @@ test "two rare paths are told apart, whichever side of the common one they lie" 
 test "just the real paths are listed after 5,000 readings and after 20,000, whatever they are" {
   set_time_limit(120s)
   listed = count_passes(2, (edit rng) => {
-    var fitter = Fitter.new(1.0, long_tailed: true), paths = draw_paths(edit rng, 3, 6.0)
+    var fitter = long_tailed_fitter(), paths = draw_paths(edit rng, 3, 6.0)
     feed(edit fitter, edit rng, paths, 5000)
     was_listed = lists_only(fitter, paths)
     feed(edit fitter, edit rng, paths, 15_000)

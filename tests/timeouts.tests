@@ -2,7 +2,7 @@
 
 import humps { Fitter }
 import random { Rng }
-import ./helpers/kinds { Kind, between, draw_apart, kind }
+import ./helpers/kinds { Kind, draw_apart, draw_wild, kind }
 import ./helpers/rolls { Service }
 import ./helpers/streams { count_passes, feed, ids, ids_of, settle }
 
@@ -74,16 +74,6 @@ test "timeouts that keep coming get a hump of their own" {
   [_, _, timeouts] = service.fitter.humps() else panic("there are three humps")
   expect timeouts.center.is_near(3000.0, 1.0) and 0.04 <= timeouts.share <= 0.06
   expect not used.has(timeouts.id)
-}
-
-// A reading that is from 10 to `most` spreads from one of the kinds, and at least 10 from all.
-fn draw_wild(edit rng: Rng, kinds: [Kind], most: F64) -> F64 {
-  loop {
-    from = kinds[rng.below(kinds.size)]
-    gap = between(edit rng, 10.0, most) * from.spread
-    wild = if rng.chance(0.5) { from.center + gap } else { from.center - gap }
-    if kinds.all(one => (wild - one.center).abs() >= 10.0 * one.spread) { return wild }
-  }
 }
 
 // Whether settled kinds are sharp just after each wild reading, and at every hundredth other one.

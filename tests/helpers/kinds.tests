@@ -42,7 +42,12 @@ pub Kind is Source {
   }
 }
 
-pub fn fast_and_slow() -> List<Kind> { [kind(12.0, 2.0, 0.8), kind(90.0, 15.0, 0.2)] }
+// A fast path, and one more kind.
+pub fn fast_and(center: F64, spread: F64, share: F64) -> List<Kind> {
+  [kind(12.0, 2.0, 1.0 - share), kind(center, spread, share)]
+}
+
+pub fn fast_and_slow() -> List<Kind> { fast_and(90.0, 15.0, 0.2) }
 
 // From `least` to `most`, evenly on a logarithmic scale.
 pub fn between(edit rng: Rng, least: F64, most: F64) -> F64 {
@@ -86,4 +91,17 @@ pub fn draw_around(edit rng: Rng, share: F64, count: Int) -> List<Kind> {
   }
 
   kinds
+}
+
+// A place that is from 10 to `most` spreads from one of the kinds, at least 10 from all, and not
+// below `lowest`.
+pub fn draw_wild(edit rng: Rng, kinds: [Kind], most: F64, lowest: F64 = -1e100) -> F64 {
+  loop {
+    from = kinds[rng.below(kinds.size)]
+    gap = between(edit rng, 10.0, most) * from.spread
+    wild = if rng.chance(0.5) { from.center + gap } else { from.center - gap }
+    if wild >= lowest and kinds.all(one => (wild - one.center).abs() >= 10.0 * one.spread) {
+      return wild
+    }
+  }
 }

@@ -57,9 +57,3 @@ pub fn Service.replace_next(edit self, value: F64) {
   @fitter.add(value)
   @ever_listed.extend(ids(@fitter))
 }
-
-// Each pair is a center, and how far from it the hump may be.
-pub fn Service.expect_centers(self, centers: [(F64, F64)]) {
-  expect @fitter.humps().size == centers.size
-  for at, hump in @fitter.humps() { expect hump.center.is_near(centers[at].0, centers[at].1) }
-}

@@ -10,6 +10,13 @@ pub fn either_fitter(edit rng: Rng, limit: Limit = 5) -> Fitter {
   Fitter.new(if long_tailed { 1.0 } else { 0.1 }, limit, long_tailed: long_tailed)
 }
 
+pub fn long_tailed_fitter(floor: F64 = 1.0) -> Fitter { Fitter.new(floor, long_tailed: true) }
+
+pub fn given(take fitter: Fitter, readings: [F64]) -> Fitter {
+  for reading in readings { fitter.add(reading) }
+  fitter
+}
+
 pub fn feed<S: Source>(edit fitter: Fitter, edit rng: Rng, sources: [S], count: Int) {
   chances = sources.map(source => source.chance())
   for _ in 0..count {
@@ -77,6 +84,12 @@ pub fn expect_humps(fitter: Fitter, kinds: [Kind]) {
   }
 }
 
+// Each pair is the lowest and the highest that a hump's center may be.
+pub fn expect_centers(fitter: Fitter, ranges: [(F64, F64)]) {
+  expect fitter.humps().size == ranges.size
+  for at, hump in fitter.humps() { expect ranges[at].0 <= hump.center <= ranges[at].1 }
+}
+
 // `ids` has each source's identifier, and `highest_id` is the highest that was listed on the way.
 pub data Settled { ids: List<Int?>, highest_id: Int }
 
@@ -101,15 +114,15 @@ pub fn settle<S: Source>(
   Settled { ids: ids_of(fitter, sources, likeness), highest_id }
 }
 
-// Of the first 100 streams that have an outcome, how many pass. A stream has none if its kinds
-// were never listed, so that there was nothing to keep.
-pub fn count_passes(seed: Int, outcome: fn(edit Rng) -> Bool?) -> Int {
+// How many of the first `streams` that have an outcome pass. A stream has none if its kinds were
+// never listed, so that there was nothing to keep.
+pub fn count_passes(seed: Int, streams: Int = 100, outcome: fn(edit Rng) -> Bool?) -> Int {
   var rng = random.new(seed), outcomes = List<Bool>()
-  for _ in 0..150 {
+  for _ in 0..streams * 3 / 2 {
     outcomes.push(outcome(edit rng) else continue)
-    if outcomes.size == 100 { break }
+    if outcomes.size == streams { break }
   }
 
-  expect outcomes.size == 100
+  expect outcomes.size == streams
   outcomes.count(is_passed => is_passed)
 }
