@@ -117,8 +117,10 @@ test "what a fitter keeps doesn't grow with the stream" {
   for _ in 0..5000 {
     fitter.add(rng.normal().exp())
 
-    // Three sizes of challenger and two styles of merger can survive a round, and four can start.
-    // A newcomer can start a few more, but never with all of those in these streams.
+    // Six trials can survive a round: three sizes of challenger, a widening and two mergers. A
+    // round can then start two refits, an arrival, a peeling and two mergers, and a widening and a
+    // homecoming for each hump. Few of those come together, so these streams never have more
+    // than 9.
     expect fitter.recent.size < 256 and fitter.trials.size <= 9
   }
 }

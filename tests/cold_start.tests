@@ -2,8 +2,9 @@
 
 import humps { Fitter }
 import random { Rng }
-import ./helpers/kinds { Kind, fast_and_slow, kind }
-import ./helpers/streams { count_passes, feed, lists_only }
+import ./helpers/kinds { Kind, between, fast_and_slow, kind }
+import ./helpers/paths { draw_paths }
+import ./helpers/streams { count_passes, feed, lists_only, long_tailed_fitter }
 
 // Four fast readings and then a slow one, over and over.
 fn steady(at: Int) -> F64 {
@@ -195,6 +196,27 @@ test "slow readings that stretch a small hump aren't taken for a newcomer" {
     slow = draw_slow(edit rng, 5, 3000.0)
     before = 200 + rng.below(100)
     recovers(Fitter.new(0.1), edit rng, kinds, before, slow, 120)
+  })
+
+  expect recovered >= 95
+}
+
+test "a few slow readings at the start leave no hump on a long-tailed fitter" {
+  set_time_limit(120s)
+  recovered = count_passes(1, (edit rng) => {
+    var fitter = long_tailed_fitter(), paths = draw_paths(edit rng, 3, 6.0)
+
+    // Rare kinds may take longer than this to come into focus.
+    for edit one in paths { one.share += 0.2 }
+    top = paths.map(one => one.on_scale()).max_by(one => one.center) else panic("a path")
+    for _ in 0..1 + rng.below(5) {
+      gap = if rng.chance(0.5) { 0 } else { rng.below(100) }
+      feed(edit fitter, edit rng, paths, gap)
+      fitter.add((top.center + between(edit rng, 4.0, 40.0) * top.spread).exp())
+    }
+
+    feed(edit fitter, edit rng, paths, 1000)
+    lists_only(fitter, paths)
   })
 
   expect recovered >= 95

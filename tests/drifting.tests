@@ -1,10 +1,12 @@
-// Streams in which a rare kind stays put while the common one drifts away from it.
+// Streams in which kinds drift, such as a common one away from a rare one that stays put.
 
 import humps { Fitter }
 import random { Rng }
 import ./helpers/kinds { Kind, between, kind, reading_at }
 import ./helpers/rolls { roll_kind_and_bell }
-import ./helpers/streams { count_passes, either_fitter, feed, ids, ids_of, lists, settle }
+import ./helpers/streams {
+  count_passes, either_fitter, expect_humps, feed, ids, ids_of, lists, settle,
+}
 
 type Company = third_kind | full_fitter | timeouts
 
@@ -114,4 +116,73 @@ test "every kind keeps its identifier through a long drift, whatever company it 
     each([:third_kind], [:full_fitter], [:timeouts], [:third_kind, :full_fitter, :timeouts])
 
   expect count_passes(1, (edit rng) => survives_drift(edit rng, company)) >= 95
+}
+
+test "a rare hump keeps its identifier while a common one drifts" {
+  var fitter = Fitter.new(0.1), rng = random.new(each(0..3))
+  rare = kind(500.0, 20.0, 0.01)
+  feed(edit fitter, edit rng, [kind(10.0, 1.0, 0.99), rare], 4000)
+  before = ids(fitter)
+  expect before.size == 2
+  for step in 0..100 {
+    feed(edit fitter, edit rng, [kind(10.0 + F64(step) / 10.0, 1.0, 0.99), rare], 100)
+    expect ids(fitter) == before
+  }
+
+  expect fitter.humps()[0].center.is_near(20.0, 1.0)
+}
+
+test "a rare hump isn't dropped while others drift, even if it's wide enough to be drawn to them" {
+  common: List<Kind> =
+    each([kind(10.0, 1.0, 0.99)], [kind(-20.0, 1.0, 0.33), kind(10.0, 1.0, 0.66)])
+  rare = kind(90.0, 15.0, 0.01)
+  var fitter = Fitter.new(1.0), rng = random.new(each(0..4))
+  feed(edit fitter, edit rng, common + [rare], 5000)
+  before = ids(fitter)
+  expect before.size == common.size + 1
+  for step in 0..50 {
+    moved = common.map(one => Kind { ..one, center: one.center + 0.3 * F64(step) })
+    feed(edit fitter, edit rng, moved + [rare], 100)
+    expect ids(fitter) == before
+  }
+}
+
+test "two humps that drift together are merged" {
+  var fitter = Fitter.new(0.1), rng = random.new(each(0..3))
+  feed(edit fitter, edit rng, [kind(-4.0, 1.0, 0.5), kind(4.0, 1.0, 0.5)], 2000)
+  expect fitter.humps().size == 2
+  for step in reverse 0..40 {
+    offset = F64(step) / 10.0
+    feed(edit fitter, edit rng, [kind(-offset, 1.0, 0.5), kind(offset, 1.0, 0.5)], 100)
+  }
+
+  feed(edit fitter, edit rng, [kind(0.0, 1.0)], 3000)
+  expect_humps(fitter, [kind(0.0, 1.0)])
+}
+
+test "humps that drift the same way don't take each other's identifiers" {
+  // Each soon reaches the place where its neighbor was a few hundred readings before.
+  (count, step) = each((2, 0.5), (2, -1.0), (3, 1.0))
+  var fitter = Fitter.new(0.1), rng = random.new(each(0..3))
+  kinds = List.filled_by(count, i => kind(8.0 * F64(i), 1.0, 1.0 / F64(count)))
+  feed(edit fitter, edit rng, kinds, 2000)
+  before = ids(fitter)
+  for steps in 1..=40 {
+    moved = kinds.map(one => Kind { ..one, center: one.center + step * F64(steps) })
+    feed(edit fitter, edit rng, moved, 100)
+    expect ids(fitter) == before
+  }
+}
+
+test "a small hump that drifts ahead of a common one isn't looked for where it was" {
+  var fitter = Fitter.new(0.1), rng = random.new(each(0..5))
+  kinds = [kind(0.0, 1.0, 0.92), kind(8.0, 1.0, 0.08)]
+  feed(edit fitter, edit rng, kinds, 3000)
+  before = ids(fitter)
+  expect before.size == 2
+  for steps in 1..=200 {
+    moved = kinds.map(one => Kind { ..one, center: one.center + 0.1 * F64(steps) })
+    feed(edit fitter, edit rng, moved, 15)
+    expect ids(fitter) == before
+  }
 }

@@ -1,4 +1,4 @@
-// Streams whose kinds of reading are known, and stay the same or grow in number.
+// Finding the humps of kinds that keep coming.
 
 import humps { Fitter }
 import random
@@ -50,39 +50,6 @@ test "humps are found whether they are many, rare, tiny or a single value" {
   expect_humps(fitter, kinds)
 }
 
-test "there are no more humps than the limit, however many kinds there are" {
-  limit = each(1..=3)
-  kinds = List.filled_by(5, i => kind(10.0.powi(i), 0.1, 0.2))
-  var fitter = Fitter.new(0.01, limit), rng = random.new(1)
-  for _ in 0..3000 {
-    feed(edit fitter, edit rng, kinds, 1)
-    expect fitter.humps().size <= limit
-  }
-
-  expect fitter.humps().size == limit
-}
-
-test "a newcomer gets a new identifier, even if it soon outnumbers its neighbor" {
-  var fitter = Fitter.new(0.1), rng = random.new(each(0..5))
-  share = each(0.05, 0.02)
-  feed(edit fitter, edit rng, [kind(12.0, 2.0, 1.0 - share), kind(90.0, 5.0, share)], 3000)
-  before = ids(fitter)
-  after = [kind(12.0, 2.0, 0.5 - share), kind(90.0, 5.0, share), kind(400.0, 20.0, 0.5)]
-  feed(edit fitter, edit rng, after, 3000)
-  expect_humps(fitter, after)
-  expect ids(fitter)[..2] == before
-}
-
-test "a wild reading makes no hump and spoils none, even if it comes first" {
-  wild_at = each(0, 20, 2900)
-  var fitter = Fitter.new(0.1), rng = random.new(1)
-  for at in 0..3000 {
-    if at == wild_at { fitter.add(1e9) } else { feed(edit fitter, edit rng, fast_and_slow(), 1) }
-  }
-
-  expect_humps(fitter, fast_and_slow())
-}
-
 test "a repeated timeout has a boundary, however low the floor" {
   timeout = each(3000.0, 4096.0, -3000.0)
   kinds = [kind(12.0, 2.0, 0.9), kind(timeout, 0.0, 0.1)]
@@ -92,23 +59,6 @@ test "a repeated timeout has a boundary, however low the floor" {
   boundary = fitter.boundaries()[0]
   expect ids(fitter) == [boundary.below, boundary.above]
   expect boundary.at != timeout and boundary.at.is_near(timeout, 1e-5)
-}
-
-test "a small hump keeps its identifier when a common newcomer arrives six spreads away" {
-  set_time_limit(120s)
-  after = [kind(12.0, 2.0, 0.45), kind(90.0, 5.0, 0.05), kind(120.0, 5.0, 0.5)]
-  var fitter = Fitter.new(0.1), rng = random.new(each(0..12))
-  feed(edit fitter, edit rng, [kind(12.0, 2.0, 0.95), kind(90.0, 5.0, 0.05)], 3000 + rng.below(256))
-  before = ids(fitter)
-  feed(edit fitter, edit rng, after, 2000)
-  expect fitter.humps().size == 3 and ids(fitter)[..2] == before
-}
-
-test "a limit above the default can be reached" {
-  kinds = List.filled_by(8, i => kind(20.0 * F64(i), 1.0, 0.125))
-  var fitter = Fitter.new(0.1, limit: 8), rng = random.new(each(0..3))
-  feed(edit fitter, edit rng, kinds, 5000)
-  expect_humps(fitter, kinds)
 }
 
 test "a rare kind close to a common one gets a hump of its own shape" {
@@ -167,13 +117,6 @@ test "every kind is listed in the end, however many small ones there are and whe
   })
 
   expect listed >= 99
-}
-
-test "a kind that has no room under the limit isn't overlooked for long" {
-  var fitter = Fitter.new(0.1, limit: 1), rng = random.new(each(0..3))
-  feed(edit fitter, edit rng, [kind(12.0, 2.0)], 2000)
-  feed(edit fitter, edit rng, fast_and_slow(), 5000)
-  expect fitter.humps()[0].center.is_near(0.8 * 12.0 + 0.2 * 90.0, 4.0)
 }
 
 test "a rare kind beside a larger one doesn't stay listed wide enough to cover it" {

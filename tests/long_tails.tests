@@ -1,21 +1,21 @@
-// Long-tailed fitters, on the streams that were reported.
+// What a long-tailed fitter accepts and lists. Its other promises are tested beside the ordinary
+// fitter's.
 
 import humps { BadFraction, BadReading, Fitter, Hump }
 import ./helpers/kinds { Kind }
-import ./helpers/paths { Path, path }
-import ./helpers/rolls { roll_kind_and_bell }
-import ./helpers/streams { given, ids, long_tailed_fitter, shape_of }
-
-fn percentile(fitter: Fitter, hump: Hump, fraction: F64) -> F64 {
-  fitter.percentile(hump.id, fraction) else panic("the hump is listed")
+import ./helpers/paths { Path, draw_paths, path, path_above }
+import ./helpers/rolls { roll_paths, with_slow_path }
+import ./helpers/streams {
+  count_passes, feed, given, lists_only, long_tailed_fitter, percentile_of, shape_of,
 }
 
 test "two readings make a bell curve in ln(reading + floor)" {
   fitter = given(long_tailed_fitter(), [1.0, 7.0])
   [hump] = fitter.humps() else panic("there is one hump")
   expect hump.center.is_near(3.0, 1e-9) and hump.spread.is_near(4.0, 1e-9)
-  expect percentile(fitter, hump, 0.01) == 0.0 and percentile(fitter, hump, 0.5) == hump.center
-  expect percentile(fitter, hump, 0.975).is_near(14.5621, 5e-5)
+  expect percentile_of(fitter, hump, 0.01) == 0.0
+    and percentile_of(fitter, hump, 0.5) == hump.center
+  expect percentile_of(fitter, hump, 0.975).is_near(14.5621, 5e-5)
   expect fitter.percentile(hump.id, each(0.0, 1.0, F64.nan())) fails BadFraction { .. }
   expect fitter.percentile(hump.id + 1, 0.5) is none
 }
@@ -61,33 +61,11 @@ test "a refusal gives the range of the fitter that made it" {
     == "a reading must be a number from -1e100 to 1e100, but got NaN"
 }
 
-test "percentiles are right to a millionth of a standard deviation, however wide the hump" {
-  (low, high) = each((5e11 - 500.0, 5e11 + 500.0), (900.0, 1100.0), (1e8, 1e10), (1e40, 1e54))
-  (fraction, score) = each(
-    (1e-9, -5.997807015008),
-    (0.3, -0.524400512708),
-    (0.95, 1.644853626951),
-    (1.0 - 1e-9, 5.997807019602),
-  )
-
-  fitter = given(long_tailed_fitter(), [low, high])
-  [hump] = fitter.humps() else panic("there is one hump")
-  deviation = (hump.spread / (hump.center + 1.0)).log1p()
-  expect deviation.is_near(((high + 1.0) / (low + 1.0)).ln() / 2.0, 1e-5 * deviation)
-  offset = ((percentile(fitter, hump, fraction) + 1.0) / (hump.center + 1.0)).ln()
-  expect offset.is_near(score * deviation, 1e-6 * deviation)
-}
-
-test "the widest hump has a finite spread, and percentiles that the fitter would accept" {
-  fitter = given(long_tailed_fitter(each(1e-50, 1.0)), [0.0, 1e100, 1e100])
-  [hump] = fitter.humps() else panic("there is one hump")
-  expect hump.spread.is_finite() and hump.spread > 1e100
-  expect percentile(fitter, hump, 1e-9) == 0.0 and percentile(fitter, hump, 0.99) == 1e100
-}
-
 test "memberships and the likeliest hump follow the curves on the scale" {
-  fitter =
-    given(long_tailed_fitter(), rolled(2000, (_, roll) => with_slow_path(path(2.0, 0.4), 20, roll)))
+  fitter = given(
+    long_tailed_fitter(),
+    roll_paths(2000, (_, roll) => with_slow_path(path(2.0, 0.4), 20, roll)),
+  )
   reading = each(0.0, 3.0, 9.0, 12.0, 120.0)
   heights = fitter.humps().map(hump => {
     Kind { center, spread, share } = shape_of(fitter, hump)
@@ -104,39 +82,24 @@ test "memberships and the likeliest hump follow the curves on the scale" {
     == if reading < boundary.at { boundary.below } else { boundary.above }
 }
 
-// Whole milliseconds. `choose` is given a reading's number and a roll of 100.
-fn rolled(count: Int, choose: fn(Int, Int) -> Path) -> List<F64> {
-  var seed = 1, readings = List<F64>()
-  for number in 1..=count {
-    (roll, offset) = roll_kind_and_bell(edit seed)
-    readings.push(choose(number, roll).reading(offset).round())
-  }
-
-  readings
-}
-
-fn with_slow_path(fast: Path, slow_percent: Int, roll: Int) -> Path {
-  if roll < slow_percent { path(120.0, 0.6) } else { fast }
-}
-
 test "one long-tailed path is one hump, where an ordinary fitter lists three" {
-  readings = rolled(6000, (_, _) => path(20.0, 0.5))
+  readings = roll_paths(6000, (_, _) => path(20.0, 0.5))
   expect readings[..4] == [24.0, 30.0, 23.0, 10.0]
   fitter = given(long_tailed_fitter(), readings)
   [hump] = fitter.humps() else panic("there is one hump")
   expect 19.0 <= hump.center <= 21.5 and 12.0 <= hump.spread <= 14.0
-  expect 43.0 <= percentile(fitter, hump, 0.95) <= 48.0 and fitter.boundaries() == []
+  expect 43.0 <= percentile_of(fitter, hump, 0.95) <= 48.0 and fitter.boundaries() == []
 
   expect given(Fitter.new(1.0), readings).humps().size == 3
 }
 
 fn expect_slow_path(fitter: Fitter, slow: Hump) {
   expect 110.0 <= slow.center <= 130.0 and 85.0 <= slow.spread <= 110.0
-  expect 0.17 <= slow.share <= 0.24 and 285.0 <= percentile(fitter, slow, 0.95) <= 355.0
+  expect 0.17 <= slow.share <= 0.24 and 285.0 <= percentile_of(fitter, slow, 0.95) <= 355.0
 }
 
 test "a fast path of 1, 2 and 3 ms is one hump" {
-  readings = rolled(6000, (_, roll) => with_slow_path(path(2.0, 0.4), 20, roll))
+  readings = roll_paths(6000, (_, roll) => with_slow_path(path(2.0, 0.4), 20, roll))
   expect readings[..4] == [147.0, 3.0, 2.0, 1.0]
   fitter = given(long_tailed_fitter(), readings)
   [fast, slow] = fitter.humps() else panic("there are two humps")
@@ -146,8 +109,10 @@ test "a fast path of 1, 2 and 3 ms is one hump" {
 }
 
 test "a fast path that is mostly 0 is one hump" {
-  fitter =
-    given(long_tailed_fitter(), rolled(6000, (_, roll) => with_slow_path(path(0.3, 0.4), 20, roll)))
+  fitter = given(
+    long_tailed_fitter(),
+    roll_paths(6000, (_, roll) => with_slow_path(path(0.3, 0.4), 20, roll)),
+  )
   [fast, slow] = fitter.humps() else panic("there are two humps")
   expect 0.0 <= fast.center <= 0.2 and 1.0 <= fast.spread <= 1.1
   for reading in [0.0, 1.0, 2.0] { expect fitter.likeliest(reading) == fast.id }
@@ -155,42 +120,44 @@ test "a fast path that is mostly 0 is one hump" {
   expect fitter.boundaries() is [boundary] and 12.0 <= boundary.at <= 15.0
 }
 
-test "five timeouts leave a long-tailed slow path sharp" {
-  readings = rolled(8000, (number, roll) => {
-    if 6001 <= number <= 6005 {
-      path(60000.0, 0.0)
-    } else {
-      with_slow_path(path(5.0, 0.4), 5, roll)
-    }
+// Of 100 streams, how many list just their paths after `count` readings.
+fn count_listed(paths: [Path], is_rounded: Bool, count: Int) -> Int {
+  count_passes(1, (edit rng) => {
+    var fitter = long_tailed_fitter()
+    feed(edit fitter, edit rng, paths.map(one => Path { ..one, is_rounded }), count)
+    lists_only(fitter, paths)
   })
-
-  var fitter = given(long_tailed_fitter(), readings[..5999]), before = List<Int>()
-  for reading in readings[5999..] {
-    fitter.add(reading)
-    if fitter.count == 6000 { before = ids(fitter) }
-    [_, slow] = fitter.humps() else panic("there are two humps")
-    expect ids(fitter) == before and 90.0 <= slow.center <= 150.0 and slow.spread <= 150.0
-  }
 }
 
-test "long-tailed paths keep their identifiers from a newcomer, which gets a fresh one" {
-  readings = rolled(9000, (number, roll) => {
-    if number > 6000 and roll >= 70 {
-      path(20000.0, 0.2)
-    } else {
-      with_slow_path(path(5.0, 0.4), 5, roll)
-    }
+test "a rare path is found beside one that is nearly always 0" {
+  set_time_limit(120s)
+  fast = path(0.2, 0.4, 0.98)
+  expect count_listed([fast, path_above(fast, 6.0, each(0.0, 0.4), 0.02)], true, 2000) >= 95
+}
+
+test "a path a few floors from zero is still one hump after 20,000 readings" {
+  set_time_limit(120s)
+  expect count_listed([path(each(2.6, 3.5), 0.4)], false, 20_000) >= 95
+}
+
+test "two rare paths are told apart, whichever side of the common one they lie" {
+  set_time_limit(120s)
+  shares = each([0.96, 0.02, 0.02], [0.02, 0.96, 0.02], [0.02, 0.02, 0.96], [0.05, 0.93, 0.02])
+  (median, width) = each((3.0, 0.4), (50.0, 1.0))
+  fast = path(median, width, shares[0])
+  middle = path_above(fast, 6.0, width, shares[1])
+  expect count_listed([fast, middle, path_above(middle, 6.0, width, shares[2])], true, 5000) >= 95
+}
+
+test "just the real paths are listed after 5,000 readings and after 20,000, whatever they are" {
+  set_time_limit(120s)
+  listed = count_passes(2, (edit rng) => {
+    var fitter = long_tailed_fitter(), paths = draw_paths(edit rng, 3, 6.0)
+    feed(edit fitter, edit rng, paths, 5000)
+    was_listed = lists_only(fitter, paths)
+    feed(edit fitter, edit rng, paths, 15_000)
+    was_listed and lists_only(fitter, paths)
   })
 
-  var fitter = long_tailed_fitter(), used = Set<Int>()
-  for reading in readings[..6000] {
-    fitter.add(reading)
-    used.extend(ids(fitter))
-  }
-
-  before = ids(fitter)
-  for reading in readings[6000..] { fitter.add(reading) }
-  [fast, slow, newcomer] = fitter.humps() else panic("there are three humps")
-  expect [fast.id, slow.id] == before and not used.has(newcomer.id)
-  expect 19_000.0 <= newcomer.center <= 21_000.0 and 0.26 <= newcomer.share <= 0.34
+  expect listed >= 95
 }

@@ -1,10 +1,13 @@
-// Drawn streams in which a newcomer arrives, within the limit that README.md gives.
+// Streams in which a new kind of reading arrives beside the old ones.
 
 import humps { Fitter }
 import random { Rng }
 import ./helpers/kinds { Kind, between, fast_and, kind }
-import ./helpers/rolls { roll_kind_and_bell }
-import ./helpers/streams { count_passes, expect_humps, feed, id_of, ids, ids_of, settle }
+import ./helpers/paths { Path, draw_paths, path }
+import ./helpers/rolls { Incident, Service, roll_kind_and_bell, roll_paths, with_slow_path }
+import ./helpers/streams {
+  count_passes, expect_centers, expect_humps, feed, id_of, ids, ids_of, long_tailed_fitter, settle,
+}
 
 // Whether, 3,000 readings after the newcomer arrives, each old kind has the identifier that it had
 // and the newcomer has a fresh one. It's none if the old kinds never had identifiers to keep.
@@ -130,7 +133,7 @@ test "the rarest humps keep their identifiers from the commonest newcomer, where
   expect kept >= 95
 }
 
-test "a hump that is rarer than the limit usually keeps its identifier from a small newcomer" {
+test "a hump that is rarer than promised usually keeps its identifier from a small newcomer" {
   set_time_limit(120s)
   kinds = [kind(12.0, 2.0, 0.793), kind(90.0, 15.0, 0.2), kind(3000.0, 0.0, 0.007)]
   expect count_kept(5, _ => (kinds, kind(400.0, 30.0, 0.05))) >= 90
@@ -153,4 +156,142 @@ test "a newcomer inside an older kind takes over its identifier, if that kind so
   roll_inside(edit fitter, edit seed, 3000, wide_percent: 0)
   [hump] = fitter.humps() else panic("there is one hump")
   expect hump.id == older and 209.0 <= hump.center <= 211.0 and 2.5 <= hump.spread <= 3.5
+}
+
+test "a newcomer gets a new identifier, even if it soon outnumbers its neighbor" {
+  var fitter = Fitter.new(0.1), rng = random.new(each(0..5))
+  share = each(0.05, 0.02)
+  feed(edit fitter, edit rng, [kind(12.0, 2.0, 1.0 - share), kind(90.0, 5.0, share)], 3000)
+  before = ids(fitter)
+  after = [kind(12.0, 2.0, 0.5 - share), kind(90.0, 5.0, share), kind(400.0, 20.0, 0.5)]
+  feed(edit fitter, edit rng, after, 3000)
+  expect_humps(fitter, after)
+  expect ids(fitter)[..2] == before
+}
+
+test "a small hump keeps its identifier when a common newcomer arrives six spreads away" {
+  set_time_limit(120s)
+  after = [kind(12.0, 2.0, 0.45), kind(90.0, 5.0, 0.05), kind(120.0, 5.0, 0.5)]
+  var fitter = Fitter.new(0.1), rng = random.new(each(0..12))
+  feed(edit fitter, edit rng, [kind(12.0, 2.0, 0.95), kind(90.0, 5.0, 0.05)], 3000 + rng.below(256))
+  before = ids(fitter)
+  feed(edit fitter, edit rng, after, 2000)
+  expect fitter.humps().size == 3 and ids(fitter)[..2] == before
+}
+
+test "a rare hump usually keeps its identifier, and doesn't hold up a common newcomer" {
+  before = [kind(12.0, 2.0, 0.99), kind(500.0, 20.0, 0.01)]
+  after = [kind(-40.0, 3.0, 0.23), kind(12.0, 2.0, 0.762), kind(500.0, 20.0, 0.008)]
+  kept = count_passes(1, streams: 40, (edit rng) => {
+    var fitter = Fitter.new(0.1)
+    feed(edit fitter, edit rng, before, 4000)
+    rare = ids(fitter).last()
+    feed(edit fitter, edit rng, after, 400)
+    fitter.humps().size == 3 and ids(fitter).last() == rare
+  })
+
+  expect kept >= 30
+}
+
+test "a newcomer between two humps doesn't get them merged" {
+  var fitter = Fitter.new(0.1), rng = random.new(each(0..3))
+  feed(edit fitter, edit rng, [kind(12.0, 2.0, 0.8), kind(90.0, 10.0, 0.2)], each(2000, 2100))
+  [fast, slow] = ids(fitter) else panic("there are two humps")
+  after = [kind(12.0, 2.0, 0.3), kind(40.0, 3.0, 0.6), kind(90.0, 10.0, 0.1)]
+  feed(edit fitter, edit rng, after, 4000)
+  expect_humps(fitter, after)
+  expect ids(fitter)[0] == fast and ids(fitter)[2] == slow
+}
+
+test "the service's rolled readings are the ones that were reported" {
+  var service = Service { seed: 3, slow_percent: 5 }
+  for reading in [14.8, 10.8, 12.3, 10.5] { expect service.reading(none).is_near(reading, 1e-9) }
+}
+
+test "the slow path keeps its identifier through an incident, which gets a fresh one" {
+  (seed, slow_percent, incident, range) = each(
+    (3, 5, Incident { base: 350.0, scale: 3.0 }, (485.0, 515.0)),
+    (3, 2, Incident { base: 350.0, scale: 3.0 }, (485.0, 515.0)),
+    (6, 2, Incident { base: 3000.0, scale: 0.0 }, (2999.0, 3001.0)),
+    (3, 5, Incident { base: 150.0, scale: 1.0 }, (190.0, 210.0)),
+  )
+
+  var service = Service { seed, slow_percent }
+  service.run_until(6000)
+  before = ids(service.fitter)
+  used = service.ever_listed
+  expect before.size == 2
+
+  service.run_until(9000, incident)
+  expect_centers(service.fitter, [(11.5, 12.5), (80.0, 100.0), range])
+  expect ids(service.fitter)[..2] == before and not used.has(ids(service.fitter)[2])
+}
+
+test "the slow path still has its identifier when the incident is over" {
+  var service = Service { seed: 3, slow_percent: 5 }
+  service.run_until(6000)
+  before = ids(service.fitter)
+  service.run_until(9000, Incident { base: 350.0, scale: 3.0 })
+  service.run_until(12_000)
+  expect_centers(service.fitter, [(11.5, 12.5), (80.0, 100.0)])
+  expect ids(service.fitter) == before
+}
+
+test "an incident where the slow path used to be doesn't get its identifier" {
+  var service = Service { seed: 1, slow_percent: 5 }
+  service.run_until(6000)
+  before = ids(service.fitter)
+  for count in 6001..=26_000 {
+    service.drift = F64(count - 6000) / 100.0
+    service.run_until(count)
+  }
+
+  service.run_until(30_000)
+  used = service.ever_listed
+  service.run_until(33_000, Incident { base: 40.0, scale: 1.0 })
+  expect_centers(service.fitter, [(11.5, 12.5), (80.0, 100.0), (280.0, 300.0)])
+  after = ids(service.fitter)
+  expect [after[0], after[2]] == before and not used.has(after[1])
+}
+
+test "long-tailed paths keep their identifiers from a newcomer, which gets a fresh one" {
+  readings = roll_paths(9000, (number, roll) => {
+    if number > 6000 and roll >= 70 {
+      path(20000.0, 0.2)
+    } else {
+      with_slow_path(path(5.0, 0.4), 5, roll)
+    }
+  })
+
+  var fitter = long_tailed_fitter(), used = Set<Int>()
+  for reading in readings[..6000] {
+    fitter.add(reading)
+    used.extend(ids(fitter))
+  }
+
+  before = ids(fitter)
+  for reading in readings[6000..] { fitter.add(reading) }
+  [fast, slow, newcomer] = fitter.humps() else panic("there are three humps")
+  expect [fast.id, slow.id] == before and not used.has(newcomer.id)
+  expect 19_000.0 <= newcomer.center <= 21_000.0 and 0.26 <= newcomer.share <= 0.34
+}
+
+test "every long-tailed hump keeps its identifier from a newcomer, which gets a fresh one" {
+  set_time_limit(120s)
+  kept = count_passes(4, (edit rng) => {
+    var fitter = long_tailed_fitter(), paths = draw_paths(edit rng, 4, 6.0)
+    while paths.size == 1 { paths = draw_paths(edit rng, 4, 6.0) }
+    newcomer = Path { ..paths.remove(1), share: between(edit rng, 0.02, 0.5) }
+    paths[0].share = 1.0 - paths[1..].sum(one => one.share)
+    before = (try settle(edit fitter, edit rng, paths, :close)).ids
+    highest = ids(fitter).max() else panic("there are humps")
+
+    for edit one in paths { one.share *= 1.0 - newcomer.share }
+    paths.push(newcomer)
+    feed(edit fitter, edit rng, paths, 3000)
+    after = ids_of(fitter, paths, :close)
+    after[..before.size] == before and (after[before.size] else 0) > highest
+  })
+
+  expect kept >= 95
 }

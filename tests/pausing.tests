@@ -2,9 +2,11 @@
 
 import humps { Fitter }
 import random { Rng }
-import ./helpers/kinds { Kind, between, draw_around }
+import ./helpers/kinds { Kind, between, draw_around, kind }
 import ./helpers/rolls { roll_kind_and_bell }
-import ./helpers/streams { count_passes, either_fitter, feed, ids, ids_of, lists, settle }
+import ./helpers/streams {
+  count_passes, either_fitter, expect_humps, feed, ids, ids_of, lists, settle,
+}
 
 fn rolled(edit seed: Int, slow_percent: Int) -> F64 {
   (chosen, offset) = roll_kind_and_bell(edit seed)
@@ -126,4 +128,58 @@ test "a common kind that stops has usually gone 1,000 readings later, and only t
   })
 
   expect gone >= 80
+}
+
+test "a hump whose readings stop is dropped, and its identifier isn't used again" {
+  var fitter = Fitter.new(0.1), rng = random.new(each(0..3))
+  share = each(0.05, 0.3, 0.9)
+  both = [kind(12.0, 2.0, 1.0 - share), kind(90.0, 15.0, share)]
+  feed(edit fitter, edit rng, both, 3000)
+  [fast, slow] = ids(fitter) else panic("there are two humps")
+
+  feed(edit fitter, edit rng, [kind(12.0, 2.0)], 1000)
+  expect ids(fitter) == [fast]
+
+  feed(edit fitter, edit rng, both, 3000)
+  expect_humps(fitter, both)
+  expect ids(fitter)[0] == fast and ids(fitter)[1] > max(fast, slow)
+}
+
+test "a rare hump that stops is dropped, even while a common one drifts" {
+  var fitter = Fitter.new(0.1), rng = random.new(each(0..3))
+  feed(edit fitter, edit rng, [kind(10.0, 1.0, 0.99), kind(500.0, 20.0, 0.01)], 4000)
+  [common, _] = ids(fitter) else panic("there are two humps")
+  for step in 0..50 {
+    feed(edit fitter, edit rng, [kind(10.0 + F64(step) / 5.0, 1.0)], 100)
+  }
+
+  expect ids(fitter) == [common]
+}
+
+test "a small hump that stops is dropped, even if its neighbor's readings are within its range" {
+  var fitter = Fitter.new(1.0), rng = random.new(each(0..3))
+  feed(edit fitter, edit rng, [kind(12.0, 2.0, 0.9), kind(50.0, 15.0, 0.1)], 4000)
+  [fast, _] = ids(fitter) else panic("there are two humps")
+  feed(edit fitter, edit rng, [kind(12.0, 2.0)], 1000)
+  expect ids(fitter) == [fast]
+}
+
+test "a hump that stops is dropped within 3,000 readings, whatever its share, width and place" {
+  set_time_limit(120s)
+  dropped = count_passes(each(0..2), (edit rng) => {
+    // It's at least two of its own spreads from the hump that goes on, and six of that one's.
+    spread = between(edit rng, 1.0, 40.0)
+    gap = max(6.0, between(edit rng, 2.0, 8.0) * spread)
+    share = between(edit rng, 0.02, 0.4)
+    stopping = kind(if rng.chance(0.5) { gap } else { -gap }, spread, share)
+
+    var fitter = Fitter.new(0.1)
+    feed(edit fitter, edit rng, [kind(0.0, 1.0, 1.0 - share), stopping], 3000)
+    expect fitter.humps().size >= 2
+    lasting = fitter.likeliest(0.0)
+    feed(edit fitter, edit rng, [kind(0.0, 1.0)], 3000)
+    fitter.humps().size == 1 and ids(fitter)[0] == lasting
+  })
+
+  expect dropped >= 95
 }

@@ -2,9 +2,12 @@
 
 import humps { Fitter }
 import random { Rng }
-import ./helpers/kinds { Kind, draw_apart, draw_wild, kind }
-import ./helpers/rolls { Service }
-import ./helpers/streams { count_passes, feed, ids, ids_of, settle }
+import ./helpers/kinds { Kind, draw_apart, draw_wild, fast_and_slow, kind }
+import ./helpers/paths { draw_paths, path }
+import ./helpers/rolls { Service, roll_paths, with_slow_path }
+import ./helpers/streams {
+  count_passes, expect_humps, feed, given, ids, ids_of, long_tailed_fitter, settle,
+}
 
 fn settled(seed: Int, slow_percent: Int) -> Service {
   var service = Service { seed, slow_percent }
@@ -112,4 +115,51 @@ test "no wider hump wins a trial on readings that are only just wild, however lo
   (slow, limit) = each((kind(90.0, 15.0, 0.02), 5), (kind(24.0, 2.0, 0.02), 2))
   kinds = [kind(12.0, 2.0, 0.98), slow]
   expect count_passes(1, (edit rng) => withstands(edit rng, kinds, limit, 14.0, 200, 10_000)) >= 95
+}
+
+test "a wild reading makes no hump and spoils none, even if it comes first" {
+  wild_at = each(0, 20, 2900)
+  var fitter = Fitter.new(0.1), rng = random.new(1)
+  for at in 0..3000 {
+    if at == wild_at { fitter.add(1e9) } else { feed(edit fitter, edit rng, fast_and_slow(), 1) }
+  }
+
+  expect_humps(fitter, fast_and_slow())
+}
+
+test "five timeouts leave a long-tailed slow path sharp" {
+  readings = roll_paths(8000, (number, roll) => {
+    if 6001 <= number <= 6005 {
+      path(60000.0, 0.0)
+    } else {
+      with_slow_path(path(5.0, 0.4), 5, roll)
+    }
+  })
+
+  var fitter = given(long_tailed_fitter(), readings[..5999]), before = List<Int>()
+  for reading in readings[5999..] {
+    fitter.add(reading)
+    if fitter.count == 6000 { before = ids(fitter) }
+    [_, slow] = fitter.humps() else panic("there are two humps")
+    expect ids(fitter) == before and 90.0 <= slow.center <= 150.0 and slow.spread <= 150.0
+  }
+}
+
+test "five wild readings in every 1,000 blur no long-tailed hump" {
+  set_time_limit(120s)
+  sharp = count_passes(2, (edit rng) => {
+    var fitter = long_tailed_fitter(), paths = draw_paths(edit rng, 3, 6.0)
+    before = (try settle(edit fitter, edit rng, paths, :close)).ids
+    kinds = paths.map(one => one.on_scale())
+    step = [1, 40, 200][rng.below(3)]
+    for number in 1..=15 {
+      fitter.add(draw_wild(edit rng, kinds, 100.0, lowest: 0.0).exp() - 1.0)
+      if ids_of(fitter, paths, :sharp) != before { return false }
+      feed(edit fitter, edit rng, paths, if number % 5 == 0 { 999 - 4 * step } else { step - 1 })
+    }
+
+    true
+  })
+
+  expect sharp >= 95
 }

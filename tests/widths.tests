@@ -4,7 +4,7 @@ import humps { Fitter }
 import random { Rng }
 import ./helpers/kinds { Kind, between, draw_around, kind }
 import ./helpers/rolls { roll_kind_and_bell }
-import ./helpers/streams { count_passes, either_fitter, feed, ids, ids_of, settle }
+import ./helpers/streams { count_passes, either_fitter, expect_humps, feed, ids, ids_of, settle }
 
 fn rolled(edit seed: Int, spread: F64) -> F64 { 200.0 + spread * roll_kind_and_bell(edit seed).1 }
 
@@ -60,4 +60,11 @@ test "a kind that gets ten times wider doesn't lose its readings to a small, wid
   share = each(0.03, 0.9)
   kinds = [kind(60.0, 1.0, share), kind(0.0, 10.0, 0.98 - share), kind(120.0, 10.0, 0.02)]
   expect count_passes(2, (edit rng) => keeps_identifiers(edit rng, kinds, 1.0, 10.0)) >= 95
+}
+
+test "a value that starts to vary is followed, however low the floor" {
+  var fitter = Fitter.new(1e-50, limit: each(1, 5)), rng = random.new(1)
+  feed(edit fitter, edit rng, [kind(0.0, 0.0)], 1000)
+  feed(edit fitter, edit rng, [kind(0.0, 1.0)], 2000)
+  expect_humps(fitter, [kind(0.0, 1.0)])
 }

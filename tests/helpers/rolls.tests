@@ -1,6 +1,7 @@
-// A helper that rolls the streams that users have reported.
+// Rolls the streams that users have reported, by the recipe that they gave.
 
 import humps { Fitter }
+import ./paths { Path, path }
 import ./streams { ids }
 
 // A service with a fast path and a slow path, whose readings are rolled from a seed.
@@ -56,4 +57,19 @@ pub fn Service.replace_next(edit self, value: F64) {
   _ = @reading(none)
   @fitter.add(value)
   @ever_listed.extend(ids(@fitter))
+}
+
+// Whole milliseconds. `choose` is given a reading's number and a roll of 100.
+pub fn roll_paths(count: Int, choose: fn(Int, Int) -> Path) -> List<F64> {
+  var seed = 1, readings = List<F64>()
+  for number in 1..=count {
+    (roll, offset) = roll_kind_and_bell(edit seed)
+    readings.push(choose(number, roll).reading(offset).round())
+  }
+
+  readings
+}
+
+pub fn with_slow_path(fast: Path, slow_percent: Int, roll: Int) -> Path {
+  if roll < slow_percent { path(120.0, 0.6) } else { fast }
 }

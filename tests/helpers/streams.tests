@@ -33,6 +33,10 @@ pub fn lists(fitter: Fitter, wanted: [Int?]) -> Bool {
   wanted.all(id => id is some(one) and listed.has(one))
 }
 
+pub fn percentile_of(fitter: Fitter, hump: Hump, fraction: F64) -> F64 {
+  fitter.percentile(hump.id, fraction) else panic("the hump is listed")
+}
+
 // A hump's curve on the fitter's own scale. A long-tailed one has to have a floor of 1.
 pub fn shape_of(fitter: Fitter, hump: Hump) -> Kind {
   if not fitter.long_tailed { return kind(hump.center, hump.spread, hump.share) }

@@ -4,7 +4,7 @@ import humps { Fitter }
 import random
 import ./helpers/kinds { Kind, between, kind }
 import ./helpers/rolls { roll_hundreds }
-import ./helpers/streams { either_fitter, feed, ids, ids_of }
+import ./helpers/streams { either_fitter, expect_humps, feed, ids, ids_of }
 
 test "the 25 kinds begin as reported" {
   var seed = 1
@@ -38,4 +38,11 @@ test "every kind is listed, however many there are and however they are spaced" 
   var fitter = either_fitter(edit rng, limit)
   feed(edit fitter, edit rng, kinds, 30_000)
   expect ids_of(fitter, kinds) == ids(fitter).map(id => some(id))
+}
+
+test "a limit above the default can be reached" {
+  kinds = List.filled_by(8, i => kind(20.0 * F64(i), 1.0, 0.125))
+  var fitter = Fitter.new(0.1, limit: 8), rng = random.new(each(0..3))
+  feed(edit fitter, edit rng, kinds, 5000)
+  expect_humps(fitter, kinds)
 }

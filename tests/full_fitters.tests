@@ -1,10 +1,10 @@
-// Streams with one more steady kind than the limit, so that two kinds have to share a hump.
+// Streams with more kinds than the limit, so that some have to share a hump.
 
 import humps { Fitter }
 import random
-import ./helpers/kinds { between, kind }
+import ./helpers/kinds { between, fast_and_slow, kind }
 import ./helpers/rolls { roll_hundreds }
-import ./helpers/streams { count_passes, either_fitter, feed, ids, ids_of }
+import ./helpers/streams { count_passes, either_fitter, expect_humps, feed, ids, ids_of }
 
 test "the six kinds begin as reported" {
   var seed = 2
@@ -58,4 +58,31 @@ test "a grouping that is much better still wins" {
     feed(edit fitter, edit rng, kinds, 6000)
     expect ids_of(fitter, kinds)[limit - rare] is not none
   }
+}
+
+test "at the limit, a curve is moved to where it's needed" {
+  var fitter = Fitter.new(0.1, limit: 3), rng = random.new(each(0..3))
+  feed(edit fitter, edit rng, List.filled_by(3, i => kind(10.0 * F64(i), 1.0, 1.0 / 3.0)), 2000)
+  after = [kind(5.0, 4.0, 0.4), kind(100.0, 1.0, 0.3), kind(120.0, 1.0, 0.3)]
+  feed(edit fitter, edit rng, after, 4000)
+  expect_humps(fitter, after)
+}
+
+test "there are no more humps than the limit, however many kinds there are" {
+  limit = each(1..=3)
+  kinds = List.filled_by(5, i => kind(10.0.powi(i), 0.1, 0.2))
+  var fitter = Fitter.new(0.01, limit), rng = random.new(1)
+  for _ in 0..3000 {
+    feed(edit fitter, edit rng, kinds, 1)
+    expect fitter.humps().size <= limit
+  }
+
+  expect fitter.humps().size == limit
+}
+
+test "a kind that has no room under the limit isn't overlooked for long" {
+  var fitter = Fitter.new(0.1, limit: 1), rng = random.new(each(0..3))
+  feed(edit fitter, edit rng, [kind(12.0, 2.0)], 2000)
+  feed(edit fitter, edit rng, fast_and_slow(), 5000)
+  expect fitter.humps()[0].center.is_near(0.8 * 12.0 + 0.2 * 90.0, 4.0)
 }
