@@ -152,6 +152,9 @@ pub fn Fitter.add(edit self, value: F64) fails BadReading {
     }
   }
 
+  // No trial runs during the opening, so the first hump keeps its identifier.
+  claim if @count <= opening_size { @roster.ids() == (old @roster).ids() }
+
   // A few wild readings move no hump, unless a trial wins.
   claim if succeeds and @count > opening_size and not has_winner(old self, place) {
     if is_overlooked(old @fit, place) { identical(@fit.curves, old @fit.curves) }
