@@ -25,14 +25,14 @@ These are for both sorts of fitter. README.md gives the conditions for keeping a
 On a long-tailed fitter, the distances here are counted on its scale, ln(reading + floor).
 
 **Learning**
-- A wild reading that is overlooked can still suggest a hump, but is in no hump's share. Any other reading that is more than five spreads from a hump pulls on it as if it were five away. The first 32 readings are the exception, so a wild one among them distorts the fit until a refit wins. That usually takes a few hundred readings, but a rare hump that has taken in a wild reading can stay too wide for about 2,000.
-- When a refit wins, centers and spreads jump, even if the number of humps stays the same. The fit then rests on the readings that the refit was built from and tried on, and its memory fills again from there. But a hump with fewer than 16 of those readings keeps its shape, unless they clearly show that it has changed.
+- A wild reading that is overlooked can still suggest a hump, but is in no hump's share. Any other reading that is more than five spreads from a hump pulls on it as if it were five away. The first 32 readings are the exception, so a wild one among them distorts the fit until a trial wins. That usually takes a few hundred readings, but a rare hump that has taken in a wild reading can stay too wide for about 2,000.
+- A refit is a trial that is fitted afresh to the last 256 readings. When one wins, centers and spreads jump, even if the number of humps stays the same. The fit then rests on the readings that the refit was built from and tried on, and its memory fills again from there. But a hump with fewer than 16 of those readings keeps its shape, unless they clearly show that it has changed.
 - A hump that moves abruptly by several spreads may be blurred, or listed twice, for a few hundred readings. A small one may be blurred for a few thousand.
 
 **When a hump comes or goes**
 - It takes about three similar readings among the last 256 to suggest a new hump. A hump built from so few then has to predict at least three fresh ones before it's listed, and to account for six or more in all.
 - A merge doesn't win a tie. Two humps that describe one kind of reading predict almost as well as their merger, so they can last a long time.
-- A full fitter only makes two distinct humps share a curve for a clear gain. So a far newcomer may share a neighbor's hump for over 10,000 readings, even if it has a sixth of them.
+- Two distinct humps whose readings still come are only made to share a curve to free one on a full fitter. Even then, the new grouping has to do better on the last 256 readings by nearly four standard errors before it gets a trial.
 - A trial that was ended by setting the limit isn't revived by setting it back, so that change may show a little later.
 - A hump within 3.5 spreads of another isn't waited for, so a pause of about 100 readings can lose it. Nor is a hump whose curve follows readings that have appeared somewhere new, since it may have moved.
 - A hump's share never falls much below one reading's worth, so one whose readings have stopped stays faintly listed until a trial drops it. That can take over 10,000 readings for a 2% hump about four spreads from a common one, whose tail feeds it. About 1 in 100 small humps that move away from a close neighbor leave such a hump behind.

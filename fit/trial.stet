@@ -206,8 +206,8 @@ pub fn survivors(take trials: List<Trial>) -> List<Trial> {
   trials
 }
 
-// The claims are written in terms of these definitions. Their numbers are the ones in README.md and
-// NOTES.md, and not the code's constants, so that a slip in those is caught.
+// The claims are written in terms of these definitions. Their numbers are the ones in README.md,
+// and not the code's constants, so that a slip in those is caught.
 
 pub spec fn is_clear_win(trial: Trial, fit_size: Int) -> Bool {
   needed = if trial.mixture.curves.size == fit_size { 24.0 } else { 12.0 }
